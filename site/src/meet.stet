@@ -1,0 +1,97 @@
+// The competition: where the bar is, the attempts at it, and the record. Heights are in
+// centimeters.
+import json { Json }
+
+pub const attempts_allowed = 3
+pub const lowest_bar = 350
+pub const highest_bar = 600
+const opening_bar = 400
+
+// Like a real judge, this raises the bar by less once it's high.
+fn next_bar(cleared: Int) -> Int {
+  cleared + if cleared < 480 { 20 } else { 5 }
+}
+
+// A height that was cleared, and how many misses came first.
+pub data Clearance { key height: Int, misses: Int }
+Clearance is Json
+
+pub type Meet {
+  pub readonly bar: Int,
+  pub readonly misses: Int,
+  pub readonly clearances: List<Clearance>,
+
+  // The best height of any meet so far, or 0 before the first clearance.
+  pub readonly record: Int,
+}
+  claim @bar >= lowest_bar and @record >= 0
+  // No height gets a fourth attempt.
+  claim 0 <= @misses <= attempts_allowed
+  claim every cleared in @clearances { 0 <= cleared.misses < attempts_allowed }
+  // The bar never comes back to a height that's been cleared, where she'd get three more.
+  claim every cleared in @clearances { cleared.height < @bar and cleared.height <= @record }
+  claim every i in 1..@clearances.size { @clearances[i - 1].height < @clearances[i].height }
+
+pub Meet is Json
+
+pub fn Meet.new() -> Meet {
+  Meet { bar: opening_bar, misses: 0, clearances: [], record: 0 }
+}
+
+pub fn Meet.is_over(self) -> Bool { @misses == attempts_allowed }
+
+pub fn Meet.best(self) -> Int? { @clearances.last()?.height }
+
+// Counts an attempt at the bar. Returns false if she has none left.
+pub fn Meet.score(edit self, is_clean: Bool) -> Bool {
+  claim result == (old @misses < 3)
+  claim if not result { identical(self, old self) }
+  claim if result and not is_clean {
+    identical(self, Meet { ..old self, misses: old @misses + 1 })
+  }
+
+  claim if result and is_clean {
+    @record == max(old @record, old @bar)
+      and @bar > old @bar
+      and @misses == 0
+      and @clearances == old @clearances + [Clearance { height: old @bar, misses: old @misses }]
+  }
+
+  if @is_over() { return false }
+  if is_clean {
+    @clearances.push(Clearance { height: @bar, misses: @misses })
+    @record = max(@record, @bar)
+    @bar = next_bar(@bar)
+    @misses = 0
+  } else {
+    @misses += 1
+  }
+
+  true
+}
+
+// A height can be passed over until she has missed it. Then it stays for all three attempts.
+pub fn Meet.can_move_bar(self, height: Int) -> Bool {
+  @misses == 0
+    and lowest_bar <= height <= highest_bar
+    and @clearances.all(cleared => cleared.height < height)
+}
+
+pub fn Meet.move_bar(edit self, height: Int) {
+  claim if old @misses > 0 { identical(self, old self) }
+  claim @record == old @record and @misses == old @misses and @clearances == old @clearances
+  claim @bar == if (old self).can_move_bar(height) { height } else { old @bar }
+
+  if @can_move_bar(height) { @bar = height }
+}
+
+// Begins a new meet once this one is over. It opens at the last height that was cleared.
+pub fn Meet.start_again(edit self) {
+  claim @record == old @record
+  claim if old @misses < 3 { identical(self, old self) } else { @misses == 0 and @clearances == [] }
+
+  if not @is_over() { return }
+  @bar = max(@best() else min(@bar, opening_bar), lowest_bar)
+  @misses = 0
+  @clearances = []
+}
