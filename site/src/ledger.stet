@@ -1,7 +1,7 @@
 // The account of a jump's energy. It's kept in whole millijoules, so that it balances exactly.
 
 // All the work that her muscles can do in one jump.
-pub const muscle_limit = 1_000_000
+pub const muscle_limit = 900_000
 
 // Where the energy that can still lift her is. Her height is counted from where she stands.
 pub data Stores { speed: Size = 0, bend: Size = 0, height: Size = 0 }

@@ -2,7 +2,7 @@
 import json { Json }
 
 pub const section_count = 6
-pub const section_meters = 0.8
+pub const section_meters = 0.75
 pub const softest = 1
 pub const stiffest = 12
 
@@ -17,18 +17,18 @@ pub data Pole { sections: [Stiffness; section_count] }
 pub Pole is Json
 
 // The moment that it takes to bend a section, in newton meters for each radian in a meter.
-pub fn rigidity(stiffness: Stiffness) -> F64 { 450.0 + 200.0 * F64(stiffness) }
+pub fn rigidity(stiffness: Stiffness) -> F64 { 450.0 + 150.0 * F64(stiffness) }
 
 // A stiffer section has a thicker wall, so it weighs more and can't bend as far.
 fn section_grams(stiffness: Stiffness) -> Int { 110 + 50 * stiffness }
 
 // The most that a section can bend and stay whole, in tenths of a degree.
-pub fn bend_limit(stiffness: Stiffness) -> Int { 450 - 10 * stiffness }
+pub fn bend_limit(stiffness: Stiffness) -> Int { 390 - 10 * stiffness }
 
 pub fn Pole.grams(self) -> Int { @sections.sum(section_grams) }
 
 // How fast she reaches the box with this pole, in millimeters a second.
-pub fn Pole.run_speed(self) -> Int { 9800 - @grams() / 2 }
+pub fn Pole.run_speed(self) -> Int { 10_300 - @grams() * 4 / 5 }
 
 pub proof fn a_heavier_pole_slows_the_run(light: Pole, heavy: Pole) {
   claim if light.grams() < heavy.grams() { light.run_speed() > heavy.run_speed() }

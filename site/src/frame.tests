@@ -1,0 +1,71 @@
+import ./plan { Plan }
+
+const smooth = Plan {
+  pole: Pole { sections: [6; 6] },
+  grip: 400,
+  timing: Timing { swing: 120, turn: 580, release: 1100 },
+}
+
+fn frame_at(chosen: Plan, time: Int) -> Frame {
+  bending = Flex(chosen.pole, chosen.grip_meters())
+  var frame = Frame(bending)
+  while frame.time < time and not frame.has_landed() { frame.advance(bending, chosen.timing) }
+  frame
+}
+
+test "she takes off with the pole just straight, and with the energy of her run" {
+  frame = frame_at(smooth, 0)
+  expect frame.body.chord().length().is_near(4.0, 1e-9)
+
+  // The pole weighs 2.46 kg, so she runs at 8.332 m/s.
+  expect frame.ledger.run == 2_082_667
+}
+
+test "her run becomes bend, and then height" {
+  (bent, high) = (frame_at(smooth, 500).ledger, frame_at(smooth, 1400).ledger)
+  expect bent.stores.bend > 500_000 and bent.stores.speed < bent.run / 2
+  expect high.stores.bend == 0 and high.stores.height > high.run
+}
+
+test "she holds each move until its cue" {
+  expect frame_at(smooth, 120).progress.swing == 0.0 and frame_at(smooth, 122).progress.swing > 0.0
+  expect frame_at(smooth, 580).progress.turn == 0.0 and frame_at(smooth, 582).progress.turn > 0.0
+  expect frame_at(smooth, 1100).hold == :holding and frame_at(smooth, 1102).hold == :released
+}
+
+test "letting go of a bent pole wastes all that's in it" {
+  early = Plan { ..smooth, timing: smooth.timing.moved(:release, 600) }
+  in_pole = frame_at(early, 600).ledger.stores.bend
+  expect in_pole > 500_000 and frame_at(early, 700).ledger.lost(:left_in_pole) == in_pole
+}
+
+test "a weak section snaps as soon as it passes its limit, and the bend is lost" {
+  frame = frame_at(Plan { ..smooth, pole: Pole { sections: [8, 8, 8, 2, 8, 8] } }, 1000)
+  expect frame.hold == :snapped(3) and 370 < frame.bends[3] < 380
+  expect frame.ledger.stores.bend == 0 and frame.ledger.lost(:snap) > 200_000
+}
+
+test "a stiffer pole jars more out of her at the plant" {
+  stiff = Plan { ..smooth, pole: Pole { sections: [10; 6] } }
+  expect frame_at(stiff, 2).ledger.lost(:plant) > frame_at(smooth, 2).ledger.lost(:plant)
+}
+
+// The ledger would hide equations that made energy, by slowing or stopping her. This looks for
+// that.
+test "the ledger never has to hold her still, or take more than rounding off her" (chosen: Plan) {
+  bending = Flex(chosen.pole, chosen.grip_meters())
+  var frame = Frame(bending), trimmed = 0
+  while not frame.has_landed() {
+    before = copy frame
+    if frame.hold == :holding {
+      free = frame.measure(frame.body.carried(bending, step_seconds), bending)
+      trimmed += max(free.total() - frame.ledger.stores.total(), 0)
+    }
+
+    frame.advance(bending, chosen.timing)
+    expect frame.body.center != before.body.center and frame.time < 4000
+    expect frame.ledger.muscle - before.ledger.muscle <= step_work * 11 / 10
+  }
+
+  expect trimmed < 5000
+}
