@@ -1,0 +1,100 @@
+// A whole jump. It's worked out in full before any of it is shown, and has no chance in it.
+import ./flex { Flex }
+import ./frame { Frame, step_ms, takeoff }
+import ./judge { Outcome, Touch, bar_position }
+import ./ledger { muscle_limit }
+import ./meet { Meet }
+import ./plan { Plan }
+import ./pole { Bends, bend_limit, section_count }
+
+// No jump takes this long, but the loop shouldn't have to rely on that.
+const longest_ms = 4000
+
+pub type Jump {
+  pub readonly plan: Plan,
+  pub readonly bar: Int,
+  pub readonly flex: Flex,
+  pub readonly frames: List<Frame>,
+  pub readonly touch: Touch?,
+  pub readonly outcome: Outcome,
+}
+  claim not @frames.is_empty()
+  claim (@outcome == :cleared) == judge.is_clean(@frames, @flex, bar_position(@bar))
+  // At no moment has she more energy than she took off with, and all that her muscles could add.
+  claim every frame in @frames {
+    frame.body.speed_energy() + frame.body.height_energy() + frame.ledger.stores.bend
+      <= takeoff(@flex).speed_energy() + muscle_limit
+  }
+  // The section that's said to have snapped was bent past the limit of the one that was chosen.
+  claim if @outcome is :snapped(section) {
+    @frames[@frames.size - 1].bends[section] > bend_limit(@plan.pole.sections[section])
+  }
+
+pub fn Jump.new(plan: Plan, bar: Int) -> Jump {
+  claim result.plan == plan and result.bar == bar
+
+  flex = Flex(plan.pole, plan.grip_meters())
+  frames = simulate_flight(flex, plan)
+  touch = judge.first_touch(frames, flex, bar_position(bar))
+  Jump { plan, bar, flex, frames, touch, outcome: judge.outcome(frames, flex, bar_position(bar)) }
+}
+
+fn simulate_flight(flex: Flex, plan: Plan) -> List<Frame> {
+  claim not result.is_empty()
+  claim every frame in result {
+    frame.pole == flex.pole and frame.ledger.run == takeoff(flex).speed_energy()
+  }
+
+  var frame = Frame(flex)
+  var frames: List<Frame> = [frame]
+  while not frame.has_landed() and frame.time < longest_ms {
+    frame.advance(flex, plan.timing)
+    frames.push(frame)
+  }
+
+  frames
+}
+
+// Takes one of her attempts at the meet's bar. There's no jump if she has none left.
+pub fn attempt(edit meet: Meet, plan: Plan) -> Jump? {
+  claim (result is none) == (old meet.misses == 3)
+  claim if result is some(jump) and jump.outcome != :cleared { meet.misses == old meet.misses + 1 }
+  claim meet.record == old meet.record
+    or (result is some(jump)
+      and meet.record == jump.bar
+      and jump.bar > old meet.record
+      and judge.is_clean(jump.frames, jump.flex, bar_position(jump.bar)))
+  claim if result is some(jump) and jump.outcome == :cleared { meet.record >= jump.bar }
+
+  if meet.is_over() { return none }
+  jump = Jump(plan, meet.bar)
+  _ = meet.score(jump.outcome == :cleared)
+  jump
+}
+
+pub fn Jump.landing(self) -> read Frame { @frames[@frames.size - 1] }
+
+// The frame at this many milliseconds after takeoff, or the nearest one that there is.
+pub fn Jump.at(self, time: F64) -> read Frame {
+  @frames[(time / F64(step_ms)).to_int_clamped(0, @frames.size - 1)]
+}
+
+pub fn Jump.highest(self) -> read Frame {
+  @frames.max_by(frame => frame.ledger.stores.height) else panic("a jump has a frame")
+}
+
+// The first frame in which she's off the pole, or her landing if she never is.
+pub fn Jump.parting(self) -> read Frame {
+  @frames.first_where(frame => frame.hold != :holding) else @landing()
+}
+
+// The most that each section has bent so far.
+pub fn Jump.deepest_bends(self, time: F64) -> Bends {
+  var deepest = [0; section_count]
+  for frame in @frames {
+    if F64(frame.time) > time { break }
+    for i, bend in frame.bends { deepest[i] = max(deepest[i], bend) }
+  }
+
+  deepest
+}
