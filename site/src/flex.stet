@@ -1,7 +1,7 @@
 // How a pole bends when its ends are pressed together. This is Euler's elastica: the curvature at
 // each point is the force times that point's distance from the chord, over the rigidity there.
 // It's solved once for each pole and grip, and a jump looks the answers up.
-import ./pole { Bends, Pole, rigidity, section_count, section_meters }
+import ./pole { Bends, Pole, pole_meters, rigidity, section_count, section_meters }
 import ./vector { Vector, blend, heading }
 
 pub const links_per_section = 4
@@ -117,15 +117,20 @@ pub fn Flex.bends(self, squeeze: F64) -> Bends {
   in_tenths(turns)
 }
 
-// Where the pole is from its tip to her hands, with the box at the origin. It bows toward the pit.
-// If her hands are further from the box than the grip, the tip has lifted out.
+// Where the pole is, with the box at the origin. It bows toward the pit as far as her hands, and
+// the last joint is its top. If her hands are further from the box than the grip, the tip has
+// lifted out.
 pub fn Flex.joints(self, hands: Vector) -> List<Vector> {
   squeeze = @grip - hands.length()
   (at, share) = @locate(squeeze)
   along = hands.unit()
   tip = along * max(-squeeze, 0.0)
-  List.filled_by(@shapes[at].joints.size, i => {
+  var joints = List.filled_by(@shapes[at].joints.size, i => {
     joint = @shapes[at].joints[i].toward(@shapes[at + 1].joints[i], share)
     tip + along * joint.x - along.left() * joint.y
   })
+
+  (below, held) = (joints[joints.size - 2], joints[joints.size - 1])
+  joints.push(held + (held - below).unit() * (pole_meters - @grip))
+  joints
 }

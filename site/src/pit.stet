@@ -5,3 +5,4 @@ import ./vector { Vector }
 pub const box = Vector { y: -0.2 }
 pub const bar_x = 0.6
 pub const mat_front = 0.25
+pub const mat_top = 0.8

@@ -3,6 +3,7 @@ import json { Json }
 
 pub const section_count = 6
 pub const section_meters = 0.75
+pub const pole_meters = section_meters * F64(section_count)
 pub const softest = 1
 pub const stiffest = 12
 

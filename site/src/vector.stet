@@ -30,5 +30,11 @@ pub fn Vector.distance_to(self, from: Vector, to: Vector) -> F64 {
 
 pub fn blend(from: F64, to: F64, share: F64) -> F64 { from + (to - from) * share }
 
+// Goes from 0 to 1 as the share does, but starts and stops gently.
+pub fn ease(share: F64) -> F64 {
+  t = share.clamp(0.0, 1.0)
+  t * t * (3.0 - 2.0 * t)
+}
+
 expect Vector { x: 1.0, y: 2.0 }.distance_to(Vector {}, Vector { x: 4.0 }) == 2.0
 expect Vector { x: 7.0, y: 4.0 }.distance_to(Vector {}, Vector { x: 4.0 }) == 5.0

@@ -1,0 +1,116 @@
+// Where the pole and the bar are shown. Once she has left them, their fall is only for the eye.
+import math { pi }
+import ./body { gravity }
+import ./flex { Flex, links_per_section }
+import ./judge { bar_position }
+import ./jump { Jump }
+import ./pit { box, mat_front, mat_top }
+import ./pole { Bends, Section, pole_meters, section_count, section_meters }
+import ./vector { Vector, blend, heading }
+
+// A stretch of one section. Its strain is its bend as a share of its limit.
+pub data Strand { section: Section, points: List<Vector>, strain: F64 = 0.0 }
+
+// A pole that has its tip in the box lies on the runway at this angle.
+const lying_angle = pi - 0.06
+
+pub fn bent_pole(flex: Flex, chord: Vector, bends: Bends) -> List<Strand> {
+  joints = flex.joints(chord).map(joint => joint + box)
+  var strands = List<Strand>()
+  for section in 0..section_count {
+    first = section * links_per_section
+    end = if section == section_count - 1 { joints.size } else { first + links_per_section + 1 }
+    strain = flex.pole.strain(section, bends)
+    strands.push(Strand { section, points: joints[first..end], strain })
+  }
+
+  strands
+}
+
+// The part of a straight pole that's between two distances from its tip.
+pub fn straight_pole(
+  tip: Vector,
+  angle: F64,
+  from: F64 = 0.0,
+  to: F64 = pole_meters,
+) -> List<Strand> {
+  var strands = List<Strand>()
+  for section in 0..section_count {
+    start = max(F64(section) * section_meters, from)
+    end = min(F64(section + 1) * section_meters, to)
+    if start >= end { continue }
+    strands.push(Strand {
+      section,
+      points: [tip + heading(angle) * start, tip + heading(angle) * end],
+    })
+  }
+
+  strands
+}
+
+fn toppled(angle: F64, seconds: F64) -> F64 {
+  min(angle.floor_mod(2.0 * pi) + 0.35 * seconds + 0.9 * seconds * seconds, lying_angle)
+}
+
+// A pole that's let go springs straight, and topples back onto the runway.
+fn dropped_pole(flex: Flex, chord: Vector, seconds: F64) -> List<Strand> {
+  squeeze = (flex.grip - chord.length()) * (-seconds / 0.06).exp()
+  bent_pole(
+    flex,
+    heading(toppled(chord.angle(), seconds)) * (flex.grip - squeeze),
+    flex.bends(squeeze),
+  )
+}
+
+fn fall_seconds(rise: F64, drop: F64) -> F64 {
+  (rise + (rise * rise + 2.0 * gravity * max(drop, 0.0)).sqrt()) / gravity
+}
+
+// The stump topples, and the top cartwheels away and lands flat.
+fn broken_pole(flex: Flex, chord: Vector, section: Section, seconds: F64) -> List<Strand> {
+  crack = crack_position(flex, chord, section)
+  stump = (F64(section) + 0.5) * section_meters
+  to_middle = (pole_meters + stump) / 2.0
+  angle = (chord + box - crack).angle().floor_mod(2.0 * pi)
+  start = crack + heading(angle) * (to_middle - stump)
+
+  flight = fall_seconds(4.0, start.y)
+  t = min(seconds, flight)
+  middle = start + Vector { x: -2.5 * t, y: 4.0 * t - gravity * t * t / 2.0 }
+  turned = blend(angle, 2.0 * pi, t / flight)
+  var strands = straight_pole(box, toppled((crack - box).angle(), seconds * 2.0), to: stump)
+  strands.append(straight_pole(middle - heading(turned) * to_middle, turned, from: stump))
+  for edit strand in strands {
+    if strand.section == section { strand.strain = 1.0 }
+  }
+
+  strands
+}
+
+pub fn crack_position(flex: Flex, chord: Vector, section: Section) -> Vector {
+  flex.joints(chord)[section * links_per_section + links_per_section / 2] + box
+}
+
+// The pole at this many milliseconds after takeoff.
+pub fn pole_at(jump: Jump, time: F64) -> List<Strand> {
+  parting = jump.parting()
+  seconds = (time - F64(parting.time)) / 1000.0
+  if seconds < 0.0 {
+    return bent_pole(jump.flex, jump.at(time).body.chord(), jump.at(time).bends)
+  }
+
+  if parting.hold is :snapped(section) {
+    return broken_pole(jump.flex, parting.body.chord(), section, seconds)
+  }
+
+  dropped_pole(jump.flex, parting.body.chord(), seconds)
+}
+
+// The middle of the bar, which drops to the mat once it's been touched.
+pub fn bar_at(jump: Jump, time: F64) -> Vector {
+  resting = bar_position(jump.bar)
+  touch = jump.touch else return resting
+  flight = fall_seconds(0.6, resting.y - mat_top)
+  t = ((time - F64(touch.time)) / 1000.0).clamp(0.0, flight)
+  resting + Vector { x: 0.7 * t, y: 0.6 * t - gravity * t * t / 2.0 }
+}

@@ -1,0 +1,111 @@
+// Where she's shown at each moment, including the run-up and the landing, which aren't simulated.
+import math { tau }
+import ./body { Body }
+import ./flex { Flex }
+import ./frame { takeoff }
+import ./judge { bar_position }
+import ./jump { Jump }
+import ./pit { box, mat_front, mat_top }
+import ./plan { Plan }
+import ./pose { Figure, Leg, Pose, pose, reach }
+import ./props { Strand }
+import ./vector { Vector, blend, ease, heading }
+
+pub const run_up_ms = 1700.0
+const settling_ms = 900.0
+
+// `pan` is how far the camera has to look down the runway to keep her in view.
+pub data Tableau { figure: Figure, pole: List<Strand>, bar: Vector, pan: F64 = 0.0 }
+
+pub fn end_time(jump: Jump) -> F64 { F64(jump.landing().time) + settling_ms }
+
+// Before any jump, she's shown at the moment of takeoff with the pole that's being built.
+pub fn preview(plan: Plan, bar: Int) -> Tableau {
+  flex = Flex(plan.pole, plan.grip_meters())
+  Tableau { ..running(flex, 0.0), bar: bar_position(bar) }
+}
+
+pub fn tableau(jump: Jump, time: F64) -> Tableau {
+  bar = props.bar_at(jump, time)
+  if time < 0.0 { return Tableau { ..running(jump.flex, time), bar } }
+  pole = props.pole_at(jump, time)
+  since_landing = time - F64(jump.landing().time)
+  if since_landing > 0.0 {
+    return Tableau { figure: settling(jump, since_landing), pole, bar }
+  }
+
+  frame = jump.at(time)
+  var figure = frame.body.figure()
+  if frame.hold == :holding and not frame.progress.is_upside_down() {
+    figure = with_low_hand_on(figure, jump.flex.joints(frame.body.chord())[19] + box)
+  }
+
+  Tableau { figure, pole, bar }
+}
+
+fn with_low_hand_on(figure: Figure, pole_below: Vector) -> Figure {
+  target = figure.hand() + (pole_below - figure.hand()).unit() * 0.45
+  Figure { ..figure, arms: [figure.arms[0], reach(figure.shoulder(), target)] }
+}
+
+fn striding_leg(phase: F64) -> Leg {
+  thigh = 22.0 + 48.0 * phase.cos()
+  Leg { thigh, shin: thigh - 62.0 + 50.0 * (phase - 2.0).cos() }
+}
+
+// She lowers the tip through the run, and raises her hands in the last stride.
+fn running(flex: Flex, time: F64) -> Tableau {
+  leaving = takeoff(flex)
+  meters = F64(flex.pole.run_speed()) * time / 1_000_000.0
+  phase = meters / 4.0 * tau
+  stride = Pose {
+    top_hand: Vector { x: -0.18, y: 0.12 },
+    low_hand: Vector {},
+    lead: striding_leg(phase),
+    trail: striding_leg(phase + tau / 2.0),
+  }
+
+  carry = ease(-time / 320.0)
+  center = leaving.center + Vector { x: meters, y: carry * (-0.06 - 0.03 * (2.0 * phase).sin()) }
+  figure = leaving.pose.toward(stride, carry).figure(center, -0.12 * carry)
+  angle = leaving.chord().angle() + 1.3 * min(-time / 1150.0, 1.0)
+  tip = figure.hand() - heading(angle) * flex.grip
+  Tableau {
+    figure: with_low_hand_on(figure, tip),
+    pole: props.straight_pole(tip, angle),
+    bar: Vector {},
+    pan: meters * ease(-time / 700.0),
+  }
+}
+
+const cheering = pose((0.6, 0.72), (0.55, 0.25), (48.0, -35.0), (20.0, -12.0))
+const flat_out = pose((0.16, 0.72), (0.05, -0.1), (22.0, -18.0), (4.0, 0.0))
+const sitting = pose((-0.3, -0.05), (0.35, 0.15), (100.0, 25.0), (72.0, 68.0))
+
+// She sinks into the mat and comes to rest on her back, or sits down hard on the runway.
+fn settling(jump: Jump, since_landing: F64) -> Figure {
+  body = jump.landing().body
+  facing = if body.pose.facing < 0.0 { -1.0 } else { 1.0 }
+  is_on_mat = body.center.x > mat_front
+  lying = if jump.outcome == :cleared { cheering } else { flat_out }
+  (rest, tilt, height) = if is_on_mat {
+    (lying, 1.5, mat_top + 0.12)
+  } else {
+    (sitting, 0.35, 0.24)
+  }
+
+  share = 1.0 - (-since_landing / 90.0).exp()
+  sink = if is_on_mat {
+    0.45 * (since_landing / 70.0).sin() * (-since_landing / 160.0).exp()
+  } else {
+    0.0
+  }
+
+  center = Vector {
+    x: body.center.x + body.velocity.x * 0.09 * share,
+    y: blend(body.center.y, height, share) - sink,
+  }
+
+  body.pose.toward(Pose { ..rest, facing }, share)
+    .figure(center, blend(body.tilt, tilt * facing, share))
+}
