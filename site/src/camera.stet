@@ -1,0 +1,39 @@
+// Turns meters into pixels.
+import ./vector { Vector }
+
+// The view always takes in this much of the world.
+const lowest = -0.75
+const least_height = 7.2
+const least_width = 8.6
+const furthest = 4.2
+
+// Things that have depth are drawn askew, and this is how far their far side is from their middle.
+pub const depth = Vector { x: 0.36, y: 0.2 }
+
+pub data Camera { size: Vector, scale: F64, left: F64 }
+
+pub fn Camera.new(size: Vector, pan: F64) -> Camera {
+  scale = max(min(size.y / least_height, size.x / least_width), 1.0)
+  spare = size.x / scale - least_width
+  Camera { size, scale, left: furthest + spare * 0.22 - size.x / scale + pan }
+}
+
+pub fn Camera.project(self, at: Vector) -> Vector {
+  Vector { x: (at.x - @left) * @scale, y: @size.y - (at.y - lowest) * @scale }
+}
+
+pub fn Camera.at(self, x: F64, y: F64) -> Vector { @project(Vector { x, y }) }
+
+pub fn Camera.all(self, points: [Vector]) -> List<Vector> { points.map(at => @project(at)) }
+
+pub fn Camera.right(self) -> F64 { @left + @size.x / @scale }
+
+// What's further away slides past more slowly.
+pub fn Camera.distant(self, share: F64) -> Camera { Camera { ..self, left: @left * share } }
+
+test "the takeoff, the highest bar and the mat are in view on any screen" {
+  size = each(Vector { x: 340.0, y: 320.0 }, Vector { x: 1400.0, y: 420.0 })
+  for corner in Camera(size, 0.0).all([Vector { x: -4.3 }, Vector { x: 4.0, y: 6.3 }]) {
+    expect 0.0 < corner.x < size.x and 0.0 < corner.y < size.y
+  }
+}
