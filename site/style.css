@@ -1,5 +1,62 @@
 @import "stet/look";
 
-@palette { color: #ffd166 }
+@palette { color: #ffd166; gray: cool }
 
-#stage { display: block; width: 900px; height: 420px; }
+:root {
+  --night: #0b0c24;
+  --panel: #15173a;
+  --raised: #23265a;
+  --edge: #3c4080;
+  --ink: #f3f0ff;
+  --faint: #a9a6cf;
+  --gold: #ffd166;
+  --good: #5fe3b0;
+  --alarm: #ff5a6e;
+  --font-size: 14px;
+}
+
+:root, .dark {
+  --background: var(--night);
+  --foreground: var(--ink);
+  --card: var(--panel);
+  --popover: var(--panel);
+  --muted: var(--raised);
+  --muted-foreground: var(--faint);
+  --secondary: var(--raised);
+  --input: var(--edge);
+  --accent: var(--raised);
+  --border: var(--edge);
+  --primary: var(--gold);
+  --primary-foreground: var(--night);
+}
+
+main {
+  display: grid;
+  grid-template:
+    "header header" auto
+    "arena aside" minmax(22rem, 1fr)
+    "energy aside" auto / minmax(0, 1fr) 22rem;
+  gap: 0.7rem;
+  max-width: 110rem;
+  min-height: 100dvh;
+  margin: auto;
+  padding: 0.6rem 1rem 1rem;
+}
+
+main > header { grid-area: header; display: flex; flex-wrap: wrap; align-items: center; gap: 0.4rem 1.5rem; }
+h1 { margin: 0 auto 0 0; font-size: 1.6rem; font-style: italic; font-weight: 800; letter-spacing: -0.02em; }
+h1 em { color: var(--gold); }
+h2 { margin: 0; font-size: 0.95rem; }
+
+.panel { border-radius: 0.8rem; background: var(--panel); }
+.arena { grid-area: arena; display: grid; grid-template-rows: 1fr auto; overflow: hidden; }
+.picture { position: relative; }
+
+aside { grid-area: aside; display: flex; flex-direction: column; gap: 0.9rem; padding: 0.9rem 1rem 1rem; }
+aside > footer { display: grid; gap: 0.6rem; margin-top: auto; }
+.go { min-height: 3rem; font-size: 1.1rem; font-weight: 700; }
+
+@media (max-width: 60rem) {
+  main { grid-template: "header" "arena" "energy" "aside" / minmax(0, 1fr); align-content: start; padding-inline: 0.6rem; }
+  .picture { height: min(84vw, 26rem); }
+}

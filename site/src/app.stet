@@ -1,16 +1,47 @@
-import browser
-import ./paint
-import ./plan { first_plan }
-import ./scene
-
-fn show(canvas: HTMLCanvasElement) {
-  pen = paint.fresh_pen(canvas) else return
-  scene.draw_preview(pen, paint.size_of(canvas), first_plan, 400)
-}
+import ./game
+import ./playback
+import ./scoreboard { Scoreboard, Scorecard }
+import ./stage { Stage, Transport }
+import ./wording { meters }
 
 view Page() {
-  <main>
-    <h1>"A Pole for the Record"</h1>
-    <canvas id="stage" role="img" aria-label="The stadium" on.mount={show(element)}></canvas>
+  <main class="dark">
+    <header>
+      <h1>"A Pole for the " <em>"Record"</em></h1>
+      <Scoreboard/>
+    </header>
+    <section class="arena panel" aria-label="The jump">
+      <div class="picture"><Stage/></div>
+      <Transport/>
+    </section>
+    <aside class="panel">
+      <footer>
+        <Scorecard/>
+        <MainButton/>
+      </footer>
+    </aside>
   </main>
+}
+
+// It's one button throughout, so that it keeps the focus.
+view MainButton() {
+  <button class="go" class.primary={not playback.is_live} on.click={carry_on()}>
+    if playback.is_live {
+      "Skip to the landing"
+    } else if game.standing.is_over() {
+      "Start a new meet"
+    } else {
+      "Jump at {meters(game.standing.bar)}"
+    }
+  </button>
+}
+
+fn carry_on() {
+  if playback.is_live {
+    playback.skip()
+  } else if game.standing.is_over() {
+    game.start_again()
+  } else {
+    game.vault()
+  }
 }

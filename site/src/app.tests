@@ -1,10 +1,92 @@
-import test_tabs { css, open_tab }
+import test_tabs { BrowserTab, css, open_tab, wait }
+import ./helpers { champion, jump_and_land, open_with, text_of, too_stiff }
+import ./plan { first_plan }
 
 with test_tabs
+
+fn score(tab: BrowserTab) -> Text {
+  "{text_of(tab, "#bar")}, {tab.name_of(css("#attempts"))}, {text_of(tab, "#record")}"
+}
 
 test "the page opens on the stadium, with its red runway" {
   tab = open_tab("/")
   stage = tab.bounding_box(css("#stage"))
   track = tab.color_at(css("#stage"), 20.0, stage.height * 0.895)
   expect (track.r, track.g, track.b) == (0xb8, 0x49, 0x3f)
+  expect score(tab) == "4.00 m, 3 of 3 left, None yet"
+}
+
+test "a jump plays in slow motion, and isn't scored until she lands" {
+  set_time_limit(120s)
+  tab = open_with(first_plan)
+  tab.click("Jump at 4.00 m")
+
+  // The run-up takes about two seconds, and her two seconds in the air take far longer.
+  wait(6s)
+  expect score(tab) == "4.00 m, 3 of 3 left, None yet"
+  expect tab.is_disabled("Raise the bar")
+  wait(6s)
+  expect score(tab) == "4.20 m, 3 of 3 left, 4.00 m"
+  expect tab.is_visible("Play")
+}
+
+test "three misses end the meet, and a new one keeps the record" {
+  tab = open_with(first_plan)
+  for _ in 0..4 { jump_and_land(tab) }
+  expect score(tab) == "4.60 m, 2 of 3 left, 4.40 m"
+  for _ in 0..2 { jump_and_land(tab) }
+  expect score(tab) == "4.60 m, 0 of 3 left, 4.40 m"
+  expect text_of(tab, ".scorecard li") == "4.00 m O | 4.20 m O | 4.40 m O | 4.60 m XXX"
+  tab.click("Start a new meet")
+  expect score(tab) == "4.40 m, 3 of 3 left, 4.40 m"
+  expect text_of(tab, ".scorecard li") == ""
+}
+
+test "the bar can be moved until she misses it" {
+  tab = open_with(too_stiff)
+  tab.click("Raise the bar")
+  tab.click("Raise the bar")
+  tab.click("Lower the bar")
+  expect text_of(tab, "#bar") == "4.05 m"
+  jump_and_land(tab)
+  expect tab.is_disabled("Raise the bar") and tab.is_disabled("Lower the bar")
+}
+
+test "reloading in the middle of a bad jump doesn't give the attempt back" {
+  tab = open_with(too_stiff)
+  tab.click("Jump at 4.00 m")
+  wait(500ms)
+  tab.reload()
+  expect score(tab) == "4.00 m, 2 of 3 left, None yet"
+}
+
+test "two tabs that jump at the same time share three attempts" {
+  (first, second) = (open_with(too_stiff), open_with(too_stiff))
+  jump_and_land(first)
+  first.click(css(".go"))
+  second.click(css(".go"))
+  first.click("Skip to the landing")
+  second.click("Skip to the landing")
+  expect first.is_visible("Start a new meet") and second.is_visible("Start a new meet")
+}
+
+test "pausing, scrubbing and replaying a jump don't take another attempt" {
+  tab = open_with(champion)
+  tab.click("Jump at 4.00 m")
+  tab.click("Pause")
+  tab.type("Moment of the jump", "700")
+  wait(1s)
+  expect text_of(tab, "#clock") == "0.70 s"
+
+  // A tenth of the speed, for a second.
+  tab.click("⅒×")
+  tab.click("Play")
+  wait(1s)
+  expect text_of(tab, "#clock") == "0.80 s"
+
+  tab.click("Skip to the landing")
+  scored = score(tab)
+  tab.click("Play")
+  wait(500ms)
+  expect text_of(tab, "#clock").starts_with("-") and score(tab) == scored
 }

@@ -10,12 +10,12 @@ const furthest = 4.2
 // Things that have depth are drawn askew, and this is how far their far side is from their middle.
 pub const depth = Vector { x: 0.36, y: 0.2 }
 
-pub data Camera { size: Vector, scale: F64, left: F64 }
+pub data Camera { size: Vector, scale: F64, left: F64, pan: F64 }
 
 pub fn Camera.new(size: Vector, pan: F64) -> Camera {
   scale = max(min(size.y / least_height, size.x / least_width), 1.0)
   spare = size.x / scale - least_width
-  Camera { size, scale, left: furthest + spare * 0.22 - size.x / scale + pan }
+  Camera { size, scale, left: furthest + spare * 0.22 - size.x / scale + pan, pan }
 }
 
 pub fn Camera.project(self, at: Vector) -> Vector {
@@ -29,7 +29,9 @@ pub fn Camera.all(self, points: [Vector]) -> List<Vector> { points.map(at => @pr
 pub fn Camera.right(self) -> F64 { @left + @size.x / @scale }
 
 // What's further away slides past more slowly.
-pub fn Camera.distant(self, share: F64) -> Camera { Camera { ..self, left: @left * share } }
+pub fn Camera.distant(self, share: F64) -> Camera {
+  Camera { ..self, left: @left - @pan * (1.0 - share) }
+}
 
 test "the takeoff, the highest bar and the mat are in view on any screen" {
   size = each(Vector { x: 340.0, y: 320.0 }, Vector { x: 1400.0, y: 420.0 })

@@ -100,14 +100,14 @@ pub fn vaulting_pole(pen: Pen, lens: Camera, strands: [Strand], built: Pole) {
 
 // One upright, with its half of the bar. The side is 1 for the far one and -1 for the near one.
 pub fn upright(pen: Pen, lens: Camera, side: F64, height: F64, bar: Vector) {
-  foot = point(bar_x, 0.0) + depth * (1.5 * side)
-  color = if side > 0.0 { "#6f73a8" } else { "rgb(200 204 240 / 0.85)" }
+  foot = point(bar_x, 0.0) + depth * (1.1 * side)
+  color = if side > 0.0 { "#6f73a8" } else { "rgb(200 204 240 / 0.6)" }
 
   // The mat hides the foot of the far one.
   bottom = foot + point(0.0, if side > 0.0 { mat_top } else { 0.0 })
   bone(pen, lens, bottom, foot + point(0.0, height + 0.3), color, 0.04)
   bone(pen, lens, foot + point(-0.02, height - 0.04), foot + point(0.1, height - 0.04), color, 0.03)
-  end = bar + depth * (1.5 * side)
+  end = bar + depth * (1.1 * side)
   bone(pen, lens, bar, end, gold, 0.05)
   bone(pen, lens, bar.toward(end, 0.45), bar.toward(end, 0.65), "#3a2a20", 0.05)
   if side < 0.0 {

@@ -1,4 +1,6 @@
-// Plans whose jumps end in each of the ways that a jump can.
+// Plans whose jumps end in each of the ways that a jump can, and steps that page tests share.
+import json
+import test_tabs { BrowserTab, css, open_blank_tab }
 import ./plan { Plan, Timing, first_plan }
 import ./pole { Pole }
 
@@ -16,4 +18,20 @@ pub const clings_on = Plan {
   ..first_plan,
   grip: 390,
   timing: Timing { swing: 150, turn: 900, release: 1300 },
+}
+
+// Opens the page with a plan already on the workbench. Few frames keep the tests quick.
+pub fn open_with(chosen: Plan) -> BrowserTab {
+  tab = open_blank_tab()
+  tab.set_frame_rate(10)
+  tab.visit("/")
+  tab.store(:local, "plan", json.encode(chosen))
+  tab
+}
+
+pub fn text_of(tab: BrowserTab, selector: Str) -> Text { tab.texts(css(selector)).join(" | ") }
+
+pub fn jump_and_land(tab: BrowserTab) {
+  tab.click(css(".go"))
+  tab.click("Skip to the landing")
 }

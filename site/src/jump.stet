@@ -88,6 +88,11 @@ pub fn Jump.parting(self) -> read Frame {
   @frames.first_where(frame => frame.hold != :holding) else @landing()
 }
 
+// Where the climb is over: she's off the pole, and will go no higher.
+pub fn Jump.summit(self) -> read Frame {
+  if @highest().time > @parting().time { @highest() } else { @parting() }
+}
+
 // The most that each section has bent so far.
 pub fn Jump.deepest_bends(self, time: F64) -> Bends {
   var deepest = [0; section_count]

@@ -2,14 +2,17 @@
 import browser
 import ./camera { Camera }
 import ./cast
-import ./paint { Pen, dashes, faint_ink, gold, label, point }
-import ./pit { bar_x }
+import ./jump { Jump }
+import ./paint { Pen, dashes, faint_ink, gold, label, line, point }
+import ./pit { bar_x, box }
 import ./plan { Plan }
 import ./pole { Pole }
 import ./stadium
 import ./staging { Tableau }
-import ./vector { Vector }
+import ./vector { Vector, ease }
 import ./wording { meters }
+
+const exposure_ms = 240
 
 pub fn draw_preview(pen: Pen, size: Vector, chosen: Plan, bar: Int) {
   shown = staging.preview(chosen, bar)
@@ -17,6 +20,38 @@ pub fn draw_preview(pen: Pen, size: Vector, chosen: Plan, bar: Int) {
   stadium.draw(pen, lens, 0.0, 0.0)
   height_line(pen, lens, bar)
   players(pen, lens, shown, chosen.pole, bar)
+}
+
+pub fn draw_jump(pen: Pen, size: Vector, jump: Jump, time: F64) {
+  shown = staging.tableau(jump, time)
+  lens = Camera(size, shown.pan)
+  stadium.draw(pen, lens, time, cheer(jump, time))
+  height_line(pen, lens, jump.bar)
+  trail(pen, lens, jump, time)
+  players(pen, lens, shown, jump.plan.pole, jump.bar)
+}
+
+// The crowd rises as she falls clear.
+fn cheer(jump: Jump, time: F64) -> F64 {
+  if jump.outcome != :cleared { return 0.0 }
+  ease((time - F64(jump.landing().time) + 450.0) / 300.0)
+}
+
+// The path of her center, and her outline at even steps of time along the climb.
+fn trail(pen: Pen, lens: Camera, jump: Jump, time: F64) {
+  var path = List<Vector>()
+  last_exposure = jump.summit().time + exposure_ms
+  for frame in jump.frames {
+    if F64(frame.time) > time { break }
+    if frame.time % 20 == 0 { path.push(frame.body.center) }
+    if frame.time % exposure_ms != 0 or frame.time > last_exposure { continue }
+    cast.ghost(pen, lens, frame.body.figure())
+    if frame.hold != :holding { continue }
+    joints = jump.flex.joints(frame.body.chord()).map(joint => joint + box)
+    line(pen, lens.all(joints), "rgb(205 215 255 / 0.2)", 1.5)
+  }
+
+  dashes(pen, lens.all(path), "rgb(255 255 255 / 0.5)", width: 1.5)
 }
 
 fn players(pen: Pen, lens: Camera, shown: Tableau, built: Pole, bar: Int) {

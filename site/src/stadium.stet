@@ -43,7 +43,7 @@ fn in_view(lens: Camera, spacing: F64) -> (Int, Int) {
 fn floodlights(pen: Pen, lens: Camera) {
   (first, last) = in_view(lens, 7.0)
   for tower in first..=last {
-    x = F64(tower) * 7.0 - 2.2
+    x = F64(tower) * 7.0 - 3.5
     line(pen, [lens.at(x, stand_top), lens.at(x, 3.1)], "#1d1a45", 0.06 * lens.scale)
     glow(pen, lens.at(x, 3.2), 1.9 * lens.scale, "255 236 210", 0.4)
     for lamp in 0..8 {
@@ -90,7 +90,7 @@ fn runway(pen: Pen, lens: Camera) {
 
 fn mat(pen: Pen, lens: Camera) {
   (near, far) = (depth * -1.5, depth * 1.5)
-  (front, back) = (mat_front + 0.25, 4.6)
+  (front, back) = (mat_front + 0.4, 4.6)
   (front_top, back_top) = (point(front, mat_top), point(back, mat_top))
   top = [front_top + near, front_top + far, back_top + far, back_top + near]
   shape(

@@ -1,0 +1,88 @@
+// The stadium's canvas, and the controls that play the jump.
+import browser
+import icons { Icon }
+import ./game
+import ./paint
+import ./plan { Plan }
+import ./playback { Speed }
+import ./scene
+import ./staging { end_time, run_up_ms }
+import ./vector { Vector }
+import ./wording
+
+// All that the picture depends on. It's painted again only when this has changed.
+data Subject { showing: Int, time: F64, draft: Plan, bar: Int, size: Vector, pixel_ratio: F64 }
+
+fn keep_painted(canvas: HTMLCanvasElement) {
+  var painted: Subject? = none
+  loop {
+    size = paint.size_of(canvas)
+    wanted = Subject {
+      showing: playback.showings,
+      time: playback.time,
+      draft: game.draft,
+      bar: game.standing.bar,
+      size,
+      pixel_ratio: window.device_pixel_ratio,
+    }
+
+    if painted != some(wanted) and paint.fresh_pen(canvas) is some(pen) {
+      painted = some(wanted)
+      if playback.shown is some(jump) {
+        scene.draw_jump(pen, size, jump.value, playback.time)
+      } else {
+        scene.draw_preview(pen, size, game.draft, game.standing.bar)
+      }
+    }
+
+    _ = await Window.next_frame()
+  }
+}
+
+pub view Stage() {
+  <canvas
+    id="stage"
+    role="img"
+    aria-label="The vaulter, her pole and the bar, from the side"
+    on.mount={await keep_painted(element)}
+  ></canvas>
+}
+
+pub view Transport() {
+  live end = playback.shown.map(jump => end_time(jump.value)) else 0.0
+  live is_idle = playback.shown is none
+
+  <div class="transport">
+    <button
+      class="icon ghost"
+      aria-label={if playback.is_playing { "Pause" } else { "Play" }}
+      disabled={@is_idle}
+      on.click={playback.play_or_pause()}
+    >
+      <Icon name={if playback.is_playing { icons.pause } else { icons.play }}/>
+    </button>
+    <input
+      type="range"
+      aria-label="Moment of the jump"
+      aria-valuetext={wording.seconds(playback.time.to_int_clamped())}
+      min={-run_up_ms}
+      max={@end}
+      step="2"
+      disabled={@is_idle}
+      value={playback.time}
+      on.input={playback.seek(value)}
+    />
+    <span id="clock">{wording.seconds(playback.time.to_int_clamped())}</span>
+    <div class="segmented" role="group" aria-label="Slow motion">
+      for speed in Speed.all {
+        <button
+          class="small"
+          aria-pressed={playback.speed == speed}
+          on.click={playback.set_speed(speed)}
+        >
+          {speed.label}
+        </button>
+      }
+    </div>
+  </div>
+}
