@@ -26,8 +26,8 @@ pub Plan is Json
 
 pub const first_plan = Plan {
   pole: Pole { sections: [6; 6] },
-  grip: 415,
-  timing: Timing { swing: 250, turn: 600, release: 1000 },
+  grip: 410,
+  timing: Timing { swing: 250, turn: 600, release: 950 },
 }
 
 pub fn Plan.grip_meters(self) -> F64 { F64(@grip) / 100.0 }

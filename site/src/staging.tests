@@ -24,7 +24,7 @@ test "she never jumps from one place to another, and the pole keeps its length" 
 test "the preview has the tip in the box, and her hand at the grip" {
   shown = preview(first_plan, 420)
   expect (shown.pole[0].points[0] - box).length() < 1e-9
-  expect (shown.figure.hand() - box).length().is_near(4.15, 1e-9)
+  expect (shown.figure.hand() - box).length().is_near(4.1, 1e-9)
   expect shown.bar.y == 4.2
 }
 

@@ -47,7 +47,7 @@ pub fn Progress.swing_share(self) -> F64 {
   min(@swing / swing_positions.sum(next => next.seconds), 1.0)
 }
 
-pub fn Progress.is_upside_down(self) -> Bool { @turn >= turn_positions[0].seconds }
+pub fn Progress.is_upside_down(self) -> Bool { @position().tilt >= 150.0 }
 
 fn follow(start: Position, positions: [Position], seconds: F64) -> Position {
   var at = start, left = seconds
