@@ -3,6 +3,7 @@ import ./playback
 import ./scoreboard { Scoreboard, Scorecard }
 import ./stage { Stage, Transport }
 import ./wording { meters }
+import ./workshop { JumpPlanner, PoleBuilder }
 
 view Page() {
   <main class="dark">
@@ -15,6 +16,8 @@ view Page() {
       <Transport/>
     </section>
     <aside class="panel">
+      <PoleBuilder/>
+      <JumpPlanner/>
       <footer>
         <Scorecard/>
         <MainButton/>

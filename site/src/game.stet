@@ -3,8 +3,9 @@ import json { Json }
 import storage
 import ./jump
 import ./meet { Meet }
-import ./plan { Plan, first_plan }
+import ./plan { Cue, Grip, Move, Plan, first_plan }
 import ./playback
+import ./pole { Section, Stiffness }
 
 data Career { meet: Meet = Meet(), record_plan: Plan? = none }
 Career is Json
@@ -13,23 +14,38 @@ live career = storage.slot("career", Career {})
 live workbench = storage.slot("plan", first_plan)
 
 // An attempt is saved as it begins, so a reload can't take it back. Until she lands, the page goes
-// on showing the meet as it was.
-var meet_before = Meet()
+// on showing things as they were.
+var career_before = Career {}
 
-pub live standing = if playback.is_live { @meet_before } else { @career.value.meet }
+live known = if playback.is_live { @career_before } else { @career.value }
+
+pub live standing = @known.meet
 pub live draft = @workbench.value
+pub live record_plan = @known.record_plan
+
+pub fn set_stiffness(section: Section, stiffness: Stiffness) {
+  @workbench.change(it => it.pole.sections[section] = stiffness)
+}
+
+pub fn set_grip(grip: Grip) { @workbench.change(it => it.grip = grip) }
+
+pub fn set_cue(move: Move, cue: Cue) {
+  @workbench.change(it => it.timing = it.timing.moved(move, cue))
+}
+
+pub fn set_plan(chosen: Plan) { @workbench.set(chosen) }
 
 pub fn vault() {
   if playback.is_live { return }
   chosen = @draft
   (before, attempt) = @career.change(it => {
-    before = copy it.meet
+    before = copy it
     attempt = jump.attempt(edit it.meet, chosen)
-    if it.meet.record > before.record { it.record_plan = chosen }
+    if it.meet.record > before.meet.record { it.record_plan = chosen }
     (before, attempt)
   })
 
-  @meet_before = before
+  @career_before = before
   if attempt is some(made) { playback.begin(made) }
 }
 

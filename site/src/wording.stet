@@ -9,3 +9,5 @@ expect meters(405) == "4.05 m"
 pub fn seconds(milliseconds: Int) -> Text { "{(F64(milliseconds) / 1000.0).to_fixed(2)} s" }
 
 expect seconds(1290) == "1.29 s"
+
+pub fn degrees(tenths: Int) -> Text { "{tenths / 10}.{tenths % 10}°" }

@@ -1,0 +1,66 @@
+import test_tabs { css }
+import ./helpers { jump_and_land, open_with, text_of, weak_fourth }
+import ./plan { first_plan }
+
+with test_tabs
+
+test "a stiffer section has a lower limit, weighs more and slows the run-up" {
+  tab = open_with(first_plan)
+  expect text_of(tab, ".totals dd") == "2.46 kg | 8.33 m/s"
+  tab.type("Stiffness of section 2", "11")
+  tab.type("Stiffness of section 6", "4")
+  expect text_of(tab, ".totals dd") == "2.61 kg | 8.21 m/s"
+  expect text_of(tab, ".limit") == "33° | 28° | 33° | 33° | 33° | 35°"
+}
+
+test "dragging one move past another takes it along, and the plan outlasts a reload" {
+  tab = open_with(first_plan)
+  tab.type("Grip", "432")
+  tab.type("Swing", "700")
+  expect text_of(tab, "label b") == "4.32 m | 0.70 s | 0.70 s | 0.95 s"
+  tab.reload()
+  expect ["Grip", "Swing", "Upside down", "Let go"].map(name => tab.value(name))
+    == ["432", "700", "700", "950"]
+}
+
+test "the jump is made with the plan that's on the controls, which are locked until she lands" {
+  tab = open_with(first_plan)
+  tab.type("Stiffness of section 3", "1")
+  tab.click("Jump at 4.00 m")
+  expect tab.is_disabled("Grip") and tab.is_disabled("Stiffness of section 1")
+  tab.click("Skip to the landing")
+  expect tab.is_enabled("Grip") and text_of(tab, ".scorecard li") == "4.00 m X"
+}
+
+test "the section that snapped is marked, and is the only one that's shown past its limit" {
+  tab = open_with(weak_fourth)
+  jump_and_land(tab)
+  bends = tab.texts(css(".bent")).filter_map(text => text.replace("°", "").to_float())
+  expect bends.size == 6 and bends[3] > 37.0 and bends.count(bend => bend > 31.0) == 1
+  expect tab.texts(css(".bent.snapped")) == ["{bends[3].to_fixed(1)}°"]
+  expect tab.count(css(".outdated")) == 0
+  tab.type("Stiffness of section 4", "8")
+  expect tab.count(css(".snapped.outdated")) == 1
+}
+
+test "the plan that set the record can be had back, after a worse one" {
+  tab = open_with(first_plan)
+  tab.type("Let go", "1000")
+  jump_and_land(tab)
+  expect not tab.is_visible("Go back to the plan that set your record")
+  tab.type("Let go", "100")
+  jump_and_land(tab)
+  tab.click("Go back to the plan that set your record")
+  expect text_of(tab, "label b") == "4.10 m | 0.25 s | 0.60 s | 1.00 s"
+}
+
+test "a saved plan that breaks the rules is replaced by the first one" {
+  tab = open_with(first_plan)
+  tab.store(
+    :local,
+    "plan",
+    `{"pole":{"sections":[99,6,6,6,6,6]},"grip":440,"timing":{"swing":0,"turn":0,"release":0}}`,
+  )
+  tab.reload()
+  expect tab.value("Grip") == "410"
+}
