@@ -1,3 +1,4 @@
+import ./energy { EnergyChart }
 import ./game
 import ./playback
 import ./scoreboard { Scoreboard, Scorecard }
@@ -15,6 +16,7 @@ view Page() {
       <div class="picture"><Stage/></div>
       <Transport/>
     </section>
+    <EnergyChart/>
     <aside class="panel">
       <PoleBuilder/>
       <JumpPlanner/>

@@ -11,3 +11,7 @@ pub fn seconds(milliseconds: Int) -> Text { "{(F64(milliseconds) / 1000.0).to_fi
 expect seconds(1290) == "1.29 s"
 
 pub fn degrees(tenths: Int) -> Text { "{tenths / 10}.{tenths % 10}°" }
+
+pub fn joules(millijoules: Int) -> Text { "{((millijoules + 500) / 1000).with_commas()} J" }
+
+expect joules(2_082_667) == "2,083 J"

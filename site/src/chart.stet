@@ -1,0 +1,176 @@
+// Draws the river of energy.
+import browser
+import ./jump { Jump }
+import ./paint { Pen, alarm, dashes, disc, faint_ink, ink, label, line, point, scatter, shape }
+import ./plan { Move, Timing }
+import ./pole { section_count }
+import ./river { Crossing, Stream, first_ms, last_ms }
+import ./vector { Vector, blend }
+
+const top_margin = 24.0
+const bottom_margin = 20.0
+const dark_ink = "#0b0c24"
+
+// The moment that's this share of the way across the chart.
+pub fn time_at(share: F64) -> F64 { blend(first_ms, last_ms, share) }
+
+// Where a moment, and a share of the way down the river, are on a chart of this size.
+pub fn place(size: Vector, time: F64, share: F64) -> Vector {
+  point(
+    size.x * (time - first_ms) / (last_ms - first_ms),
+    blend(top_margin, size.y - bottom_margin, share),
+  )
+}
+
+// `drift` is a clock in milliseconds, which keeps the specks in the river moving.
+pub fn draw_source(pen: Pen, size: Vector, source: [Crossing], draft: Timing, drift: F64) {
+  axis(pen, size)
+  flow(pen, size, source, drift)
+  cues(pen, size, draft)
+}
+
+pub fn draw_jump(
+  pen: Pen,
+  size: Vector,
+  jump: Jump,
+  course: [Crossing],
+  time: F64,
+  draft: Timing,
+  drift: F64,
+) {
+  reached = course[..max(course.partition_point(crossing => crossing.time <= time), 2)]
+  axis(pen, size)
+  flow(pen, size, reached, drift)
+  summit = F64(jump.summit().time)
+  if time > summit {
+    dashes(pen, full_height(size, summit), "rgb(11 12 36 / 0.6)")
+  }
+
+  cues(pen, size, draft)
+  for move in Move.all {
+    used = jump.plan.timing.of(move)
+    if used != draft.of(move) { dashes(pen, full_height(size, F64(used)), move.color) }
+  }
+
+  for stream in Stream.all { name_stream(pen, size, reached, stream) }
+  if time > 0.0 { line(pen, full_height(size, time), ink, 2.0) }
+  mark_snap(pen, size, jump, reached)
+}
+
+fn full_height(size: Vector, time: F64) -> List<Vector> {
+  [place(size, time, 0.0), place(size, time, 1.0)]
+}
+
+fn axis(pen: Pen, size: Vector) {
+  for time in [0.0, 500.0, 1000.0, 1500.0] {
+    line(pen, full_height(size, time), "rgb(255 255 255 / 0.08)", 1.0)
+    text = if time == 0.0 { "Takeoff" } else { "{(time / 1000.0).to_fixed(1)} s" }
+    label(pen, text, place(size, time, 1.0) + point(0.0, 11.0), faint_ink, size: 11.0)
+  }
+}
+
+fn flow(pen: Pen, size: Vector, reached: [Crossing], drift: F64) {
+  for stream in Stream.all {
+    var outline = reached.map(crossing => place(size, crossing.time, crossing.of(stream).top))
+    for crossing in reverse reached {
+      outline.push(place(size, crossing.time, crossing.of(stream).bottom))
+    }
+
+    shape(pen, outline, stream.color)
+    specks(pen, size, reached, stream, drift)
+  }
+
+  divide_bend(pen, size, reached)
+}
+
+// Streaks of light ride along each stream, wherever it's wide enough to carry them.
+fn specks(pen: Pen, size: Vector, reached: [Crossing], stream: Stream, drift: F64) {
+  for speck in 0..(if stream.is_waste { 6 } else { 22 }) {
+    seed = Int(stream) * 100 + speck
+    along = (scatter(seed) + drift / 9000.0 * (0.7 + 0.6 * scatter(seed + 30))).floor_mod(1.0)
+    first = reached.partition_point(crossing => crossing.time < time_at(along))
+    streak = reached[first..min(first + 5, reached.size)]
+    if streak.any(crossing => crossing.of(stream).width() < 0.025) { continue }
+    lane = 0.1 + 0.8 * scatter(seed + 60)
+    path = streak.map(crossing => place(size, crossing.time, crossing.of(stream).at(lane)))
+    line(pen, path, "rgb(255 255 255 / 0.3)", 1.3)
+  }
+}
+
+// A hairline runs between each section's part of the bend and the next's, with the tip's on top.
+fn divide_bend(pen: Pen, size: Vector, reached: [Crossing]) {
+  bent = reached.filter(crossing => crossing.of(:bend).width() > 0.0)
+  for section in 1..section_count {
+    path = bent.map(
+      crossing => place(
+        size,
+        crossing.time,
+        crossing.of(:bend).at(crossing.sections[..section].sum()),
+      )
+    )
+    line(pen, path, "rgb(11 12 36 / 0.22)", 1.0)
+  }
+}
+
+// A stream is named where it's widest, if there's room.
+fn name_stream(pen: Pen, size: Vector, reached: [Crossing], stream: Stream) {
+  half_name = F64(stream.label.size) * 3.6 + 4.0
+  reach = half_name / size.x * (last_ms - first_ms)
+  latest = reached[reached.size - 1].time - reach
+  fitting = reached.filter(crossing => first_ms + reach <= crossing.time <= latest)
+
+  // Where the width is steady, the latest place wins, so that the name doesn't flicker about.
+  widest = fitting.max_by(
+    crossing => width_near(reached, crossing.time, reach, stream) + crossing.time * 1e-6
+  ) else return
+  room = width_near(reached, widest.time, reach, stream) * (size.y - top_margin - bottom_margin)
+  if room < 10.5 { return }
+  at = place(size, widest.time, widest.of(stream).at(0.5))
+  label(
+    pen,
+    stream.label,
+    at,
+    if stream == :muscle { ink } else { dark_ink },
+    size: room.clamp(10.0, 12.0),
+  )
+}
+
+// How much of a stream's width is clear for `reach` milliseconds on each side of a moment.
+fn width_near(reached: [Crossing], time: F64, reach: F64, stream: Stream) -> F64 {
+  ends = [time - reach, time, time + reach].map(
+    moment => reached[
+      min(reached.partition_point(crossing => crossing.time < moment), reached.size - 1)
+    ].of(stream)
+  )
+  (ends.map(banks => banks.bottom).min() else 0.0) - (ends.map(banks => banks.top).max() else 0.0)
+}
+
+fn mark_snap(pen: Pen, size: Vector, jump: Jump, reached: [Crossing]) {
+  :snapped(section) = jump.outcome else return
+  snapped_at = F64(jump.parting().time)
+  if reached[reached.size - 1].time < snapped_at { return }
+  before = reached.last_where(crossing => crossing.time < snapped_at) else return
+  share = before.sections[..section].sum() + before.sections[section] / 2.0
+  at = place(size, snapped_at, before.of(:bend).at(share))
+  line(pen, [at + point(8.0, 0.0), at + point(138.0, 0.0)], dark_ink, 20.0)
+  disc(pen, at, 7.5, ink)
+  disc(pen, at, 5.0, alarm)
+  label(pen, "Section {section + 1} snapped", at + point(13.0, 0.0), ink, align: :left)
+}
+
+// The moves that are planned for the next jump. A name slides right to clear the one before it.
+fn cues(pen: Pen, size: Vector, draft: Timing) {
+  var free_from = 0.0
+  for move in Move.all {
+    top = place(size, F64(draft.of(move)), 0.0)
+    width = F64(move.label.size) * 7.4
+    after = F64(Move.all.size - 1 - Int(move)) * 80.0
+    start = max(min(top.x - width / 2.0, size.x - width - after), free_from)
+    free_from = start + width + 8.0
+    name_at = point(start + width / 2.0, 8.0)
+    path = [name_at + point(0.0, 8.0), top - point(0.0, 3.0), place(size, F64(draft.of(move)), 1.0)]
+    line(pen, path, "rgb(11 12 36 / 0.45)", 3.5)
+    line(pen, path, move.color, 1.5)
+    label(pen, move.label, name_at, move.color)
+  }
+}

@@ -1,0 +1,100 @@
+// The energy chart, and its figures.
+import browser
+import ./chart
+import ./flex { Flex }
+import ./frame { Frame }
+import ./game
+import ./ledger { muscle_limit }
+import ./paint
+import ./playback
+import ./river { Stream }
+import ./wording { joules, seconds }
+
+live course = playback.shown.map(jump => river.course(jump.value)) else []
+
+// The figures follow the jump as far as the top of her climb, and stay there.
+live moment = if playback.shown is some(jump) {
+  jump.value.at(min(playback.time, F64(jump.value.summit().time)))
+} else {
+  Frame(Flex(game.draft.pole, game.draft.grip_meters()))
+}
+
+live caption = if playback.shown is some(jump) and @moment.time > 0 {
+  if @moment.time == jump.value.summit().time {
+    "When the climb ended"
+  } else {
+    "At {seconds(@moment.time)}"
+  }
+} else {
+  "At takeoff"
+}
+
+fn keep_flowing(canvas: HTMLCanvasElement) {
+  loop {
+    now = await Window.next_frame()
+    drift = if Window.matches_media("(prefers-reduced-motion: reduce)") { 0.0 } else { now }
+    pen = paint.fresh_pen(canvas) else return
+    size = paint.size_of(canvas)
+    if playback.shown is some(jump) {
+      chart.draw_jump(pen, size, jump.value, @course, playback.time, game.draft.timing, drift)
+    } else {
+      chart.draw_source(pen, size, river.source(@moment.ledger), game.draft.timing, drift)
+    }
+  }
+}
+
+pub view EnergyChart() {
+  var is_scrubbing = false
+
+  fn scrub(event: PointerEvent) {
+    if @is_scrubbing {
+      playback.seek(chart.time_at((event.x / event.width).clamp(0.0, 1.0)))
+    }
+  }
+
+  <section class="energy panel">
+    <header>
+      <h2>"Where her energy goes"</h2>
+      <p id="supply">
+        "{joules(@moment.ledger.run)} from the run, and at most {joules(muscle_limit)} from her muscles"
+      </p>
+    </header>
+    <div class="river">
+      <canvas
+        id="river"
+        role="img"
+        aria-label="A chart of her energy through the jump. Its figures follow."
+        on.mount={await keep_flowing(element)}
+        on.pointerdown={
+          // A finger may only be scrolling past, so it has to move first.
+          @is_scrubbing = event.button == 0
+          if not event.touch { scrub(event) }
+        }
+        on.pointermove={scrub(event)}
+        on.pointerup={@is_scrubbing = false}
+        on.pointercancel={@is_scrubbing = false}
+      ></canvas>
+      if playback.shown is none {
+        <p>"Jump, and watch her speed flow into bend, and then into height."</p>
+      }
+    </div>
+    <div class="figures">
+      <h3>{@caption}</h3>
+      <Figures is_waste={false}/>
+      <h3>"Wasted"</h3>
+      <Figures is_waste={true}/>
+    </div>
+  </section>
+}
+
+view Figures(is_waste: Bool) {
+  <dl>
+    for stream in Stream.all.filter(stream => stream.is_waste == is_waste) {
+      amount = river.amount(stream, @moment.ledger)
+      <div class.unused={amount < 500}>
+        <dt><i style.background-color={stream.color}></i>{stream.label}</dt>
+        <dd>{joules(amount)}</dd>
+      </div>
+    }
+  </dl>
+}

@@ -1,0 +1,99 @@
+import test_tabs { BrowserTab, css, wait }
+import ./helpers { champion, jump_and_land, open_with, text_of, weak_fourth }
+import ./jump { Jump }
+import ./plan { Plan, first_plan }
+
+with test_tabs
+
+fn figures(tab: BrowserTab) -> Map<Text, Int> {
+  var found = Map<Text, Int>()
+  values = tab.texts(css(".figures dd"))
+  for i, name in tab.texts(css(".figures dt")) {
+    found[name] = values[i].replace(",", "").replace(" J", "").to_int() else panic("not a figure")
+  }
+
+  found
+}
+
+fn figure(tab: BrowserTab, name: Str) -> Int { figures(tab).get(name) else panic("no such figure") }
+
+// The stream that's painted at a moment, this share of the way down the river. Specks of light
+// drift over it, so this looks at a few pixels.
+fn painted_stream(tab: BrowserTab, time: F64, share: F64) -> Stream? {
+  area = tab.bounding_box(css("#river"))
+  for nudge in [0.0, 3.0, -3.0] {
+    x = area.width * (time + 160.0) / 2160.0
+    pixel = tab.color_at(css("#river"), x, 24.0 + (area.height - 44.0) * share + nudge)
+    color = "#{pixel.r.hex(2)}{pixel.g.hex(2)}{pixel.b.hex(2)}"
+    if Stream.all.first_where(stream => stream.color == color) is some(stream) { return stream }
+  }
+
+  none
+}
+
+test "before a jump, the figures are those of the pole that's being built" {
+  tab = open_with(first_plan)
+  tab.type("Stiffness of section 1", "1")
+
+  // The pole weighs 2.21 kg, and 60 kg at 8.532 m/s is 2,184 J.
+  expect text_of(tab, "#supply") == "2,184 J from the run, and at most 900 J from her muscles"
+  expect figures(tab).values() == [900, 2184, 0, 0, 0, 0, 0, 0, 0]
+}
+
+test "the figures always add up to her run and her muscles" {
+  tab = open_with(champion)
+  tab.click("Jump at 4.00 m")
+  for time in ["100", "500", "900", "1300", "3000"] {
+    tab.type("Moment of the jump", time)
+    expect (figures(tab).values().sum() - (2143 + 900)).abs() <= 4
+  }
+}
+
+test "after the landing, the figures are those at the top of the jump" {
+  tab = open_with(champion)
+  jump_and_land(tab)
+  rise = Jump(champion, 400).frames.map(frame => frame.body.center.y - 1.05).max() else 0.0
+  expect F64(figure(tab, "Height")).is_near(588.6 * rise, 0.6) and figure(tab, "Bend") == 0
+  expect tab.is_visible("When the climb ended")
+}
+
+test "the bend that she lets go of is shown as left in the pole" {
+  tab = open_with(Plan { ..first_plan, timing: first_plan.timing.moved(:release, 600) })
+  tab.click("Jump at 4.00 m")
+  tab.type("Moment of the jump", "600")
+  bend = figure(tab, "Bend")
+  tab.click("Skip to the landing")
+  expect bend > 400 and figure(tab, "Left in the pole") == bend and figure(tab, "Snapped pole") == 0
+}
+
+test "the chart paints speed, then bend, then height, and only as far as she has got" {
+  tab = open_with(champion)
+  tab.click("Jump at 4.00 m")
+  tab.type("Moment of the jump", "800")
+  wait(200ms)
+  expect painted_stream(tab, -80.0, 0.4) == Stream.speed
+  expect painted_stream(tab, 420.0, 0.45) == Stream.bend
+  expect painted_stream(tab, 1700.0, 0.2) is none
+  tab.click("Skip to the landing")
+  wait(200ms)
+  expect painted_stream(tab, 1700.0, 0.2) == Stream.height
+}
+
+test "a snap is painted as a stream of waste" {
+  tab = open_with(weak_fourth)
+  jump_and_land(tab)
+  wait(200ms)
+  expect painted_stream(tab, 1200.0, 0.7) == Stream.snap
+}
+
+test "dragging along the chart scrubs the jump, and hovering doesn't" {
+  tab = open_with(first_plan)
+  jump_and_land(tab)
+  width = tab.bounding_box(css("#river")).width
+  tab.point_at(css("#river"), width * 0.25, 50.0)
+  tab.pointer_down()
+  tab.point_at(css("#river"), width * 0.5, 50.0)
+  tab.pointer_up()
+  tab.point_at(css("#river"), width * 0.9, 50.0)
+  expect text_of(tab, "#clock") == "0.92 s" and tab.is_visible("At 0.92 s")
+}
