@@ -49,8 +49,8 @@ h1 em { color: var(--gold); }
 h2 { margin: 0; font-size: 0.95rem; }
 
 .panel { border-radius: 0.8rem; background: var(--panel); }
-.arena { grid-area: arena; display: grid; grid-template-rows: 1fr auto; overflow: hidden; }
-.picture { position: relative; }
+.arena { grid-area: arena; position: relative; display: grid; grid-template-rows: 1fr auto; overflow: hidden; }
+.picture { position: relative; min-height: 17rem; }
 
 aside { grid-area: aside; display: flex; flex-direction: column; gap: 0.9rem; padding: 0.9rem 1rem 1rem; }
 aside > footer { display: grid; gap: 0.6rem; margin-top: auto; }

@@ -3,6 +3,7 @@ import ./game
 import ./playback
 import ./scoreboard { Scoreboard, Scorecard }
 import ./stage { Stage, Transport }
+import ./verdict { Verdict }
 import ./wording { meters }
 import ./workshop { JumpPlanner, PoleBuilder }
 
@@ -15,6 +16,7 @@ view Page() {
     <section class="arena panel" aria-label="The jump">
       <div class="picture"><Stage/></div>
       <Transport/>
+      <Verdict/>
     </section>
     <EnergyChart/>
     <aside class="panel">

@@ -1,7 +1,7 @@
 // Draws the river of energy.
 import browser
 import ./jump { Jump }
-import ./paint { Pen, alarm, dashes, disc, faint_ink, ink, label, line, point, scatter, shape }
+import ./paint { Pen, alarm, dashes, disc, faint_ink, ink, label, line, point, scatter, shape, tag }
 import ./plan { Move, Timing }
 import ./pole { section_count }
 import ./river { Crossing, Stream, first_ms, last_ms }
@@ -152,10 +152,9 @@ fn mark_snap(pen: Pen, size: Vector, jump: Jump, reached: [Crossing]) {
   before = reached.last_where(crossing => crossing.time < snapped_at) else return
   share = before.sections[..section].sum() + before.sections[section] / 2.0
   at = place(size, snapped_at, before.of(:bend).at(share))
-  line(pen, [at + point(8.0, 0.0), at + point(138.0, 0.0)], dark_ink, 20.0)
+  tag(pen, "Section {section + 1} snapped", at + point(72.0, 0.0))
   disc(pen, at, 7.5, ink)
   disc(pen, at, 5.0, alarm)
-  label(pen, "Section {section + 1} snapped", at + point(13.0, 0.0), ink, align: :left)
 }
 
 // The moves that are planned for the next jump. A name slides right to clear the one before it.

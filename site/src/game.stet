@@ -19,6 +19,9 @@ var career_before = Career {}
 
 live known = if playback.is_live { @career_before } else { @career.value }
 
+// Whether the latest jump in this tab raised the record.
+pub var is_new_record = false
+
 pub live standing = @known.meet
 pub live draft = @workbench.value
 pub live record_plan = @known.record_plan
@@ -46,7 +49,9 @@ pub fn vault() {
   })
 
   @career_before = before
-  if attempt is some(made) { playback.begin(made) }
+  made = attempt else return
+  @is_new_record = @career.value.meet.record > before.meet.record
+  playback.begin(made)
 }
 
 pub fn move_bar(height: Int) { @career.change(it => it.meet.move_bar(height)) }

@@ -87,5 +87,12 @@ pub fn label(
   pen.fill_text(text, at.x, at.y)
 }
 
+// A label on a dark pill, which can be read over anything.
+pub fn tag(pen: Pen, text: Str, center: Vector) {
+  half = point(F64(text.size) * 3.3, 0.0)
+  line(pen, [center - half, center + half], "rgb(11 12 36 / 0.85)", 20.0)
+  label(pen, text, center, ink)
+}
+
 // A number from 0 to 1 that looks random, and is always the same for the same seed.
 pub fn scatter(seed: Int) -> F64 { ((F64(seed) * 12.9898).sin() * 43758.5453).floor_mod(1.0) }

@@ -2,6 +2,7 @@
 import browser
 import ./camera { Camera }
 import ./cast
+import ./flourish
 import ./jump { Jump }
 import ./paint { Pen, dashes, faint_ink, gold, label, line, point }
 import ./pit { bar_x, box }
@@ -29,6 +30,7 @@ pub fn draw_jump(pen: Pen, size: Vector, jump: Jump, time: F64) {
   height_line(pen, lens, jump.bar)
   trail(pen, lens, jump, time)
   players(pen, lens, shown, jump.plan.pole, jump.bar)
+  flourish.draw(pen, lens, jump, time)
 }
 
 // The crowd rises as she falls clear.
@@ -65,6 +67,6 @@ fn players(pen: Pen, lens: Camera, shown: Tableau, built: Pole, bar: Int) {
 fn height_line(pen: Pen, lens: Camera, bar: Int) {
   start = lens.at(bar_x, F64(bar) / 100.0)
   edge = max(lens.size.x - 12.0, start.x + 100.0)
-  dashes(pen, [start, point(edge - 58.0, start.y)], faint_ink)
+  dashes(pen, [start, point(edge - 64.0, start.y)], faint_ink)
   label(pen, meters(bar), point(edge, start.y), gold, align: :right, size: 15.0)
 }

@@ -15,3 +15,5 @@ pub fn degrees(tenths: Int) -> Text { "{tenths / 10}.{tenths % 10}°" }
 pub fn joules(millijoules: Int) -> Text { "{((millijoules + 500) / 1000).with_commas()} J" }
 
 expect joules(2_082_667) == "2,083 J"
+
+pub fn in_centimeters(length: F64) -> Int { (length * 100.0).round().to_int_clamped() }

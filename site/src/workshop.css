@@ -49,8 +49,6 @@ b, dd, .limit, .bent { font-variant-numeric: tabular-nums; }
 
 label { display: flex; align-items: center; gap: 0.4rem; min-height: 1.9rem; }
 label span { width: 5.9rem; }
-label input { flex: 1; min-width: 0; color: inherit; }
-label input::-webkit-slider-thumb { background: currentColor; }
-label input::-moz-range-thumb { background: currentColor; }
+label input { flex: 1; min-width: 0; }
 label b { width: 3.3rem; color: var(--ink); text-align: end; }
 .link { justify-self: start; font-size: 0.8rem; }

@@ -1,0 +1,67 @@
+// Puts a jump into words.
+import ./jump { Jump }
+import ./pit { bar_x }
+import ./pole { bend_limit }
+import ./river { Stream }
+import ./wording { degrees, in_centimeters, joules, meters }
+
+// Yelena Isinbayeva cleared this in Zürich in 2009.
+pub const mark_to_beat = 506
+
+pub fn headline(jump: Jump, is_record: Bool) -> Text {
+  match jump.outcome {
+    :cleared if is_record and jump.bar > mark_to_beat => "{meters(jump.bar)} beats Isinbayeva!"
+    :cleared if is_record => "{meters(jump.bar)} is a new record!"
+    :cleared => "She's over {meters(jump.bar)}"
+    :snapped(section) => "Section {section + 1} snapped"
+    :knocked(:pole) => "The pole knocked the bar off"
+    :knocked(:body) => "She hit the bar on the way {direction_at_touch(jump)}"
+    :under => "She went under the bar"
+    :short => "She came down short"
+    :thrown_back => "The pole threw her backward"
+  }
+}
+
+fn direction_at_touch(jump: Jump) -> Str {
+  is_rising = jump.touch is some(touch) and jump.at(F64(touch.time)).body.velocity.y > 0.0
+  if is_rising { "up" } else { "down" }
+}
+
+pub fn detail(jump: Jump) -> Text {
+  if jump.outcome is :snapped(section) {
+    limit = bend_limit(jump.plan.pole.sections[section])
+    return "It bent to {degrees(jump.landing().bends[section])}, past its limit of {limit / 10}°."
+  }
+
+  peak = jump.highest().body.center
+  "Her center of mass peaked at {meters(in_centimeters(peak.y))}, {depth(in_centimeters(peak.x - bar_x))}."
+}
+
+fn depth(past_bar: Int) -> Text {
+  if past_bar.abs() <= 5 { return "in line with the bar" }
+  "{meters(past_bar.abs())} {if past_bar > 0 { "beyond" } else { "short of" }} the bar"
+}
+
+// Whatever isn't height when the climb ends has done nothing to get her over the bar.
+pub fn biggest_waste(jump: Jump) -> Text {
+  account = jump.summit().ledger
+  var worst = Stream.plant
+  for stream in Stream.all {
+    if stream != :height and river.amount(stream, account) > river.amount(worst, account) {
+      worst = stream
+    }
+  }
+
+  "The biggest waste was {joules(river.amount(worst, account))} {fate(worst)}."
+}
+
+table fate(stream: Stream) -> Str {
+  :muscle                => "of muscle that she never used"
+  :speed                 => "of speed that never became height"
+  :bend or :left_in_pole => "still in the pole when she left it"
+  :height                => "of height"
+  :snap                  => "lost with the broken pole"
+  :friction              => "of friction in the pole"
+  :braking               => "absorbed by her body as she braced"
+  :plant                 => "lost in the jolt of the plant"
+}

@@ -1,0 +1,36 @@
+import ./helpers { champion, clings_on, falls_short, too_stiff, weak_fourth }
+import ./plan { Plan, first_plan }
+
+test "each way that a jump ends has its own headline" {
+  expect headline(Jump(first_plan, 400), false) == "She's over 4.00 m"
+  expect headline(Jump(champion, 505), true) == "5.05 m is a new record!"
+  expect headline(Jump(champion, 510), true) == "5.10 m beats Isinbayeva!"
+  expect headline(Jump(weak_fourth, 400), false) == "Section 4 snapped"
+  expect headline(Jump(clings_on, 400), false) == "The pole knocked the bar off"
+  expect headline(Jump(first_plan, 480), false) == "She hit the bar on the way up"
+  expect headline(Jump(drops_on_it, 400), false) == "She hit the bar on the way down"
+  expect headline(Jump(first_plan, 600), false) == "She went under the bar"
+  expect headline(Jump(falls_short, 400), false) == "She came down short"
+  expect headline(Jump(too_stiff, 400), false) == "The pole threw her backward"
+}
+
+const drops_on_it = Plan { ..falls_short, grip: 395 }
+
+test "the peak is placed against the bar" {
+  // The opening plan lifts her by 2,313 J, which is 3.93 m above her standing 1.05 m.
+  expect detail(Jump(first_plan, 400)).starts_with("Her center of mass peaked at 4.98 m, ")
+  expect detail(Jump(first_plan, 400)).ends_with("beyond the bar.")
+  expect detail(Jump(too_stiff, 400)).ends_with("short of the bar.")
+  expect depth(-120) == "1.20 m short of the bar" and depth(5) == "in line with the bar"
+}
+
+test "a snap is explained by that section's own limit" {
+  expect detail(Jump(weak_fourth, 400)).ends_with("past its limit of 37°.")
+}
+
+test "the biggest waste is named" {
+  expect biggest_waste(Jump(first_plan, 400))
+    == "The biggest waste was 353 J absorbed by her body as she braced."
+  let_go = Plan { ..champion, timing: champion.timing.moved(:release, 650) }
+  expect biggest_waste(Jump(let_go, 400)).ends_with("still in the pole when she left it.")
+}

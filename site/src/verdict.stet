@@ -1,0 +1,55 @@
+// The card over the stadium, which says what to do at first, and then how each jump went.
+import ./game
+import ./jump { Jump }
+import ./meet { Meet }
+import ./plan { first_plan }
+import ./playback
+import ./report
+import ./wording { meters }
+
+// It's out of the way while a jump is played or scrubbed.
+live landed = if playback.shown is some(jump) {
+  playback.time >= F64(jump.value.landing().time)
+} else {
+  false
+}
+
+pub view Verdict() {
+  <div class="verdict" role="status">
+    if playback.shown is some(jump) {
+      if @landed { <Account jump={jump.value}/> }
+    } else {
+      <article>
+        <h2>"Can you beat {meters(report.mark_to_beat)}?"</h2>
+        <p>
+          "Yelena Isinbayeva vaulted that in 2009. Build a pole, time the moves, and see how high the bend can throw your athlete."
+        </p>
+        if game.draft == first_plan and game.standing == Meet() {
+          <p>"This plan is good for the first few heights. Try it."</p>
+        }
+        <MeetEnding/>
+      </article>
+    }
+  </div>
+}
+
+view Account(jump: Jump) {
+  <article class={if jump.outcome == :cleared { "made" } else { "missed" }}>
+    <h2>{report.headline(jump, game.is_new_record)}</h2>
+    <p>"{report.detail(jump)} {report.biggest_waste(jump)}"</p>
+    <MeetEnding/>
+  </article>
+}
+
+view MeetEnding() {
+  if game.standing.is_over() {
+    <p class="ending">
+      "That's three misses, so the meet is over. "
+      if game.standing.best() is some(best) {
+        "Her best in it was {meters(best)}."
+      } else {
+        "She cleared no height."
+      }
+    </p>
+  }
+}
