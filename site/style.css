@@ -49,14 +49,20 @@ h1 em { color: var(--gold); }
 h2 { margin: 0; font-size: 0.95rem; }
 
 .panel { border-radius: 0.8rem; background: var(--panel); }
-.arena { grid-area: arena; position: relative; display: grid; grid-template-rows: 1fr auto; overflow: hidden; }
+.arena { grid-area: arena; position: relative; display: grid; grid-template: 1fr auto / minmax(0, 1fr); overflow: hidden; }
 .picture { position: relative; min-height: 17rem; }
 
 aside { grid-area: aside; display: flex; flex-direction: column; gap: 0.9rem; padding: 0.9rem 1rem 1rem; }
 aside > footer { display: grid; gap: 0.6rem; margin-top: auto; }
+
+@media (min-width: 60.01rem) {
+  aside > footer { position: sticky; bottom: 0; margin-bottom: -0.6rem; padding-bottom: 0.6rem; background: var(--panel); }
+}
+
 .go { min-height: 3rem; font-size: 1.1rem; font-weight: 700; }
 
 @media (max-width: 60rem) {
-  main { grid-template: "header" "arena" "energy" "aside" / minmax(0, 1fr); align-content: start; padding-inline: 0.6rem; }
+  main { grid-template: "header" "arena" "energy" "aside" / minmax(0, 1fr); align-content: start; padding: 0.6rem 0.6rem 4.5rem; }
   .picture { height: min(84vw, 26rem); }
+  .go { position: fixed; z-index: 1; inset: auto 0.6rem 0.6rem; box-shadow: 0 0.3rem 0.8rem 0.7rem var(--night); }
 }

@@ -30,11 +30,16 @@ view Page() {
   </main>
 }
 
-// It's one button throughout, so that it keeps the focus.
+// It's one button throughout, and never disabled outright, so that it keeps the focus. Its meaning
+// changes when it's pressed, so the second half of a double click mustn't count.
 view MainButton() {
-  <button class="go" class.primary={not playback.is_live} on.click={carry_on()}>
+  <button
+    class="go primary"
+    aria-disabled={playback.is_live and playback.is_playing}
+    on.click={if event.click_count <= 1 { carry_on() }}
+  >
     if playback.is_live {
-      "Skip to the landing"
+      if playback.is_playing { "Jumping…" } else { "Carry on with the jump" }
     } else if game.standing.is_over() {
       "Start a new meet"
     } else {
@@ -45,10 +50,13 @@ view MainButton() {
 
 fn carry_on() {
   if playback.is_live {
-    playback.skip()
+    if not playback.is_playing { playback.play_or_pause() }
   } else if game.standing.is_over() {
     game.start_again()
   } else {
     game.vault()
+
+    // On a phone, the controls are a long way below the stadium.
+    Window.scroll_into_view("stage")
   }
 }

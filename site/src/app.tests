@@ -42,6 +42,48 @@ test "three misses end the meet, and a new one keeps the record" {
   expect text_of(tab, ".scorecard li") == ""
 }
 
+test "a double click takes one attempt, and doesn't jump straight into a new meet" {
+  tab = open_with(too_stiff)
+  tab.double_click("Jump at 4.00 m")
+  tab.click("Skip to the landing")
+  expect score(tab) == "4.00 m, 2 of 3 left, None yet"
+  for _ in 0..2 { jump_and_land(tab) }
+  tab.double_click("Start a new meet")
+  expect tab.is_visible("Jump at 4.00 m") and score(tab) == "4.00 m, 3 of 3 left, None yet"
+}
+
+test "the main button carries on with a jump that's paused" {
+  tab = open_with(too_stiff)
+  tab.click("Jump at 4.00 m")
+  tab.click("Pause")
+  tab.click("Carry on with the jump")
+  expect tab.is_visible("Jumping…")
+  tab.click("Skip to the landing")
+  expect score(tab) == "4.00 m, 2 of 3 left, None yet"
+}
+
+test "a jump is still scored when the browser can't save it" {
+  tab = open_with(too_stiff)
+  tab.set_storage_full(true)
+  for _ in 0..3 { jump_and_land(tab) }
+  expect score(tab) == "4.00 m, 0 of 3 left, None yet"
+}
+
+test "the page fits a phone, and a jump brings the stadium into view" {
+  tab = open_with(first_plan)
+  tab.resize(360, 740)
+  expect not tab.overflows_horizontally(css("html"))
+  for part in ["#stage", ".segmented", ".verdict", ".go"] {
+    area = tab.bounding_box(css(part))
+    expect area.x + area.width <= 360.0 and area.y + area.height <= 740.0
+  }
+
+  tab.type("Let go", "1000")
+  tab.click("Jump at 4.00 m")
+  wait(500ms)
+  expect tab.bounding_box(css("#stage")).y >= -1.0
+}
+
 test "the bar can be moved until she misses it" {
   tab = open_with(too_stiff)
   tab.click("Raise the bar")

@@ -49,7 +49,7 @@ pub view Stage() {
 }
 
 pub view Transport() {
-  live end = playback.shown.map(jump => end_time(jump.value)) else 0.0
+  live end = playback.shown.map(jump => end_time(jump.value)) else run_up_ms
   live is_idle = playback.shown is none
 
   <div class="transport">
@@ -60,6 +60,14 @@ pub view Transport() {
       on.click={playback.play_or_pause()}
     >
       <Icon name={if playback.is_playing { icons.pause } else { icons.play }}/>
+    </button>
+    <button
+      class="icon ghost"
+      aria-label="Skip to the landing"
+      disabled={@is_idle or playback.time >= @end}
+      on.click={playback.skip()}
+    >
+      <Icon name={icons.skip_forward}/>
     </button>
     <input
       type="range"
