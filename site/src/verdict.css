@@ -13,6 +13,8 @@ h2 { color: var(--gold); font-size: 1.25rem; font-style: italic; font-weight: 80
 .made h2 { color: var(--good); }
 .missed h2 { color: var(--alarm); }
 p { margin: 0; font-size: 0.88rem; line-height: 1.4; }
+.advice { color: var(--gold); }
+button { justify-self: start; }
 .ending { font-weight: 700; }
 
 @keyframes arrive { from { opacity: 0; translate: 0 -0.4rem; } }

@@ -1,4 +1,5 @@
 // The card over the stadium, which says what to do at first, and then how each jump went.
+import ./coach
 import ./game
 import ./jump { Jump }
 import ./meet { Meet }
@@ -38,7 +39,30 @@ view Account(jump: Jump) {
     <h2>{report.headline(jump, game.is_new_record)}</h2>
     <p>"{report.detail(jump)} {report.biggest_waste(jump)}"</p>
     <MeetEnding/>
+    if jump.outcome != :cleared { <Coach miss={jump} key={playback.showings}/> }
   </article>
+}
+
+view Coach(miss: Jump) {
+  var advice: Text? = none
+
+  action think() {
+    skip if running
+
+    var search = coach.Search(miss)
+    for change in coach.changes(miss.plan) {
+      await sleep(1ms)
+      search.consider(change)
+    }
+
+    @advice = search.advice()
+  }
+
+  if @advice is some(words) {
+    <p class="advice"><b>"Coach: "</b>{words}</p>
+  } else {
+    <button class="small" aria-busy={think.running} on.click={think()}>"Ask the coach"</button>
+  }
 }
 
 view MeetEnding() {

@@ -1,4 +1,4 @@
-import test_tabs { css }
+import test_tabs { css, wait }
 import ./helpers { jump_and_land, open_with, text_of, too_stiff }
 import ./plan { first_plan }
 
@@ -33,4 +33,27 @@ test "a meet that's over still says so after a reload" {
   for _ in 0..3 { jump_and_land(tab) }
   tab.reload()
   expect text_of(tab, ".ending").ends_with("She cleared no height.")
+}
+
+test "the coach speaks only after a miss, and doing what she says clears the bar" {
+  tab = open_with(first_plan)
+  for _ in 0..3 { jump_and_land(tab) }
+  expect not tab.is_visible("Ask the coach")
+  jump_and_land(tab)
+  tab.click("Ask the coach")
+  wait(200ms)
+  expect text_of(tab, ".advice") == "Coach: Swing sooner, at 0.13 s. That would have cleared it."
+  expect tab.name_of(css("#attempts")) == "2 of 3 left"
+  tab.type("Swing", "130")
+  jump_and_land(tab)
+  expect text_of(tab, ".verdict h2") == "4.60 m is a new record!" and tab.count(css(".advice")) == 0
+}
+
+test "advice that's still being thought out doesn't land on the next jump" {
+  tab = open_with(too_stiff)
+  jump_and_land(tab)
+  tab.click("Ask the coach")
+  jump_and_land(tab)
+  wait(200ms)
+  expect tab.is_visible("Ask the coach") and tab.count(css(".advice")) == 0
 }
