@@ -44,7 +44,9 @@ main {
 }
 
 main > header { grid-area: header; display: flex; flex-wrap: wrap; align-items: center; gap: 0.4rem 1.5rem; }
-h1 { margin: 0 auto 0 0; font-size: 1.6rem; font-style: italic; font-weight: 800; letter-spacing: -0.02em; }
+main > header > button { margin: 0 auto 0 -1rem; }
+dialog { width: min(40rem, 100% - 1.2rem); max-width: none; }
+h1 { margin: 0; font-size: 1.6rem; font-style: italic; font-weight: 800; letter-spacing: -0.02em; }
 h1 em { color: var(--gold); }
 h2 { margin: 0; font-size: 0.95rem; }
 

@@ -1,5 +1,8 @@
+import icons { Icon }
+import widgets/shortcuts
 import ./energy { EnergyChart }
 import ./game
+import ./help { Help, Shortcut }
 import ./playback
 import ./scoreboard { Scoreboard, Scorecard }
 import ./stage { Stage, Transport }
@@ -7,10 +10,17 @@ import ./verdict { Verdict }
 import ./wording { meters }
 import ./workshop { JumpPlanner, PoleBuilder }
 
+var shows_help = false
+
 view Page() {
-  <main class="dark">
+  var listener = shortcuts.Listener()
+
+  <main class="dark" on.keydown={if not event.repeat and @listener.press(event, help.commands) is some(key) { obey(key) }}>
     <header>
       <h1>"A Pole for the " <em>"Record"</em></h1>
+      <button class="icon ghost" aria-label="How it works" on.click={@shows_help = true}>
+        <Icon name={icons.circle_question_mark}/>
+      </button>
       <Scoreboard/>
     </header>
     <section class="arena panel" aria-label="The jump">
@@ -27,15 +37,17 @@ view Page() {
         <MainButton/>
       </footer>
     </aside>
+    if @shows_help { <Help on.close={@shows_help = false}/> }
   </main>
 }
 
 // It's one button throughout, and never disabled outright, so that it keeps the focus. Its meaning
-// changes when it's pressed, so the second half of a double click mustn't count.
+// changes when it's pressed, so neither a double click nor a held key may count twice.
 view MainButton() {
   <button
     class="go primary"
     aria-disabled={playback.is_live and playback.is_playing}
+    on.keydown.enter={if event.repeat { event.prevent_default() }}
     on.click={if event.click_count <= 1 { carry_on() }}
   >
     if playback.is_live {
@@ -46,6 +58,15 @@ view MainButton() {
       "Jump at {meters(game.standing.bar)}"
     }
   </button>
+}
+
+fn obey(key: Shortcut) {
+  match key {
+    :jump => carry_on()
+    :play => playback.play_or_pause()
+    :skip => playback.skip()
+    :help => @shows_help = true
+  }
 }
 
 fn carry_on() {

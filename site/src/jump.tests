@@ -38,6 +38,13 @@ test "her center passing over the bar isn't enough, if a limb clips it" {
   expect jump.outcome == :knocked(:body)
 }
 
+test "a higher grip bends the pole further and pulls her peak back, as the help says" {
+  (low, high) =
+    (Jump(Plan { ..first_plan, grip: 400 }, 400), Jump(Plan { ..first_plan, grip: 420 }, 400))
+  expect high.deepest_bends(9000.0).sum() > low.deepest_bends(9000.0).sum()
+  expect high.highest().body.center.x < low.highest().body.center.x
+}
+
 test "only a clearance raises the record, and there's no fourth jump" {
   var meet = Meet()
   for miss in [too_stiff, weak_fourth] { _ = attempt(edit meet, miss) }

@@ -1,0 +1,41 @@
+import test_tabs { css, role }
+import ./helpers { open_with, text_of, too_stiff }
+
+with test_tabs
+
+test "the help opens and closes, and keys don't jump while it's open" {
+  tab = open_with(too_stiff)
+  tab.click("How it works")
+  tab.press("j")
+  expect tab.is_visible(role(:dialog)) and tab.is_visible("Jump at 4.00 m")
+  tab.click("Back to the runway")
+  expect not tab.is_visible(role(:dialog))
+}
+
+test "the keys do what the help says, even from a slider" {
+  tab = open_with(too_stiff)
+  tab.press_in("Grip", "j")
+  expect tab.is_visible("Jumping…")
+  tab.press("p")
+  expect tab.is_visible("Carry on with the jump")
+  tab.press("s")
+  expect text_of(tab, ".scorecard li") == "4.00 m X"
+  tab.press("?")
+  expect tab.is_visible(role(:dialog))
+}
+
+test "holding a key down takes just one attempt" {
+  tab = open_with(too_stiff)
+  key = each("j", "enter")
+  tab.focus("Jump at 4.00 m")
+  tab.key_down(key)
+  tab.press("s")
+  tab.key_repeat(key)
+  tab.key_up(key)
+  expect tab.is_visible("Jump at 4.00 m") and tab.name_of(css("#attempts")) == "2 of 3 left"
+}
+
+test "nothing that's clicked or typed at random breaks the page" {
+  set_time_limit(120s)
+  open_with(too_stiff).run_random_steps(60)
+}
