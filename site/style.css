@@ -34,7 +34,7 @@ main {
   display: grid;
   grid-template:
     "header header" auto
-    "arena aside" minmax(22rem, 1fr)
+    "arena aside" minmax(min-content, 1fr)
     "energy aside" auto / minmax(0, 1fr) 22rem;
   gap: 0.7rem;
   max-width: 110rem;
@@ -52,10 +52,10 @@ h2 { margin: 0; font-size: 0.95rem; }
 
 .panel { border-radius: 0.8rem; background: var(--panel); }
 .arena { grid-area: arena; position: relative; display: grid; grid-template: 1fr auto / minmax(0, 1fr); overflow: hidden; }
-.picture { position: relative; min-height: 17rem; }
+.picture { position: relative; min-height: 20rem; }
 
-aside { grid-area: aside; display: flex; flex-direction: column; gap: 0.9rem; padding: 0.9rem 1rem 1rem; }
-aside > footer { display: grid; gap: 0.6rem; margin-top: auto; }
+aside { grid-area: aside; display: flex; flex-direction: column; gap: clamp(0.5rem, 1.6vh, 1.4rem); padding: 0.9rem 1rem 1rem; }
+aside > footer { display: grid; margin-top: auto; }
 
 @media (min-width: 60.01rem) {
   aside > footer { position: sticky; bottom: 0; margin-bottom: -0.6rem; padding-bottom: 0.6rem; background: var(--panel); }

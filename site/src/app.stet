@@ -15,7 +15,12 @@ var shows_help = false
 view Page() {
   var listener = shortcuts.Listener()
 
-  <main class="dark" on.keydown={if not event.repeat and @listener.press(event, help.commands) is some(key) { obey(key) }}>
+  <main
+    class="dark"
+    on.keydown={
+      if not event.repeat and @listener.press(event, help.commands) is some(key) { obey(key) }
+    }
+  >
     <header>
       <h1>"A Pole for the " <em>"Record"</em></h1>
       <button class="icon ghost" aria-label="How it works" on.click={@shows_help = true}>
@@ -32,10 +37,8 @@ view Page() {
     <aside class="panel">
       <PoleBuilder/>
       <JumpPlanner/>
-      <footer>
-        <Scorecard/>
-        <MainButton/>
-      </footer>
+      <Scorecard/>
+      <footer><MainButton/></footer>
     </aside>
     if @shows_help { <Help on.close={@shows_help = false}/> }
   </main>

@@ -23,7 +23,7 @@ canvas { position: absolute; inset: 0; width: 100%; height: 100%; touch-action: 
 }
 
 .figures { grid-area: figures; align-self: center; font-size: 0.82rem; }
-h3 { margin: 0.2rem 0 0.1rem; color: var(--faint); font-size: 0.68rem; letter-spacing: 0.08em; text-transform: uppercase; }
+h3 { margin: 0.2rem 0 0.1rem; color: var(--faint); font-size: 0.75rem; }
 dl { margin: 0 0 0.3rem; }
 dl div { display: flex; justify-content: space-between; line-height: 1.55; }
 dt { display: flex; align-items: center; gap: 0.45rem; color: inherit; font-size: inherit; font-weight: 400; }

@@ -38,8 +38,8 @@ pub fn detail(jump: Jump) -> Text {
 }
 
 fn depth(past_bar: Int) -> Text {
-  if past_bar.abs() <= 5 { return "in line with the bar" }
-  "{meters(past_bar.abs())} {if past_bar > 0 { "beyond" } else { "short of" }} the bar"
+  if past_bar.abs() <= 5 { return "right between the uprights" }
+  "{meters(past_bar.abs())} {if past_bar > 0 { "beyond" } else { "before" }} the uprights"
 }
 
 // Whatever isn't height when the climb ends has done nothing to get her over the bar.

@@ -19,9 +19,9 @@ const drops_on_it = Plan { ..falls_short, grip: 395 }
 test "the peak is placed against the bar" {
   // The opening plan lifts her by 2,313 J, which is 3.93 m above her standing 1.05 m.
   expect detail(Jump(first_plan, 400)).starts_with("Her center of mass peaked at 4.98 m, ")
-  expect detail(Jump(first_plan, 400)).ends_with("beyond the bar.")
-  expect detail(Jump(too_stiff, 400)).ends_with("short of the bar.")
-  expect depth(-120) == "1.20 m short of the bar" and depth(5) == "in line with the bar"
+  expect detail(Jump(first_plan, 400)).ends_with("beyond the uprights.")
+  expect detail(Jump(too_stiff, 400)).ends_with("before the uprights.")
+  expect depth(-120) == "1.20 m before the uprights" and depth(5) == "right between the uprights"
 }
 
 test "a snap is explained by that section's own limit" {

@@ -51,4 +51,8 @@ label { display: flex; align-items: center; gap: 0.4rem; min-height: 1.9rem; }
 label span { width: 5.9rem; }
 label input { flex: 1; min-width: 0; }
 label b { width: 3.3rem; color: var(--ink); text-align: end; }
+@media (max-height: 45rem) and (min-width: 60.01rem) {
+  .hint { display: none; }
+}
+
 .link { justify-self: start; font-size: 0.8rem; }
