@@ -37,6 +37,11 @@ pub fn Body.chord(self) -> Vector { @center + @arm.rotated(@tilt) - box }
 
 pub fn Body.squeeze(self, flex: Flex) -> F64 { flex.grip - @chord().length() }
 
+// How long a thing that's rising at this speed takes to come down by `drop`.
+pub fn fall_seconds(rise: F64, drop: F64) -> F64 {
+  (rise + (rise * rise + 2.0 * gravity * max(drop, 0.0)).sqrt()) / gravity
+}
+
 pub fn millijoules(joules: F64) -> Size {
   (joules * 1000.0).round().to_int_clamped(0, 1_000_000_000_000)
 }

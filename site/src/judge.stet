@@ -55,7 +55,9 @@ pub spec fn is_clean(frames: [Frame], flex: Flex, bar: Vector) -> Bool {
 pub fn outcome(frames: [Frame], flex: Flex, bar: Vector) -> Outcome {
   require not frames.is_empty()
   claim (result == :cleared) == is_clean(frames, flex, bar)
-  claim if result is :snapped(section) { frames[frames.size - 1].hold == :snapped(section) }
+  claim every section: Section {
+    (result == :snapped(section)) == (frames[frames.size - 1].hold == :snapped(section))
+  }
 
   last = frames[frames.size - 1]
   if last.hold is :snapped(section) { return :snapped(section) }

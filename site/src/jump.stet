@@ -18,12 +18,16 @@ pub type Jump {
   pub readonly touch: Touch?,
   pub readonly outcome: Outcome,
 }
-  claim not @frames.is_empty()
+  claim not @frames.is_empty() and @flex.pole == @plan.pole
   claim (@outcome == :cleared) == judge.is_clean(@frames, @flex, bar_position(@bar))
   // At no moment has she more energy than she took off with, and all that her muscles could add.
   claim every frame in @frames {
     frame.body.speed_energy() + frame.body.height_energy() + frame.ledger.stores.bend
       <= takeoff(@flex).speed_energy() + muscle_limit
+  }
+  // A pole that's been bent past any section's limit never gets her a clearance.
+  claim every frame in @frames {
+    frame.pole == @plan.pole and (frame.hold is not :snapped(_) or @outcome is :snapped(_))
   }
   // The section that's said to have snapped was bent past the limit of the one that was chosen.
   claim if @outcome is :snapped(section) {
@@ -45,9 +49,18 @@ fn simulate_flight(flex: Flex, plan: Plan) -> List<Frame> {
     frame.pole == flex.pole and frame.ledger.run == takeoff(flex).speed_energy()
   }
 
+  claim every frame in result {
+    frame.hold is not :snapped(_) or result[result.size - 1].hold == frame.hold
+  }
+
   var frame = Frame(flex)
   var frames: List<Frame> = [frame]
   while not frame.has_landed() and frame.time < longest_ms {
+    invariant not frames.is_empty() and frames[frames.size - 1].hold == frame.hold
+    invariant every earlier in frames {
+      earlier.hold is not :snapped(_) or frame.hold == earlier.hold
+    }
+
     frame.advance(flex, plan.timing)
     frames.push(frame)
   }

@@ -1,5 +1,6 @@
 import ./helpers { champion, clings_on, falls_short, too_stiff, weak_fourth }
-import ./plan { first_plan }
+import ./pit { bar_x }
+import ./plan { Timing, first_plan }
 
 test "the plan that the page opens with clears three heights, and no more" {
   expect [400, 420, 440].all(bar => Jump(first_plan, bar).outcome == :cleared)
@@ -67,4 +68,35 @@ test "whatever the plan, she lands, and never outdoes her run and her muscles" (
     expect 30.0 * speed * speed + 588.6 * (frame.body.center.y - 1.05) <= supply + 1.0
     expect frame.body.center.y >= 1.05
   }
+}
+
+type Nudge = Int where -8 <= it <= 8
+
+// Most plans come nowhere near the bar, so these are all close to a good one. The judge's own
+// geometry isn't used.
+test "in a clearance, every part of her goes over the bar" (
+  grip: Nudge,
+  turn: Nudge,
+  release: Nudge,
+) {
+  timing = Timing { swing: 110, turn: 560 + 10 * turn, release: 1290 + 20 * release }
+  bar = each(500, 515, 525)
+  jump = Jump(Plan { ..champion, grip: 428 + grip, timing }, bar)
+  if jump.outcome != :cleared { return }
+
+  for frame in jump.frames {
+    figure = frame.body.figure()
+    parts = [figure.head, figure.hips(), figure.shoulder()]
+      + [figure.arms[0], figure.arms[1], figure.legs[0], figure.legs[1]].flat_map(limb => [
+        limb.joint,
+        limb.end,
+      ])
+    for part in parts {
+      expect (part.x - bar_x).hypot(part.y - F64(bar) / 100.0) > 0.06
+    }
+  }
+
+  over = jump.frames.first_where(frame => frame.body.figure().hips().x > bar_x)
+    else panic("she never crossed")
+  expect over.body.figure().hips().y > F64(bar) / 100.0
 }

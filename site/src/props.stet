@@ -1,6 +1,6 @@
 // Where the pole and the bar are shown. Once she has left them, their fall is only for the eye.
 import math { pi }
-import ./body { gravity }
+import ./body { fall_seconds, gravity }
 import ./flex { Flex, links_per_section }
 import ./judge { bar_position }
 import ./jump { Jump }
@@ -60,10 +60,6 @@ fn dropped_pole(flex: Flex, chord: Vector, seconds: F64) -> List<Strand> {
     heading(toppled(chord.angle(), seconds)) * (flex.grip - squeeze),
     flex.bends(squeeze),
   )
-}
-
-fn fall_seconds(rise: F64, drop: F64) -> F64 {
-  (rise + (rise * rise + 2.0 * gravity * max(drop, 0.0)).sqrt()) / gravity
 }
 
 // The stump topples, and the top cartwheels away and lands flat.

@@ -1,5 +1,5 @@
 // What she tries to do with her body, on the pole and then in the air.
-import ./body { Body, gravity, standing_height }
+import ./body { Body, fall_seconds, standing_height }
 import ./pit { bar_x, mat_front }
 import ./plan { Timing }
 import ./pose { Pose, pose }
@@ -78,9 +78,7 @@ const peeling = pose((-0.1, 1.08), (0.05, 1.05), (30.0, -10.0), (20.0, -25.0)).f
 const sprawled = pose((0.45, 0.9), (0.55, 0.5), (55.0, 15.0), (30.0, -10.0))
 
 fn is_over_mat_at_landing(body: Body) -> Bool {
-  rise = body.velocity.y
-  drop = max(body.center.y - standing_height, 0.0)
-  seconds = (rise + (rise * rise + 2.0 * gravity * drop).sqrt()) / gravity
+  seconds = fall_seconds(body.velocity.y, body.center.y - standing_height)
   body.center.x + body.velocity.x * seconds > mat_front
 }
 
