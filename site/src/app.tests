@@ -42,6 +42,16 @@ test "three misses end the meet, and a new one keeps the record" {
   expect text_of(tab, ".scorecard li") == ""
 }
 
+test "the scorecard shows the misses that came before a clearance" {
+  tab = open_with(first_plan)
+  tab.type("Stiffness of section 3", "1")
+  for _ in 0..2 { jump_and_land(tab) }
+  tab.type("Stiffness of section 3", "6")
+  jump_and_land(tab)
+  expect text_of(tab, ".scorecard li") == "4.00 m XXO"
+  expect score(tab) == "4.20 m, 3 of 3 left, 4.00 m"
+}
+
 test "a double click takes one attempt, and doesn't jump straight into a new meet" {
   tab = open_with(too_stiff)
   tab.double_click("Jump at 4.00 m")

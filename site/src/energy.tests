@@ -97,3 +97,14 @@ test "dragging along the chart scrubs the jump, and hovering doesn't" {
   tab.point_at(css("#river"), width * 0.9, 50.0)
   expect text_of(tab, "#clock") == "0.92 s" and tab.is_visible("At 0.92 s")
 }
+
+test "a move's line on the chart follows its slider" {
+  tab = open_with(first_plan)
+  tab.type("Let go", "1300")
+  wait(200ms)
+  area = tab.bounding_box(css("#river"))
+  for (time, is_marked) in [(1300.0, true), (950.0, false)] {
+    pixel = tab.color_at(css("#river"), area.width * (time + 160.0) / 2160.0, area.height - 30.0)
+    expect (pixel.r > 180 and pixel.a > 180) == is_marked
+  }
+}

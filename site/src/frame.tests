@@ -69,3 +69,11 @@ test "the ledger never has to hold her still, or take more than rounding off her
 
   expect trimmed < 5000
 }
+
+test "the bends that are checked against the limits are those of the pole's shape" {
+  frame = frame_at(smooth, 500)
+  joints = Flex(smooth.pole, 4.0).joints(frame.body.chord())
+  (at_tip, at_top) = (joints[1] - joints[0], joints[25] - joints[24])
+  turned = at_tip.cross(at_top).atan2(at_tip.dot(at_top)).to_degrees()
+  expect turned > 80.0 and (F64(frame.bends.sum()) / 10.0).is_near(turned, 1.0)
+}

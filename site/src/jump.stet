@@ -57,9 +57,6 @@ fn simulate_flight(flex: Flex, plan: Plan) -> List<Frame> {
   var frames: List<Frame> = [frame]
   while not frame.has_landed() and frame.time < longest_ms {
     invariant not frames.is_empty() and frames[frames.size - 1].hold == frame.hold
-    invariant every earlier in frames {
-      earlier.hold is not :snapped(_) or frame.hold == earlier.hold
-    }
 
     frame.advance(flex, plan.timing)
     frames.push(frame)

@@ -39,3 +39,11 @@ test "a pole comes apart in the section that snapped" {
   jump = Jump(weak_fourth, 400)
   expect tableau(jump, 1000.0).pole.map(strand => Int(strand.section)) == [0, 1, 2, 3, 3, 4, 5]
 }
+
+test "each section is drawn with its own strain" {
+  jump = Jump(champion, 400)
+  bends = jump.at(600.0).bends
+  for i, limit in [340.0, 340.0, 310.0, 320.0, 350.0, 350.0] {
+    expect tableau(jump, 600.0).pole[i].strain == F64(bends[i]) / limit
+  }
+}

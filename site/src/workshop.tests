@@ -64,3 +64,11 @@ test "a saved plan that breaks the rules is replaced by the first one" {
   tab.reload()
   expect tab.value("Grip") == "410"
 }
+
+test "the bends that are shown are the deepest so far, and don't give the jump away" {
+  tab = open_with(weak_fourth)
+  tab.click("Jump at 4.00 m")
+  expect text_of(tab, ".bent") == "0.0° | 0.0° | 0.0° | 0.0° | 0.0° | 0.0°"
+  tab.type("Moment of the jump", "40")
+  expect tab.count(css(".bent", text: "0.0°")) == 0 and tab.count(css(".snapped")) == 0
+}
