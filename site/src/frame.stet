@@ -111,13 +111,21 @@ fn Frame.drift(edit self, proposed: Body, flex: Flex, loss: Loss) {
 }
 
 // She tries her next move at full effort, and then makes as much of it as she has the power for.
+// Its cost isn't quite in proportion to her effort, so finding how much can take a few tries.
 fn Frame.work(edit self, flex: Flex, timing: Timing) {
-  (eager, _) = @moved(flex, timing, step_seconds)
-  cost = @measure(eager, flex).total() - @ledger.stores.total()
   allowance = min(step_work, @ledger.muscle_left())
-  effort = if cost > allowance { F64(allowance) / F64(cost) } else { 1.0 }
-  (body, progress) = @moved(flex, timing, step_seconds * effort)
-  if @ledger.exert(@measure(body, flex)) { (@body, @progress) = (body, progress) }
+  var effort = 1.0
+  for _ in 0..4 {
+    (body, progress) = @moved(flex, timing, step_seconds * effort)
+    stores = @measure(body, flex)
+    cost = stores.total() - @ledger.stores.total()
+    if cost <= allowance and @ledger.exert(stores) {
+      (@body, @progress) = (body, progress)
+      return
+    }
+
+    effort *= F64(allowance) / F64(cost + 1)
+  }
 }
 
 fn Frame.moved(self, flex: Flex, timing: Timing, seconds: F64) -> (Body, Progress) {

@@ -52,7 +52,7 @@ test "a stiffer pole jars more out of her at the plant" {
 
 // The ledger would hide equations that made energy, by slowing or stopping her. This looks for
 // that.
-test "the ledger never has to hold her still, or take more than rounding off her" (chosen: Plan) {
+fn expect_sound_steps(chosen: Plan) {
   bending = Flex(chosen.pole, chosen.grip_meters())
   var frame = Frame(bending), trimmed = 0
   while not frame.has_landed() {
@@ -64,10 +64,22 @@ test "the ledger never has to hold her still, or take more than rounding off her
 
     frame.advance(bending, chosen.timing)
     expect frame.body.center != before.body.center and frame.time < 4000
-    expect frame.ledger.muscle - before.ledger.muscle <= step_work * 11 / 10
+    expect frame.ledger.muscle - before.ledger.muscle <= step_work
   }
 
   expect trimmed < 5000
+}
+
+test "the ledger only trims rounding, and she keeps within her power" (chosen: Plan) {
+  expect_sound_steps(chosen)
+}
+
+test "she keeps within her power when part of a move costs more than its share" {
+  expect_sound_steps(Plan {
+    pole: Pole { sections: [12, 9, 7, 6, 11, 5] },
+    grip: 380,
+    timing: Timing { swing: 3, turn: 1199, release: 1421 },
+  })
 }
 
 test "the bends that are checked against the limits are those of the pole's shape" {
