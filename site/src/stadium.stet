@@ -3,6 +3,7 @@ import browser
 import ./camera { Camera, depth }
 import ./paint { Pen, disc, glow, line, point, scatter, shape }
 import ./pit { box, mat_front, mat_top }
+import ./vector { Vector }
 
 const stand_top = 2.45
 const shirts = ["#6d5a9c", "#9a5f86", "#4d6aa3", "#b08a7c", "#3f3a70"]
@@ -89,31 +90,16 @@ fn runway(pen: Pen, lens: Camera) {
 }
 
 fn mat(pen: Pen, lens: Camera) {
-  (near, far) = (depth * -1.5, depth * 1.5)
-  (front, back) = (mat_front + 0.4, 4.6)
-  (front_top, back_top) = (point(front, mat_top), point(back, mat_top))
-  top = [front_top + near, front_top + far, back_top + far, back_top + near]
-  shape(
-    pen,
-    lens.all([back_top + near, back_top + far, point(back, 0.0) + far, point(back, 0.0) + near]),
-    "#1b3690",
-  )
-  shape(pen, lens.all(top), "#3f74ee")
-  shape(
-    pen,
-    lens.all([
-      front_top + near,
-      back_top + near,
-      point(back, 0.0) + near,
-      point(front, 0.0) + near,
-    ]),
-    "#2549b8",
-  )
-  target = [
-    point(1.3, mat_top) - depth,
-    point(1.3, mat_top) + depth,
-    point(3.6, mat_top) + depth,
-    point(3.6, mat_top) - depth,
-  ]
-  shape(pen, lens.all(target), "#5c8cf7")
+  (front, back) = (point(mat_front + 0.4, mat_top), point(4.6, mat_top))
+  (across, down) = (depth * 3.0, point(0.0, -mat_top))
+  corner = front - across * 0.5
+  face(pen, lens, corner, back - front, across, "#3f74ee")
+  face(pen, lens, corner, back - front, down, "#2549b8")
+  face(pen, lens, back - across * 0.5, across, down, "#1b3690")
+  face(pen, lens, point(1.3, mat_top) - depth, point(2.3, 0.0), depth * 2.0, "#5c8cf7")
+}
+
+// A parallelogram, from one corner and the two sides that meet there.
+fn face(pen: Pen, lens: Camera, corner: Vector, side: Vector, other: Vector, color: Str) {
+  shape(pen, lens.all([corner, corner + side, corner + side + other, corner + other]), color)
 }
