@@ -21,12 +21,12 @@ plan, the meet and your record are kept in the browser.
 ## The rules, and what's proved
 
 **She never gains more energy than her run and her muscles supply.** It's proved that in every frame
-of every jump, her speed, her height and the pole's bend add up to no more than her energy at
-takeoff and 900 J of muscle work, counted in whole millijoules. That holds because the equations of
-motion only propose each step, and a ledger checks it and refuses one that would make energy. It's
-proved that the ledger balances, and that the chart's nine amounts add up to that supply. The
-formulas for energy, and that the equations are good enough for the ledger to trim only rounding,
-are only tested.
+of every jump, the energy of her speed and her height, with the amount that's booked to the pole's
+bend, is no more than her energy at takeoff and 900 J of muscle work, in whole millijoules. That
+holds because the equations of motion only propose each step, and a ledger checks it and refuses one
+that would make energy. It's proved that the ledger balances, and that the chart's nine amounts add
+up to that supply. The formulas for energy, her limit on power, and that the equations are good
+enough for the ledger to trim only rounding, are only tested.
 
 **A section breaks only when it's bent past its own limit.** It's proved that a section that snaps
 is past the limit of the stiffness that was chosen for it, and that in a whole pole no section is
