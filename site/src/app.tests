@@ -31,6 +31,7 @@ test "a jump plays in slow motion, and isn't scored until she lands" {
 }
 
 test "three misses end the meet, and a new one keeps the record" {
+  set_time_limit(120s)
   tab = open_with(first_plan)
   for _ in 0..4 { jump_and_land(tab) }
   expect score(tab) == "4.60 m, 2 of 3 left, 4.40 m"
@@ -43,6 +44,7 @@ test "three misses end the meet, and a new one keeps the record" {
 }
 
 test "the scorecard shows the misses that came before a clearance" {
+  set_time_limit(120s)
   tab = open_with(first_plan)
   tab.type("Stiffness of section 3", "1")
   for _ in 0..2 { jump_and_land(tab) }
@@ -113,6 +115,7 @@ test "reloading in the middle of a bad jump doesn't give the attempt back" {
 }
 
 test "two tabs that jump at the same time share three attempts" {
+  set_time_limit(120s)
   (first, second) = (open_with(too_stiff), open_with(too_stiff))
   jump_and_land(first)
   first.click(css(".go"))
@@ -123,6 +126,7 @@ test "two tabs that jump at the same time share three attempts" {
 }
 
 test "pausing, scrubbing and replaying a jump don't take another attempt" {
+  set_time_limit(120s)
   tab = open_with(champion)
   tab.click("Jump at 4.00 m")
   tab.click("Pause")

@@ -62,7 +62,7 @@ fn full_height(size: Vector, time: F64) -> List<Vector> {
 }
 
 fn axis(pen: Pen, size: Vector) {
-  for time in [0.0, 500.0, 1000.0, 1500.0] {
+  for time in [0.0, 500.0, 1000.0, 1500.0, 2000.0] {
     line(pen, full_height(size, time), "rgb(255 255 255 / 0.08)", 1.0)
     text = if time == 0.0 { "Takeoff" } else { "{(time / 1000.0).to_fixed(1)} s" }
     label(pen, text, place(size, time, 1.0) + point(0.0, 11.0), faint_ink, size: 11.0)

@@ -16,7 +16,7 @@ canvas { position: absolute; inset: 0; width: 100%; height: 100%; touch-action: 
 .river p {
   position: absolute;
   inset: 42% 0 auto auto;
-  width: 44%;
+  width: 46%;
   font-size: 0.95rem;
   text-align: center;
   pointer-events: none;

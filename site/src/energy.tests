@@ -22,7 +22,7 @@ fn figure(tab: BrowserTab, name: Str) -> Int { figures(tab).get(name) else panic
 fn painted_stream(tab: BrowserTab, time: F64, share: F64) -> Stream? {
   area = tab.bounding_box(css("#river"))
   for nudge in [0.0, 3.0, -3.0] {
-    x = area.width * (time + 160.0) / 2160.0
+    x = area.width * (time + 160.0) / 2360.0
     pixel = tab.color_at(css("#river"), x, 24.0 + (area.height - 44.0) * share + nudge)
     color = "#{pixel.r.hex(2)}{pixel.g.hex(2)}{pixel.b.hex(2)}"
     if Stream.all.first_where(stream => stream.color == color) is some(stream) { return stream }
@@ -95,7 +95,7 @@ test "dragging along the chart scrubs the jump, and hovering doesn't" {
   tab.point_at(css("#river"), width * 0.5, 50.0)
   tab.pointer_up()
   tab.point_at(css("#river"), width * 0.9, 50.0)
-  expect text_of(tab, "#clock") == "0.92 s" and tab.is_visible("At 0.92 s")
+  expect text_of(tab, "#clock") == "1.02 s" and tab.is_visible("At 1.02 s")
 }
 
 test "a move's line on the chart follows its slider" {
@@ -104,7 +104,7 @@ test "a move's line on the chart follows its slider" {
   wait(200ms)
   area = tab.bounding_box(css("#river"))
   for (time, is_marked) in [(1300.0, true), (950.0, false)] {
-    pixel = tab.color_at(css("#river"), area.width * (time + 160.0) / 2160.0, area.height - 30.0)
+    pixel = tab.color_at(css("#river"), area.width * (time + 160.0) / 2360.0, area.height - 30.0)
     expect (pixel.r > 180 and pixel.a > 180) == is_marked
   }
 }

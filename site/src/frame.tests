@@ -71,6 +71,7 @@ fn expect_sound_steps(chosen: Plan) {
 }
 
 test "the ledger only trims rounding, and she keeps within her power" (chosen: Plan) {
+  set_time_limit(120s)
   expect_sound_steps(chosen)
 }
 

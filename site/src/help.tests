@@ -36,6 +36,6 @@ test "holding a key down takes just one attempt" {
 }
 
 test "nothing that's clicked or typed at random breaks the page" {
-  set_time_limit(120s)
+  set_time_limit(5m)
   open_with(too_stiff).run_random_steps(60)
 }

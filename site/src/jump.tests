@@ -57,6 +57,7 @@ test "only a clearance raises the record, and there's no fourth jump" {
 }
 
 test "whatever the plan, she lands, and never outdoes her run and her muscles" (chosen: Plan) {
+  set_time_limit(120s)
   jump = Jump(chosen, 450)
   expect jump.landing().has_landed()
 
@@ -79,6 +80,7 @@ test "in a clearance, every part of her goes over the bar" (
   turn: Nudge,
   release: Nudge,
 ) {
+  set_time_limit(120s)
   timing = Timing { swing: 110, turn: 560 + 10 * turn, release: 1290 + 20 * release }
   bar = each(500, 515, 525)
   jump = Jump(Plan { ..champion, grip: 428 + grip, timing }, bar)

@@ -4,7 +4,7 @@ import ./pole { Pole }
 
 pub const lowest_grip = 380
 pub const highest_grip = 450
-pub const latest_cue = 1800
+pub const latest_cue = 1600
 
 // Centimeters from the tip to her top hand.
 pub type Grip = Int where lowest_grip <= it <= highest_grip

@@ -39,9 +39,10 @@ pub proof fn the_streams_show_every_joule(account: Ledger) {
   claim every stream: Stream { amount(stream, account) >= 0 }
 }
 
-// The chart begins a little before takeoff, and has room for the longest climb.
+// The chart begins a little before takeoff, and leaves room for her to climb on after the latest
+// release.
 pub const first_ms = -160.0
-pub const last_ms = 2000.0
+pub const last_ms = 2200.0
 const sample_ms = 10
 
 // Each stream of waste peels away from the one above it, by this share of the chart's height.

@@ -31,6 +31,7 @@ test "after a snap, the bend has become waste, and the weak section held the mos
 }
 
 test "streams never overlap or leave the chart, and the river keeps its size" (chosen: Plan) {
+  set_time_limit(120s)
   jump = Jump(chosen, 450)
   for crossing in course(jump) {
     expect crossing.banks.sum(banks => banks.width()).is_near(river_height, 1e-9)

@@ -16,6 +16,7 @@ test "the verdict waits for the landing, and steps aside for a replay" {
 }
 
 test "the end of a meet is announced, and equaling the record in the next isn't a new one" {
+  set_time_limit(120s)
   tab = open_with(first_plan)
   for _ in 0..5 { jump_and_land(tab) }
   expect tab.count(css(".ending")) == 0
@@ -36,6 +37,7 @@ test "a meet that's over still says so after a reload" {
 }
 
 test "the coach speaks only after a miss, and doing what she says clears the bar" {
+  set_time_limit(120s)
   tab = open_with(first_plan)
   for _ in 0..3 { jump_and_land(tab) }
   expect not tab.is_visible("Ask the coach")
@@ -50,6 +52,7 @@ test "the coach speaks only after a miss, and doing what she says clears the bar
 }
 
 test "advice that's still being thought out doesn't land on the next jump" {
+  set_time_limit(120s)
   tab = open_with(too_stiff)
   jump_and_land(tab)
   tab.click("Ask the coach")

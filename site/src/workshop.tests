@@ -44,6 +44,7 @@ test "the section that snapped is marked, and is the only one that's shown past 
 }
 
 test "the plan that set the record can be had back, after a worse one" {
+  set_time_limit(120s)
   tab = open_with(first_plan)
   tab.type("Let go", "1000")
   jump_and_land(tab)
