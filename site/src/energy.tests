@@ -1,5 +1,8 @@
 import test_tabs { BrowserTab, css, wait }
-import ./helpers { champion, jump_and_land, open_with, text_of, weak_fourth }
+import ./helpers {
+  champion, jump_and_land, open_with, peaks_on_the_pole, snaps_after_peak, text_of, thrown_far_back,
+  weak_fourth,
+}
 import ./jump { Jump }
 import ./plan { Plan, first_plan }
 
@@ -55,6 +58,48 @@ test "after the landing, the figures are those at the top of the jump" {
   rise = Jump(champion, 400).frames.map(frame => frame.body.center.y - 1.05).max() else 0.0
   expect F64(figure(tab, "Height")).is_near(588.6 * rise, 0.6) and figure(tab, "Bend") == 0
   expect tab.is_visible("When the climb ended")
+}
+
+test "her climb ends at her peak, though she's still holding the pole" {
+  tab = open_with(peaks_on_the_pole)
+  jump_and_land(tab)
+  expect text_of(tab, ".figures h3") == "When the climb ended | Wasted"
+  expect ["Height", "Speed", "Muscle to spare"].map(name => figure(tab, name)) == [1375, 134, 309]
+  expect text_of(tab, ".verdict p").contains("peaked at 3.39 m")
+  expect text_of(tab, ".verdict p").ends_with("530 J absorbed by her body as she braced.")
+}
+
+test "the speed of her fall isn't counted as speed that never became height" {
+  tab = open_with(thrown_far_back)
+  jump_and_land(tab)
+  expect (figure(tab, "Height"), figure(tab, "Speed")) == (1154, 588)
+  expect text_of(tab, ".verdict p").ends_with("588 J of speed that never became height.")
+  wait(200ms)
+  expect painted_stream(tab, 1700.0, 0.5) == Stream.height
+}
+
+test "the figures and the chart run on to a snap that comes after her peak" {
+  tab = open_with(snaps_after_peak)
+  jump_and_land(tab)
+  expect text_of(tab, ".figures h3") == "When the pole snapped | Wasted"
+  expect text_of(tab, ".verdict h2") == "Section 3 snapped" and figure(tab, "Snapped pole") == 659
+  expect text_of(tab, ".verdict p").ends_with("659 J lost with the broken pole.")
+  wait(200ms)
+  expect painted_stream(tab, 2100.0, 0.6) == Stream.snap
+  tab.type("Moment of the jump", "1000")
+  expect text_of(tab, ".figures h3") == "At 1.00 s | Wasted"
+}
+
+test "a snap before her peak leaves the figures at the end of her climb" {
+  tab = open_with(weak_fourth)
+  jump_and_land(tab)
+  expect text_of(tab, ".figures h3") == "When the climb ended | Wasted"
+}
+
+test "the opening plan ends with 2,313 J of height and 133 J of speed" {
+  tab = open_with(first_plan)
+  jump_and_land(tab)
+  expect (figure(tab, "Height"), figure(tab, "Speed")) == (2313, 133)
 }
 
 test "the bend that she lets go of is shown as left in the pole" {

@@ -20,6 +20,24 @@ pub const clings_on = Plan {
   timing: Timing { swing: 150, turn: 900, release: 1300 },
 }
 
+pub const peaks_on_the_pole = Plan {
+  ..first_plan,
+  pole: Pole { sections: [10; 6] },
+  timing: first_plan.timing.moved(:release, 1600),
+}
+
+pub const thrown_far_back = Plan {
+  pole: Pole { sections: [12; 6] },
+  grip: 450,
+  timing: Timing { swing: 0, turn: 0, release: 1600 },
+}
+
+pub const snaps_after_peak = Plan {
+  pole: Pole { sections: [9, 12, 7, 12, 2, 2] },
+  grip: 380,
+  timing: Timing { swing: 780, turn: 800, release: 1430 },
+}
+
 // Opens the page with a plan already on the workbench. Few frames keep the tests quick.
 pub fn open_with(chosen: Plan) -> BrowserTab {
   tab = open_blank_tab()

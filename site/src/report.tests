@@ -1,5 +1,6 @@
 import ./helpers { champion, clings_on, falls_short, too_stiff, weak_fourth }
-import ./plan { Plan, first_plan }
+import ./plan { Plan, Timing, first_plan }
+import ./pole { Pole }
 
 test "each way that a jump ends has its own headline" {
   expect headline(Jump(first_plan, 400), false) == "She's over 4.00 m"
@@ -33,4 +34,31 @@ test "the biggest waste is named" {
     == "The biggest waste was 353 J absorbed by her body as she braced."
   let_go = Plan { ..champion, timing: champion.timing.moved(:release, 650) }
   expect biggest_waste(Jump(let_go, 400)).ends_with("still in the pole when she left it.")
+}
+
+test "speed that she gains between her peak and a snap isn't blamed" {
+  // She has 201 J of speed at her peak, and 1,100 J by the snap.
+  falling = Plan {
+    pole: Pole { sections: [11, 9, 3, 6, 3, 12] },
+    grip: 380,
+    timing: Timing { swing: 1213, turn: 1600, release: 1600 },
+  }
+
+  expect biggest_waste(Jump(falling, 400))
+    == "The biggest waste was 520 J of muscle that she never used."
+
+  // She has 1,726 J at her peak, and 1,825 J by the snap.
+  rushing = Plan {
+    pole: Pole { sections: [2, 2, 1, 1, 1, 1] },
+    grip: 443,
+    timing: Timing { swing: 408, turn: 911, release: 1247 },
+  }
+
+  expect biggest_waste(Jump(rushing, 400))
+    == "The biggest waste was 1,726 J of speed that never became height."
+}
+
+// No plan is known in which this is the biggest waste, though some come within 25 J.
+test "bend in a pole that she's holding isn't said to have been left" {
+  expect fate(:bend) == "still in the pole at her peak"
 }
