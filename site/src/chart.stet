@@ -41,10 +41,8 @@ pub fn draw_jump(
   reached = course[..max(course.partition_point(crossing => crossing.time <= time), 2)]
   axis(pen, size)
   flow(pen, size, reached, drift)
-  summit = F64(jump.summit().time)
-  if time > summit {
-    dashes(pen, full_height(size, summit), "rgb(11 12 36 / 0.6)")
-  }
+  end = F64(jump.reckoning().time)
+  if time > end { dashes(pen, full_height(size, end), "rgb(11 12 36 / 0.6)") }
 
   cues(pen, size, draft)
   for move in Move.all {

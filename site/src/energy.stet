@@ -14,13 +14,13 @@ live course = playback.shown.map(jump => river.course(jump.value)) else []
 
 // The figures follow the jump as far as the top of her climb, and stay there.
 live moment = if playback.shown is some(jump) {
-  jump.value.at(min(playback.time, F64(jump.value.summit().time)))
+  jump.value.at(min(playback.time, F64(jump.value.reckoning().time)))
 } else {
   Frame(Flex(game.draft.pole, game.draft.grip_meters()))
 }
 
 live caption = if playback.shown is some(jump) and @moment.time > 0 {
-  if @moment.time == jump.value.summit().time {
+  if @moment.time == jump.value.reckoning().time {
     "When the climb ended"
   } else {
     "At {seconds(@moment.time)}"

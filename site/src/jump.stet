@@ -91,6 +91,8 @@ pub fn Jump.at(self, time: F64) -> read Frame {
 }
 
 pub fn Jump.highest(self) -> read Frame {
+  claim every frame in @frames { frame.body.height_energy() <= result.body.height_energy() }
+
   @frames.max_by(frame => frame.ledger.stores.height) else panic("a jump has a frame")
 }
 
@@ -102,6 +104,17 @@ pub fn Jump.parting(self) -> read Frame {
 // Where the climb is over: she's off the pole, and will go no higher.
 pub fn Jump.summit(self) -> read Frame {
   if @highest().time > @parting().time { @highest() } else { @parting() }
+}
+
+// The frame whose energy is the final account, for the chart, the figures and the verdict alike.
+pub fn Jump.reckoning(self) -> read Frame {
+  // On a whole pole it's that of her peak, and denies no height that she reached.
+  claim if @outcome is not :snapped(_) {
+    identical(result, @highest())
+      and every frame in @frames { frame.body.height_energy() <= result.ledger.stores.height }
+  }
+
+  @summit()
 }
 
 // The most that each section has bent so far.

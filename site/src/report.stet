@@ -42,17 +42,25 @@ fn depth(past_bar: Int) -> Text {
   "{meters(past_bar.abs())} {if past_bar > 0 { "beyond" } else { "before" }} the uprights"
 }
 
-// Whatever isn't height when the climb ends has done nothing to get her over the bar.
-pub fn biggest_waste(jump: Jump) -> Text {
-  account = jump.summit().ledger
-  var worst = Stream.plant
-  for stream in Stream.all {
-    if stream != :height and river.amount(stream, account) > river.amount(worst, account) {
-      worst = stream
-    }
+// Whatever isn't height in the final account has done nothing to get her over the bar.
+fn wasted(jump: Jump, stream: Stream) -> Int {
+  // Speed that she gained by falling had been height.
+  claim if stream == :speed { result <= jump.highest().body.speed_energy() }
+  claim if stream != :height and jump.outcome is not :snapped(_) {
+    result == river.amount(stream, jump.highest().ledger)
   }
 
-  "The biggest waste was {joules(river.amount(worst, account))} {fate(worst)}."
+  if stream == :height { return 0 }
+  river.amount(stream, jump.reckoning().ledger)
+}
+
+pub fn biggest_waste(jump: Jump) -> Text {
+  var worst = Stream.plant
+  for stream in Stream.all {
+    if wasted(jump, stream) > wasted(jump, worst) { worst = stream }
+  }
+
+  "The biggest waste was {joules(wasted(jump, worst))} {fate(worst)}."
 }
 
 table fate(stream: Stream) -> Str {

@@ -92,10 +92,10 @@ pub fn source(account: Ledger) -> List<Crossing> {
 pub fn course(jump: Jump) -> List<Crossing> {
   var crossings = source(jump.frames[0].ledger)
   var ages = List.filled(Stream.all.size, 0.0)
-  summit = F64(jump.summit().time)
+  end = F64(jump.reckoning().time)
   for sample in 1..=last_ms.to_int_clamped() / sample_ms {
     time = F64(sample * sample_ms)
-    frame = jump.at(min(time, summit))
+    frame = jump.at(min(time, end))
     for stream in Stream.all {
       if amount(stream, frame.ledger) >= 500 { ages[Int(stream)] += F64(sample_ms) }
     }

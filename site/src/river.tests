@@ -39,5 +39,5 @@ test "streams never overlap or leave the chart, and the river keeps its size" (c
     expect crossing.of(:plant).bottom <= 1.0 + 1e-9
   }
 
-  expect F64(jump.summit().time) <= last_ms
+  expect F64(jump.reckoning().time) <= last_ms
 }
