@@ -43,6 +43,11 @@ frame, her center crossed above the bar, and she landed beyond it. Such a jump a
 moving the bar or starting a new meet leaves the record alone. Finding a touch, and the moment of
 crossing, are only tested.
 
+**The final account keeps the height that she reached.** It's proved that on a whole pole the
+account is taken from the frame in which she's highest, and that in no jump is more speed counted as
+waste than she had in that frame. Picking the biggest waste, and running on to a snap, are only
+tested.
+
 It's also proved that a heavier pole always has a slower run-up.
 
 Everything on the screen is only tested: the controls, the figures, the words, the coach, saving,
@@ -57,7 +62,10 @@ and some pixels of both canvases. So is the fact that a reload or a second tab g
 - In the air, only her path is simulated. Her fold over the bar is scripted, and the bar is judged
   against that shape. The run-up, the landing and a falling pole or bar are only for the eye, so a
   pole that she has let go of can't knock the bar.
-- Height energy is counted from where she stands. The chart stops changing when her climb ends.
+- Height energy is counted from where she stands.
+- The chart and its figures stop changing at her peak, whether or not she has let go, and the
+  biggest waste is that of the same moment. If the pole snaps later they run on to the snap, under
+  "When the pole snapped", but the verdict blames no more speed than she had at her peak.
 
 ## The code
 

@@ -7,12 +7,13 @@ import ./game
 import ./ledger { muscle_limit }
 import ./paint
 import ./playback
+import ./report
 import ./river { Stream }
 import ./wording { joules, seconds }
 
 live course = playback.shown.map(jump => river.course(jump.value)) else []
 
-// The figures follow the jump as far as the top of her climb, and stay there.
+// The figures follow the jump as far as its final account, and stay there.
 live moment = if playback.shown is some(jump) {
   jump.value.at(min(playback.time, F64(jump.value.reckoning().time)))
 } else {
@@ -21,7 +22,7 @@ live moment = if playback.shown is some(jump) {
 
 live caption = if playback.shown is some(jump) and @moment.time > 0 {
   if @moment.time == jump.value.reckoning().time {
-    "When the climb ended"
+    report.final_heading(jump.value)
   } else {
     "At {seconds(@moment.time)}"
   }

@@ -101,8 +101,8 @@ pub fn Jump.parting(self) -> read Frame {
   @frames.first_where(frame => frame.hold != :holding) else @landing()
 }
 
-// Where the climb is over: she's off the pole, and will go no higher.
-pub fn Jump.summit(self) -> read Frame {
+// Where her fall to the landing begins: she's off the pole, and will go no higher.
+pub fn Jump.free_fall(self) -> read Frame {
   if @highest().time > @parting().time { @highest() } else { @parting() }
 }
 
@@ -114,7 +114,8 @@ pub fn Jump.reckoning(self) -> read Frame {
       and every frame in @frames { frame.body.height_energy() <= result.ledger.stores.height }
   }
 
-  @summit()
+  // It runs on past her peak only to show a snap.
+  if @outcome is :snapped(_) { @free_fall() } else { @highest() }
 }
 
 // The most that each section has bent so far.

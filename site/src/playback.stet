@@ -57,7 +57,7 @@ fn move_to(jump: Jump, to: F64) {
 
 // She runs in at full speed. Time slows for the plant, and picks up again as she falls.
 fn rate(jump: Jump, at: F64, slowest: F64) -> F64 {
-  past_the_top = at - F64(jump.summit().time) - 250.0
+  past_the_top = at - F64(jump.free_fall().time) - 250.0
   blend(slowest, 1.0, max(ease((-at - 50.0) / 350.0), ease(past_the_top / 900.0)))
 }
 

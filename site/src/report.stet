@@ -42,6 +42,15 @@ fn depth(past_bar: Int) -> Text {
   "{meters(past_bar.abs())} {if past_bar > 0 { "beyond" } else { "before" }} the uprights"
 }
 
+// Names the moment of the final account.
+pub fn final_heading(jump: Jump) -> Str {
+  if jump.reckoning().time > jump.highest().time {
+    "When the pole snapped"
+  } else {
+    "When the climb ended"
+  }
+}
+
 // Whatever isn't height in the final account has done nothing to get her over the bar.
 fn wasted(jump: Jump, stream: Stream) -> Int {
   // Speed that she gained by falling had been height.
@@ -50,8 +59,12 @@ fn wasted(jump: Jump, stream: Stream) -> Int {
     result == river.amount(stream, jump.highest().ledger)
   }
 
-  if stream == :height { return 0 }
-  river.amount(stream, jump.reckoning().ledger)
+  amount = river.amount(stream, jump.reckoning().ledger)
+  match stream {
+    :height => 0
+    :speed => min(amount, jump.highest().ledger.stores.speed)
+    else => amount
+  }
 }
 
 pub fn biggest_waste(jump: Jump) -> Text {
@@ -64,12 +77,13 @@ pub fn biggest_waste(jump: Jump) -> Text {
 }
 
 table fate(stream: Stream) -> Str {
-  :muscle                => "of muscle that she never used"
-  :speed                 => "of speed that never became height"
-  :bend or :left_in_pole => "still in the pole when she left it"
-  :height                => "of height"
-  :snap                  => "lost with the broken pole"
-  :friction              => "of friction in the pole"
-  :braking               => "absorbed by her body as she braced"
-  :plant                 => "lost in the jolt of the plant"
+  :muscle       => "of muscle that she never used"
+  :speed        => "of speed that never became height"
+  :bend         => "still in the pole at her peak"
+  :left_in_pole => "still in the pole when she left it"
+  :height       => "of height"
+  :snap         => "lost with the broken pole"
+  :friction     => "of friction in the pole"
+  :braking      => "absorbed by her body as she braced"
+  :plant        => "lost in the jolt of the plant"
 }

@@ -88,7 +88,7 @@ pub fn source(account: Ledger) -> List<Crossing> {
   [first_ms, 0.0].map(time => cut(time, account, ages, List.filled(section_count, 0.0)))
 }
 
-// The whole river. From the top of her climb it runs on unchanged, to show how things ended up.
+// The whole river. From the final account it runs on unchanged, to show how things ended up.
 pub fn course(jump: Jump) -> List<Crossing> {
   var crossings = source(jump.frames[0].ledger)
   var ages = List.filled(Stream.all.size, 0.0)

@@ -42,7 +42,7 @@ fn cheer(jump: Jump, time: F64) -> F64 {
 // The path of her center, and her outline at even steps of time along the climb.
 fn trail(pen: Pen, lens: Camera, jump: Jump, time: F64) {
   var path = List<Vector>()
-  last_exposure = jump.summit().time + exposure_ms
+  last_exposure = jump.free_fall().time + exposure_ms
   for frame in jump.frames {
     if F64(frame.time) > time { break }
     if frame.time % 20 == 0 { path.push(frame.body.center) }
