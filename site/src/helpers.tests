@@ -2,7 +2,9 @@
 import json
 import test_tabs { BrowserTab, css, open_blank_tab }
 import ./plan { Plan, Timing, first_plan }
-import ./pole { Pole }
+import ./pole { Pole, Stiffness }
+import ./pose { Figure }
+import ./vector { Vector }
 
 pub const champion = Plan {
   pole: Pole { sections: [5, 5, 8, 7, 4, 4] },
@@ -36,6 +38,15 @@ pub const snaps_after_peak = Plan {
   pole: Pole { sections: [9, 12, 7, 12, 2, 2] },
   grip: 380,
   timing: Timing { swing: 780, turn: 800, release: 1430 },
+}
+
+pub fn even_pole(stiffness: Stiffness) -> Plan {
+  Plan { ..first_plan, pole: Pole { sections: [stiffness; 6] } }
+}
+
+pub fn parts_of(figure: Figure) -> List<Vector> {
+  limbs = [figure.arms[0], figure.arms[1], figure.legs[0], figure.legs[1]]
+  [figure.head] + limbs.flat_map(limb => [limb.root, limb.joint, limb.end])
 }
 
 // Opens the page with a plan already on the workbench. Few frames keep the tests quick.

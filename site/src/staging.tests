@@ -1,5 +1,5 @@
-import ./helpers { champion, too_stiff, weak_fourth }
-import ./plan { first_plan }
+import ./helpers { champion, even_pole, falls_short, parts_of, too_stiff, weak_fourth }
+import ./plan { Plan, first_plan }
 
 fn pole_length(shown: Tableau) -> F64 {
   var meters = 0.0
@@ -46,4 +46,33 @@ test "each section is drawn with its own strain" {
   for i, limit in [340.0, 340.0, 310.0, 320.0, 350.0, 350.0] {
     expect tableau(jump, 600.0).pole[i].strain == F64(bends[i]) / limit
   }
+}
+
+// These figures are read off the picture, and not taken from the code. Where she lies, the mat's
+// top runs from 0.87 to 4.6, and with its sides the mat covers from 0.11 to 5.14.
+fn expect_at_rest(jump: Jump) {
+  figure = tableau(jump, end_time(jump)).figure
+  parts = parts_of(figure)
+  is_on_mat = parts.all(part => 0.87 < part.x < 4.6)
+  expect is_on_mat or parts.all(part => part.x < 0.11) or parts.all(part => part.x > 5.14)
+
+  surface = if is_on_mat { 0.8 } else { 0.0 }
+  expect parts.all(part => part.y > surface - 0.12) and figure.hips().y < surface + 0.15
+  expect (tableau(jump, end_time(jump) - 50.0).figure.head - figure.head).length() < 0.005
+}
+
+test "past the far end of the mat, she rests on the ground" {
+  jump = Jump(even_pole(5), 400)
+  expect_at_rest(jump)
+  expect tableau(jump, end_time(jump)).figure.hips().x > 5.14
+}
+
+test "she doesn't hang off the far end of the mat" { expect_at_rest(Jump(even_pole(2), 400)) }
+
+test "she doesn't hang off the front of the mat" {
+  expect_at_rest(Jump(Plan { ..falls_short, grip: 395 }, 400))
+}
+
+test "she doesn't sit inside the mat" {
+  expect_at_rest(Jump(Plan { ..falls_short, grip: 400 }, 400))
 }
