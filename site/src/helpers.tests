@@ -44,6 +44,21 @@ pub fn even_pole(stiffness: Stiffness) -> Plan {
   Plan { ..first_plan, pole: Pole { sections: [stiffness; 6] } }
 }
 
+// Every even pole, with a range of grips, and let go early, in good time and late.
+pub fn even_plans() -> List<Plan> {
+  var plans = List<Plan>()
+  for stiffness in 1..=12 {
+    for grip in 380..=450 by 14 {
+      for release in [100, 950, 1600] {
+        timing = first_plan.timing.moved(:release, release)
+        plans.push(Plan { ..even_pole(stiffness), grip, timing })
+      }
+    }
+  }
+
+  plans
+}
+
 pub fn parts_of(figure: Figure) -> List<Vector> {
   limbs = [figure.arms[0], figure.arms[1], figure.legs[0], figure.legs[1]]
   [figure.head] + limbs.flat_map(limb => [limb.root, limb.joint, limb.end])

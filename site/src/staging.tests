@@ -1,4 +1,4 @@
-import ./helpers { champion, even_pole, falls_short, parts_of, too_stiff, weak_fourth }
+import ./helpers { champion, even_plans, even_pole, falls_short, parts_of, too_stiff, weak_fourth }
 import ./plan { Plan, first_plan }
 
 fn pole_length(shown: Tableau) -> F64 {
@@ -59,6 +59,27 @@ fn expect_at_rest(jump: Jump) {
   surface = if is_on_mat { 0.8 } else { 0.0 }
   expect parts.all(part => part.y > surface - 0.12) and figure.hips().y < surface + 0.15
   expect (tableau(jump, end_time(jump) - 50.0).figure.head - figure.head).length() < 0.005
+
+  // She gets there smoothly, and doesn't reach the ground by going through the mat.
+  for step in 0..90 {
+    time = F64(jump.landing().time + 10 * step)
+    (now, next) = (tableau(jump, time).figure, tableau(jump, time + 10.0).figure)
+    expect (next.hips() - now.hips()).length() < 0.25
+    if not is_on_mat and step >= 10 {
+      expect parts_of(now).all(part => part.y > 0.5 or not (0.65 < part.x < 4.6))
+    }
+  }
+}
+
+test "whatever the plan, she comes to rest on the mat or the ground" (chosen: Plan) {
+  set_time_limit(120s)
+  expect_at_rest(Jump(chosen, 450))
+}
+
+// Between them, these come down all the way from far behind the takeoff to far past the mat.
+test "she comes to rest on the mat or the ground, wherever she comes down" {
+  set_time_limit(120s)
+  for chosen in even_plans() { expect_at_rest(Jump(chosen, 450)) }
 }
 
 test "past the far end of the mat, she rests on the ground" {
