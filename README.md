@@ -62,6 +62,8 @@ and some pixels of both canvases. So is the fact that a reload or a second tab g
 - In the air, only her path is simulated. Her fold over the bar is scripted, and the bar is judged
   against that shape. The run-up, the landing and a falling pole or bar are only for the eye, so a
   pole that she has let go of can't knock the bar.
+- She comes to rest wholly on the mat, or on the ground and clear of it. If she comes down near an
+  edge, she slides on or off. Where she rests has no part in the judging.
 - Height energy is counted from where she stands.
 - The chart and its figures stop changing at her peak, whether or not she has let go, and the
   biggest waste is that of the same moment. If the pole snaps later they run on to the snap, under

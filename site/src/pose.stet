@@ -55,6 +55,11 @@ pub fn Figure.hand(self) -> Vector { @arms[0].end }
 pub fn Figure.shoulder(self) -> Vector { @arms[0].root }
 pub fn Figure.hips(self) -> Vector { @legs[0].root }
 
+pub fn Figure.joints(self) -> List<Vector> {
+  limbs = [@arms[0], @arms[1], @legs[0], @legs[1]]
+  [@head] + limbs.flat_map(limb => [limb.root, limb.joint, limb.end])
+}
+
 // The elbow goes wherever it must for the hand to get there.
 pub fn reach(from: Vector, target: Vector, facing: F64 = 1.0) -> Limb {
   span = min((target - from).length(), 2.0 * arm_bone)

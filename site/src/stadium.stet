@@ -2,7 +2,7 @@
 import browser
 import ./camera { Camera, depth }
 import ./paint { Pen, disc, glow, line, point, scatter, shape }
-import ./pit { box, mat_front, mat_top }
+import ./pit { box, mat_across, mat_end, mat_start, mat_top }
 import ./vector { Vector }
 
 const stand_top = 2.45
@@ -90,8 +90,8 @@ fn runway(pen: Pen, lens: Camera) {
 }
 
 fn mat(pen: Pen, lens: Camera) {
-  (front, back) = (point(mat_front + 0.4, mat_top), point(4.6, mat_top))
-  (across, down) = (depth * 3.0, point(0.0, -mat_top))
+  (front, back) = (point(mat_start, mat_top), point(mat_end, mat_top))
+  (across, down) = (mat_across, point(0.0, -mat_top))
   corner = front - across * 0.5
   face(pen, lens, corner, back - front, across, "#3f74ee")
   face(pen, lens, corner, back - front, down, "#2549b8")

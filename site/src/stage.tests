@@ -41,3 +41,11 @@ test "a red spot marks where the pole snapped" {
   expect color_at(tab, props.crack_position(jump.flex, jump.parting().body.chord(), 3))
     == paint.alarm
 }
+
+test "the mat is drawn where the tests of her landing take it to be" {
+  tab = open_with(first_plan)
+  tab.resize(1366, 660)
+  expect [0.92, 4.6].all(x => color_at(tab, Vector { x, y: 0.9 }) == "#3f74ee")
+  expect color_at(tab, Vector { x: 0.04, y: 0.4 }) == "#143a3f"
+  expect color_at(tab, Vector { x: 5.2, y: 0.4 }) == "#143a3f"
+}

@@ -5,7 +5,7 @@ import ./flex { Flex }
 import ./frame { takeoff }
 import ./judge { bar_position }
 import ./jump { Jump }
-import ./pit { box, mat_front, mat_top }
+import ./pit { box, mat_across, mat_end, mat_front, mat_start, mat_top }
 import ./plan { Plan }
 import ./pose { Figure, Leg, Pose, pose, reach }
 import ./props { Strand }
@@ -82,30 +82,61 @@ const cheering = pose((0.6, 0.72), (0.55, 0.25), (48.0, -35.0), (20.0, -12.0))
 const flat_out = pose((0.16, 0.72), (0.05, -0.1), (22.0, -18.0), (4.0, 0.0))
 const sitting = pose((-0.3, -0.05), (0.35, 0.15), (100.0, 25.0), (72.0, 68.0))
 
-// She sinks into the mat and comes to rest on her back, or sits down hard on the runway.
+type Berth = runway | mat | past_mat
+
+// She skids off the mat if she comes down at the very end of it.
+fn berth_at(x: F64) -> Berth {
+  if x <= mat_front { :runway } else if x < mat_end - 0.4 { :mat } else { :past_mat }
+}
+
+// The mat is drawn askew, so its corners stick out this far past the ends of its middle line.
+const mat_skew = mat_across.x / 2.0
+
+// How far she has to move from x, in this shape, to be wholly on the mat or wholly clear of it.
+fn shift_into(berth: Berth, shape: Figure, x: F64) -> F64 {
+  spread = shape.joints().map(joint => x + joint.x).sorted()
+  (left, right) = (spread[0] - 0.15, spread[spread.size - 1] + 0.15)
+  match berth {
+    :runway => min(mat_start - mat_skew - right, 0.0)
+
+    // She lies a little above the middle line, where the mat's top is drawn further along.
+    :mat => max(mat_start + 0.2 - left, 0.0) + min(mat_end - right, 0.0)
+    :past_mat => max(mat_end + mat_skew - left, 0.0)
+  }
+}
+
+// She sinks into the mat and comes to rest on her back, sits down hard on the runway, or skids to a
+// stop on the ground past the mat.
 fn settling(jump: Jump, since_landing: F64) -> Figure {
   body = jump.landing().body
   facing = if body.pose.facing < 0.0 { -1.0 } else { 1.0 }
-  is_on_mat = body.center.x > mat_front
+  berth = berth_at(body.center.x)
   lying = if jump.outcome == :cleared { cheering } else { flat_out }
-  (rest, tilt, height) = if is_on_mat {
-    (lying, 1.5, mat_top + 0.12)
-  } else {
-    (sitting, 0.35, 0.24)
+  (rest, tilt, height) = match berth {
+    :runway => (sitting, 0.35, 0.24)
+    :mat => (lying, 1.5, mat_top + 0.12)
+    :past_mat => (lying, 1.5, 0.12)
   }
 
+  resting = Pose { ..rest, facing }
+  shape = resting.figure(Vector {}, tilt * facing)
+
+  // Her speed carries her on a little, though never past her place, and she slides the rest of the
+  // way there.
+  carry = body.velocity.x * 0.09
+  way = carry + shift_into(berth, shape, body.center.x + carry)
+  carried = carry.clamp(min(way, 0.0), max(way, 0.0))
   share = 1.0 - (-since_landing / 90.0).exp()
-  sink = if is_on_mat {
-    0.45 * (since_landing / 70.0).sin() * (-since_landing / 160.0).exp()
+  x = body.center.x + carried * share + (way - carried) * ease(since_landing / 500.0)
+
+  y = if berth == :mat {
+    sink = 0.45 * (since_landing / 70.0).sin() * (-since_landing / 160.0).exp()
+    blend(body.center.y, height, share) - sink
   } else {
-    0.0
+    // The mat holds her up until she's nearly clear of it.
+    overlap = shift_into(berth, shape, x).abs()
+    blend(body.center.y, height + mat_top * min(overlap / 0.8, 1.0), share)
   }
 
-  center = Vector {
-    x: body.center.x + body.velocity.x * 0.09 * share,
-    y: blend(body.center.y, height, share) - sink,
-  }
-
-  body.pose.toward(Pose { ..rest, facing }, share)
-    .figure(center, blend(body.tilt, tilt * facing, share))
+  body.pose.toward(resting, share).figure(Vector { x, y }, blend(body.tilt, tilt * facing, share))
 }

@@ -1,5 +1,6 @@
 import ./helpers { champion, even_plans, even_pole, falls_short, parts_of, too_stiff, weak_fourth }
-import ./plan { Plan, first_plan }
+import ./plan { Plan, Timing, first_plan }
+import ./pole { Pole }
 
 fn pole_length(shown: Tableau) -> F64 {
   var meters = 0.0
@@ -60,13 +61,14 @@ fn expect_at_rest(jump: Jump) {
   expect parts.all(part => part.y > surface - 0.12) and figure.hips().y < surface + 0.15
   expect (tableau(jump, end_time(jump) - 50.0).figure.head - figure.head).length() < 0.005
 
-  // She gets there smoothly, and doesn't reach the ground by going through the mat.
+  // She gets there smoothly, and doesn't reach the ground by going through the mat. Until she has
+  // righted herself, only a limb or her head may sink into it, as it may when she lands on it.
   for step in 0..90 {
     time = F64(jump.landing().time + 10 * step)
     (now, next) = (tableau(jump, time).figure, tableau(jump, time + 10.0).figure)
     expect (next.hips() - now.hips()).length() < 0.25
-    if not is_on_mat and step >= 10 {
-      expect parts_of(now).all(part => part.y > 0.5 or not (0.65 < part.x < 4.6))
+    for part in if step < 30 { [now.hips()] } else { parts_of(now) } {
+      expect is_on_mat or part.y > 0.5 or not (0.65 < part.x < 4.6)
     }
   }
 }
@@ -89,6 +91,11 @@ test "past the far end of the mat, she rests on the ground" {
 }
 
 test "she doesn't hang off the far end of the mat" { expect_at_rest(Jump(even_pole(2), 400)) }
+
+test "she comes off the mat's end smoothly, though she lands spinning" {
+  timing = Timing { swing: 210, turn: 1245, release: 1600 }
+  expect_at_rest(Jump(Plan { pole: Pole { sections: [8, 6, 5, 5, 5, 6] }, grip: 380, timing }, 400))
+}
 
 test "she doesn't hang off the front of the mat" {
   expect_at_rest(Jump(Plan { ..falls_short, grip: 395 }, 400))
