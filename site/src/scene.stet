@@ -3,6 +3,7 @@ import browser
 import ./camera { Camera }
 import ./cast
 import ./flourish
+import ./framing
 import ./jump { Jump }
 import ./paint { Pen, dashes, faint_ink, gold, label, line, point }
 import ./pit { bar_x, box }
@@ -25,7 +26,7 @@ pub fn draw_preview(pen: Pen, size: Vector, chosen: Plan, bar: Int) {
 
 pub fn draw_jump(pen: Pen, size: Vector, jump: Jump, time: F64) {
   shown = staging.tableau(jump, time)
-  lens = Camera(size, shown.pan)
+  lens = framing.of_jump(size, jump, time)
   stadium.draw(pen, lens, time, cheer(jump, time))
   height_line(pen, lens, jump.bar)
   trail(pen, lens, jump, time)

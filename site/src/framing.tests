@@ -1,0 +1,57 @@
+import ./helpers { even_pole, parts_of, thrown_far_back }
+import ./plan { Plan, first_plan }
+import ./pole { Pole }
+import ./pose { Figure }
+import ./staging { end_time, tableau }
+
+// The picture's size in windows of 390 by 800 and 1366 by 660.
+const phone = Vector { x: 371.0, y: 328.0 }
+const laptop = Vector { x: 971.0, y: 320.0 }
+
+// This allows for her flesh and her shoes, and for her hair, which can stream out sideways.
+fn shows_her(lens: Camera, figure: Figure) -> Bool {
+  hair = [figure.head - Vector { x: 0.26 }, figure.head + Vector { x: 0.26 }]
+  flesh = 0.12 * lens.scale
+  lens.all(hair).all(at => 0.0 <= at.x <= lens.size.x)
+    and lens
+      .all(parts_of(figure))
+      .all(at => flesh <= at.x <= lens.size.x - flesh and flesh <= at.y <= lens.size.y - flesh)
+}
+
+// The label is 92 pixels by 20, and appears above the peak a quarter of a second after it.
+fn shows_label(lens: Camera, jump: Jump, time: F64) -> Bool {
+  if jump.outcome is :snapped(_) or time < F64(jump.highest().time) + 250.0 { return true }
+  at = lens.project(jump.highest().body.center)
+  46.0 <= at.x <= lens.size.x - 46.0 and at.y >= 30.0
+}
+
+fn moments(jump: Jump) -> List<F64> {
+  List.filled_by(61, step => end_time(jump) * F64(step) / 60.0)
+}
+
+fn expect_in_view(size: Vector, jump: Jump) {
+  for time in moments(jump) {
+    lens = of_jump(size, jump, time)
+    expect shows_her(lens, tableau(jump, time).figure)
+    expect shows_label(lens, jump, time)
+  }
+}
+
+test "she stays in view when she flies far past the mat" {
+  chosen = each(
+    even_pole(5),
+    Plan { ..even_pole(3), grip: 400 },
+    Plan { ..first_plan, pole: Pole { sections: [4, 5, 6, 6, 5, 4] } },
+  )
+
+  expect_in_view(each(phone, laptop), Jump(chosen, 400))
+}
+
+test "she and her peak's label stay in view when she's thrown far backward" {
+  expect_in_view(phone, Jump(thrown_far_back, 400))
+}
+
+test "the opening plan is shown as the stadium is before any jump" {
+  (size, jump) = (each(phone, laptop), Jump(first_plan, 400))
+  for time in moments(jump) { expect of_jump(size, jump, time) == Camera(size, 0.0) }
+}
