@@ -1,5 +1,5 @@
-import ./helpers { even_pole, parts_of, thrown_far_back }
-import ./plan { Plan, first_plan }
+import ./helpers { even_plans, even_pole, parts_of, thrown_far_back }
+import ./plan { Plan, Timing, first_plan }
 import ./pole { Pole }
 import ./pose { Figure }
 import ./staging { end_time, tableau }
@@ -30,11 +30,44 @@ fn moments(jump: Jump) -> List<F64> {
 }
 
 fn expect_in_view(size: Vector, jump: Jump) {
+  usual = Camera(size, 0.0)
+  fits_anyway = moments(jump)
+    .all(time => shows_her(usual, tableau(jump, time).figure) and shows_label(usual, jump, time))
   for time in moments(jump) {
     lens = of_jump(size, jump, time)
     expect shows_her(lens, tableau(jump, time).figure)
     expect shows_label(lens, jump, time)
+    if fits_anyway { expect lens.scale == usual.scale }
   }
+}
+
+// The styles keep the picture at least 320 pixels high.
+type Width = Int where 200 <= it <= 1800
+type Height = Int where 320 <= it <= 1400
+
+test "any jump is in view at any size, and is no smaller if it fits anyway" (
+  chosen: Plan,
+  width: Width,
+  height: Height,
+) {
+  set_time_limit(120s)
+  expect_in_view(Vector { x: F64(width), y: F64(height) }, Jump(chosen, 450))
+}
+
+test "she's in view wherever she comes down" {
+  set_time_limit(120s)
+  size = each(phone, laptop)
+  for chosen in even_plans() { expect_in_view(size, Jump(chosen, 450)) }
+}
+
+// A search found no plan that takes her feet or her peak higher than these do.
+test "the highest jumps fit the shortest picture" {
+  (built, timing) = each(
+    (Pole { sections: [1, 5, 9, 9, 4, 1] }, Timing { swing: 130, turn: 549, release: 1278 }),
+    (Pole { sections: [1, 5, 9, 9, 6, 1] }, Timing { swing: 80, turn: 517, release: 1230 }),
+  )
+
+  expect_in_view(laptop, Jump(Plan { pole: built, grip: each(449, 450), timing }, 450))
 }
 
 test "she stays in view when she flies far past the mat" {
