@@ -64,6 +64,9 @@ and some pixels of both canvases. So is the fact that a reload or a second tab g
   pole that she has let go of can't knock the bar.
 - She comes to rest wholly on the mat, or on the ground and clear of it. If she comes down near an
   edge, she slides on or off. Where she rests has no part in the judging.
+- All of her stays in the picture, and so does her peak's label. If a jump outgrows the usual view,
+  the camera slides as she climbs, and draws back only if that won't hold her takeoff, the bar and
+  her landing.
 - Height energy is counted from where she stands.
 - The chart and its figures stop changing at her peak, whether or not she has let go, and the
   biggest waste is that of the same moment. If the pole snaps later they run on to the snap, under
@@ -78,7 +81,7 @@ It's all in site/src. The files in the first three rows have no vars or views.
 | The rules | `pole`, `ledger`, `frame`, `judge`, `jump`, `meet`, `plan` |
 | The physics | `flex`, `body`, `pose`, `technique`, `pit`, `vector` |
 | What's shown, as plain values | `river`, `staging`, `props`, `camera`, `report`, `coach`, `wording` |
-| Drawing | `scene`, `stadium`, `cast`, `flourish`, `chart`, `paint` |
+| Drawing | `scene`, `framing`, `stadium`, `cast`, `flourish`, `chart`, `paint` |
 | State | `game`, `playback` |
 | Views | `app`, `stage`, `energy`, `workshop`, `scoreboard`, `verdict`, `help` |
 

@@ -1,7 +1,7 @@
 // Turns meters into pixels.
-import ./vector { Vector }
+import ./vector { Vector, blend }
 
-// The view always takes in this much of the world.
+// The usual view takes in this much of the world.
 const lowest = -0.75
 const least_height = 7.2
 const least_width = 8.6
@@ -27,6 +27,34 @@ pub fn Camera.at(self, x: F64, y: F64) -> Vector { @project(Vector { x, y }) }
 pub fn Camera.all(self, points: [Vector]) -> List<Vector> { points.map(at => @project(at)) }
 
 pub fn Camera.right(self) -> F64 { @left + @size.x / @scale }
+
+// A place along the runway to keep in view, and the pixels that it needs on each side.
+pub data Sight { x: F64, room: F64 = 0.0 }
+
+// Changes the view as little as will show all of these. It slides if that's enough, and otherwise
+// draws back.
+pub fn Camera.showing(self, sights: [Sight]) -> Camera {
+  var scale = @scale
+  for first in sights {
+    for last in sights.filter(other => other.x > first.x) {
+      scale = min(scale, max((@size.x - first.room - last.room) / (last.x - first.x), 1.0))
+    }
+  }
+
+  var left = @left
+  for sight in sights { left = max(left, sight.x - (@size.x - sight.room) / scale) }
+  for sight in sights { left = min(left, sight.x - sight.room / scale) }
+  Camera { size: @size, scale, left, pan: @pan + (left - @left) }
+}
+
+pub fn Camera.toward(self, other: Camera, share: F64) -> Camera {
+  Camera {
+    size: @size,
+    scale: blend(@scale, other.scale, share),
+    left: blend(@left, other.left, share),
+    pan: blend(@pan, other.pan, share),
+  }
+}
 
 // What's further away slides past more slowly.
 pub fn Camera.distant(self, share: F64) -> Camera {

@@ -14,10 +14,9 @@ pub fn draw(pen: Pen, lens: Camera, jump: Jump, time: F64) {
   if jump.outcome is :snapped(section) {
     crack = props.crack_position(jump.flex, jump.parting().body.chord(), section)
     burst(pen, lens, crack, time - F64(jump.parting().time))
-  } else {
-    mark_peak(pen, lens, jump, time)
   }
 
+  mark_peak(pen, lens, jump, time)
   if jump.touch is some(touch) {
     burst(pen, lens, props.bar_at(jump, 0.0), time - F64(touch.time))
   }
@@ -44,12 +43,20 @@ fn burst(pen: Pen, lens: Camera, at: Vector, age: F64) {
   }
 }
 
+// Her peak is marked only if the pole stays whole.
+pub fn peak_label(jump: Jump) -> Text? {
+  if jump.outcome is :snapped(_) { return none }
+  "Peak {meters(in_centimeters(jump.highest().body.center.y))}"
+}
+
+pub fn peak_label_time(jump: Jump) -> F64 { F64(jump.highest().time) + 250.0 }
+
 fn mark_peak(pen: Pen, lens: Camera, jump: Jump, time: F64) {
-  peak = jump.highest()
-  if time < F64(peak.time) + 250.0 { return }
-  at = lens.project(peak.body.center)
+  text = peak_label(jump) else return
+  if time < peak_label_time(jump) { return }
+  at = lens.project(jump.highest().body.center)
   disc(pen, at, 3.5, ink)
-  tag(pen, "Peak {meters(in_centimeters(peak.body.center.y))}", at - point(0.0, 20.0))
+  tag(pen, text, at - point(0.0, 20.0))
 }
 
 // It has all faded by the last frame, which stays on the screen.

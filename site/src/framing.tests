@@ -88,3 +88,14 @@ test "the opening plan is shown as the stadium is before any jump" {
   (size, jump) = (each(phone, laptop), Jump(first_plan, 400))
   for time in moments(jump) { expect of_jump(size, jump, time) == Camera(size, 0.0) }
 }
+
+test "she's in view before a jump and as she runs in, even with the highest grip" {
+  shown = staging.preview(thrown_far_back, 400)
+  expect shows_her(of_preview(phone, shown), shown.figure)
+  jump = Jump(thrown_far_back, 400)
+  expect of_jump(phone, jump, 0.0).left.is_near(of_preview(phone, shown).left, 0.01)
+  for step in 1..=34 {
+    time = -50.0 * F64(step)
+    expect shows_her(of_jump(phone, jump, time), tableau(jump, time).figure)
+  }
+}

@@ -87,10 +87,15 @@ pub fn label(
   pen.fill_text(text, at.x, at.y)
 }
 
+const tag_radius = 10.0
+
+// How far a tag's pill reaches to each side of its center.
+pub fn tag_reach(text: Str) -> F64 { F64(text.size) * 3.3 + tag_radius }
+
 // A label on a dark pill, which can be read over anything.
 pub fn tag(pen: Pen, text: Str, center: Vector) {
-  half = point(F64(text.size) * 3.3, 0.0)
-  line(pen, [center - half, center + half], "rgb(11 12 36 / 0.85)", 20.0)
+  half = point(tag_reach(text) - tag_radius, 0.0)
+  line(pen, [center - half, center + half], "rgb(11 12 36 / 0.85)", 2.0 * tag_radius)
   label(pen, text, center, ink)
 }
 

@@ -55,9 +55,16 @@ pub fn Figure.hand(self) -> Vector { @arms[0].end }
 pub fn Figure.shoulder(self) -> Vector { @arms[0].root }
 pub fn Figure.hips(self) -> Vector { @legs[0].root }
 
-pub fn Figure.joints(self) -> List<Vector> {
-  limbs = [@arms[0], @arms[1], @legs[0], @legs[1]]
-  [@head] + limbs.flat_map(limb => [limb.root, limb.joint, limb.end])
+// How far left and right she reaches, with this much to spare around her head and each joint.
+pub fn Figure.span(self, spare: F64) -> (F64, F64) {
+  var left = @head.x, right = @head.x
+  for limb in [@arms[0], @arms[1], @legs[0], @legs[1]] {
+    for at in [limb.root, limb.joint, limb.end] {
+      (left, right) = (min(left, at.x), max(right, at.x))
+    }
+  }
+
+  (left - spare, right + spare)
 }
 
 // The elbow goes wherever it must for the hand to get there.

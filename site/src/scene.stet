@@ -18,7 +18,7 @@ const exposure_ms = 240
 
 pub fn draw_preview(pen: Pen, size: Vector, chosen: Plan, bar: Int) {
   shown = staging.preview(chosen, bar)
-  lens = Camera(size, shown.pan)
+  lens = framing.of_preview(size, shown)
   stadium.draw(pen, lens, 0.0, 0.0)
   height_line(pen, lens, bar)
   players(pen, lens, shown, chosen.pole, bar)

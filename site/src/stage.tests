@@ -1,17 +1,29 @@
 import test_tabs { BrowserTab, css, wait }
-import ./helpers { champion, jump_and_land, open_with, weak_fourth }
+import ./helpers {
+  champion, even_pole, jump_and_land, open_with, text_of, thrown_far_back, weak_fourth,
+}
 import ./camera { Camera }
+import ./framing
 import ./jump { Jump }
-import ./plan { first_plan }
+import ./plan { Plan, first_plan }
 import ./props
+import ./staging
 
 with test_tabs
 
-// The color of the picture at a place in the stadium, once the camera has come to rest.
-fn color_at(tab: BrowserTab, place: Vector) -> Text {
-  wait(200ms)
+fn picture_size(tab: BrowserTab) -> Vector {
   area = tab.bounding_box(css("#stage"))
-  at = Camera(Vector { x: area.width, y: area.height }, 0.0).project(place)
+  Vector { x: area.width, y: area.height }
+}
+
+// The color of the picture at a place in the stadium, in the usual view.
+fn color_at(tab: BrowserTab, place: Vector) -> Text {
+  color_through(tab, Camera(picture_size(tab), 0.0), place)
+}
+
+fn color_through(tab: BrowserTab, lens: Camera, place: Vector) -> Text {
+  wait(200ms)
+  at = lens.project(place)
   pixel = tab.color_at(css("#stage"), at.x, at.y)
   "#{pixel.r.hex(2)}{pixel.g.hex(2)}{pixel.b.hex(2)}"
 }
@@ -48,4 +60,41 @@ test "the mat is drawn where the tests of her landing take it to be" {
   expect [0.92, 4.6].all(x => color_at(tab, Vector { x, y: 0.9 }) == "#3f74ee")
   expect color_at(tab, Vector { x: 0.04, y: 0.4 }) == "#143a3f"
   expect color_at(tab, Vector { x: 5.2, y: 0.4 }) == "#143a3f"
+}
+
+// Reads her shorts or her vest back from the picture, and returns the camera that it was found
+// through.
+fn expect_her_drawn(tab: BrowserTab, jump: Jump, time: F64) -> Camera {
+  lens = framing.of_jump(picture_size(tab), jump, time)
+  figure = staging.tableau(jump, time).figure
+
+  // Her arm may be in front of either.
+  expect color_through(tab, lens, figure.hips()) == "#0b7f86"
+    or color_through(tab, lens, figure.shoulder().toward(figure.hips(), 0.35)) == "#19d3b5"
+  lens
+}
+
+test "a jump that outgrows the usual view is drawn, whether it's skipped or dragged through" {
+  set_time_limit(120s)
+  (chosen, headline, detail) = each(
+    (even_pole(5), "She hit the bar on the way up", "peaked at 4.54 m"),
+    (even_pole(2), "Section 3 snapped", "bent to 37.1°"),
+    (Plan { ..even_pole(3), grip: 400 }, "She went under the bar", "peaked at 3.31 m"),
+    (thrown_far_back, "The pole threw her backward", "peaked at 3.01 m"),
+  )
+
+  (width, height) = each((1366, 660), (390, 800))
+  tab = open_with(chosen)
+  tab.resize(width, height)
+  jump_and_land(tab)
+  expect text_of(tab, ".verdict h2") == headline and text_of(tab, ".verdict p").contains(detail)
+
+  jump = Jump(chosen, 400)
+  lens = expect_her_drawn(tab, jump, staging.end_time(jump))
+  if jump.outcome is not :snapped(_) {
+    expect color_through(tab, lens, jump.highest().body.center) == paint.ink
+  }
+
+  tab.type("Moment of the jump", "1200")
+  _ = expect_her_drawn(tab, jump, 1200.0)
 }

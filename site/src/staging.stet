@@ -94,8 +94,8 @@ const mat_skew = mat_across.x / 2.0
 
 // How far she has to move from x, in this shape, to be wholly on the mat or wholly clear of it.
 fn shift_into(berth: Berth, shape: Figure, x: F64) -> F64 {
-  spread = shape.joints().map(joint => x + joint.x).sorted()
-  (left, right) = (spread[0] - 0.15, spread[spread.size - 1] + 0.15)
+  span = shape.span(0.15)
+  (left, right) = (x + span.0, x + span.1)
   match berth {
     :runway => min(mat_start - mat_skew - right, 0.0)
 
