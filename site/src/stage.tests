@@ -1,6 +1,6 @@
 import test_tabs { BrowserTab, css, wait }
 import ./helpers {
-  champion, even_pole, jump_and_land, open_with, text_of, thrown_far_back, weak_fourth,
+  champion, even_pole, jump_and_land, open_with, parts_of, text_of, thrown_far_back, weak_fourth,
 }
 import ./camera { Camera }
 import ./framing
@@ -97,4 +97,22 @@ test "a jump that outgrows the usual view is drawn, whether it's skipped or drag
 
   tab.type("Moment of the jump", "1200")
   _ = expect_her_drawn(tab, jump, 1200.0)
+}
+
+test "the verdict hides neither her nor her peak's label, even at its longest" {
+  set_time_limit(120s)
+  tab = open_with(thrown_far_back)
+  tab.resize(1160, each(660, 760))
+  for _ in 0..3 { jump_and_land(tab) }
+  tab.click("Ask the coach")
+  wait(500ms)
+
+  jump = Jump(thrown_far_back, 400)
+  lens = expect_her_drawn(tab, jump, staging.end_time(jump))
+  (area, card) = (tab.bounding_box(css("#stage")), tab.bounding_box(css(".verdict")))
+  label_corner = lens.project(jump.highest().body.center) - Vector { x: 46.0, y: 30.0 }
+  parts = lens.all(parts_of(staging.tableau(jump, staging.end_time(jump)).figure))
+  for at in parts + [label_corner] {
+    expect area.x + at.x > card.x + card.width or area.y + at.y > card.y + card.height
+  }
 }
