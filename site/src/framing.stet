@@ -14,7 +14,8 @@ pub fn of_preview(size: Vector, shown: Tableau) -> Camera {
 }
 
 // The view opens out as she climbs, so it doesn't give away where she'll land before she jumps.
-pub fn of_jump(size: Vector, jump: Jump, time: F64) -> Camera {
+// The verdict will lie over `covered` pixels at the picture's left.
+pub fn of_jump(size: Vector, jump: Jump, time: F64, covered: F64 = 0.0) -> Camera {
   shown = tableau(jump, time)
   opened = ease(time / peak_label_time(jump))
   lens = Camera(size, shown.pan).toward(of_whole_jump(size, jump), opened)

@@ -54,6 +54,45 @@ test "any jump is in view at any size, and is no smaller if it fits anyway" (
   expect_in_view(Vector { x: F64(width), y: F64(height) }, Jump(chosen, 450))
 }
 
+// The verdict lies over a picture that's at least this wide, and reaches 280 pixels down at most.
+type WideWidth = Int where 758 <= it <= 1400
+
+fn expect_clear_of_verdict(size: Vector, jump: Jump) {
+  covered = 13.0 + min(328.0, 0.36 * size.x)
+  for time in moments(jump) {
+    lens = of_jump(size, jump, time, covered: covered)
+    expect shows_her(lens, tableau(jump, time).figure) and shows_label(lens, jump, time)
+    expect lens.scale >= of_jump(size, jump, time).scale
+  }
+
+  lens = of_jump(size, jump, end_time(jump), covered: covered)
+  var corners = lens.all(
+    parts_of(tableau(jump, end_time(jump)).figure).map(part => part + Vector { x: -0.12, y: 0.12 })
+  )
+  if jump.outcome is not :snapped(_) {
+    corners.push(lens.project(jump.highest().body.center) - Vector { x: 46.0, y: 30.0 })
+  }
+
+  expect corners.all(at => at.x >= covered or at.y >= 280.0)
+}
+
+test "any jump ends clear of the verdict, and is no smaller for it" (
+  chosen: Plan,
+  width: WideWidth,
+  height: Height,
+) {
+  set_time_limit(120s)
+  expect_clear_of_verdict(Vector { x: F64(width), y: F64(height) }, Jump(chosen, 450))
+}
+
+test "she ends clear of the verdict in the narrowest picture, wherever she comes down" {
+  set_time_limit(120s)
+  size = Vector { x: 758.0, y: each(320.0, 500.0, 640.0) }
+  for chosen in even_plans() + [thrown_far_back] {
+    expect_clear_of_verdict(size, Jump(chosen, 450))
+  }
+}
+
 test "she's in view wherever she comes down" {
   set_time_limit(120s)
   size = each(phone, laptop)
