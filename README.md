@@ -66,7 +66,8 @@ and some pixels of both canvases. So is the fact that a reload or a second tab g
   edge, she slides on or off. Where she rests has no part in the judging.
 - All of her stays in the picture, and so does her peak's label. If a jump outgrows the usual view,
   the camera slides as she climbs, and draws back only if that won't hold her takeoff, the bar and
-  her landing.
+  her landing. It also keeps her and the label out from under the verdict, even if that crowds the
+  bar's own label off the right edge.
 - Height energy is counted from where she stands.
 - The chart and its figures stop changing at her peak, whether or not she has let go, and the
   biggest waste is that of the same moment. If the pole snaps later they run on to the snap, under

@@ -28,8 +28,9 @@ pub fn Camera.all(self, points: [Vector]) -> List<Vector> { points.map(at => @pr
 
 pub fn Camera.right(self) -> F64 { @left + @size.x / @scale }
 
-// A place along the runway to keep in view, and the pixels that it needs on each side.
-pub data Sight { x: F64, room: F64 = 0.0 }
+// A place along the runway to keep in view, and the pixels that it needs on each side. It also has
+// to be clear of `covered` pixels at the picture's left.
+pub data Sight { x: F64, room: F64 = 0.0, covered: F64 = 0.0 }
 
 // Changes the view as little as will show all of these. It slides if that's enough, and otherwise
 // draws back.
@@ -37,13 +38,14 @@ pub fn Camera.showing(self, sights: [Sight]) -> Camera {
   var scale = @scale
   for first in sights {
     for last in sights.filter(other => other.x > first.x) {
-      scale = min(scale, max((@size.x - first.room - last.room) / (last.x - first.x), 1.0))
+      pixels = @size.x - first.covered - first.room - last.room
+      scale = min(scale, max(pixels / (last.x - first.x), 1.0))
     }
   }
 
   var left = @left
   for sight in sights { left = max(left, sight.x - (@size.x - sight.room) / scale) }
-  for sight in sights { left = min(left, sight.x - sight.room / scale) }
+  for sight in sights { left = min(left, sight.x - (sight.covered + sight.room) / scale) }
   Camera { size: @size, scale, left, pan: @pan + (left - @left) }
 }
 

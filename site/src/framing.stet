@@ -18,20 +18,31 @@ pub fn of_preview(size: Vector, shown: Tableau) -> Camera {
 pub fn of_jump(size: Vector, jump: Jump, time: F64, covered: F64 = 0.0) -> Camera {
   shown = tableau(jump, time)
   opened = ease(time / peak_label_time(jump))
-  lens = Camera(size, shown.pan).toward(of_whole_jump(size, jump), opened)
+  lens = Camera(size, shown.pan).toward(of_whole_jump(size, jump, covered), opened)
   lens.showing(her(shown.figure) + if time < peak_label_time(jump) { [] } else { peak(jump) })
 }
 
 // This takes in her takeoff, the bar with its label, her peak and where she ends up.
-fn of_whole_jump(size: Vector, jump: Jump) -> Camera {
+fn of_whole_jump(size: Vector, jump: Jump, covered: F64) -> Camera {
   usual = Camera(size, 0.0)
   start = Sight { x: jump.frames[0].body.center.x }
 
   // The bar's label mustn't shrink a jump in a picture that never had room for it.
   bar = Sight { x: bar_x, room: min(112.0, 3.0 * usual.scale) }
-  ending =
-    peak(jump) + her(jump.landing().body.figure()) + her(tableau(jump, end_time(jump)).figure)
-  usual.showing([start, bar] + ending)
+  resting = tableau(jump, end_time(jump)).figure
+  ending = peak(jump) + her(jump.landing().body.figure()) + her(resting)
+  lens = usual.showing([start, bar] + ending)
+
+  // Getting her and her peak out from under the verdict comes before the takeoff and the bar.
+  var at_risk = List<Sight>()
+  if is_level_with_verdict(lens, resting.head) { at_risk.append(her(resting)) }
+  if is_level_with_verdict(lens, jump.highest().body.center) { at_risk.append(peak(jump)) }
+  lens.showing(ending + at_risk.map(sight => Sight { ..sight, covered }))
+}
+
+// At its longest the verdict reaches 280 pixels down, and a label stands 30 above its place.
+fn is_level_with_verdict(lens: Camera, place: Vector) -> Bool {
+  lens.project(place).y - 30.0 < 280.0
 }
 
 // What's spare is enough for her hair.

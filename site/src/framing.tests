@@ -29,10 +29,14 @@ fn moments(jump: Jump) -> List<F64> {
   List.filled_by(61, step => end_time(jump) * F64(step) / 60.0)
 }
 
+fn fits(lens: Camera, jump: Jump) -> Bool {
+  moments(jump)
+    .all(time => shows_her(lens, tableau(jump, time).figure) and shows_label(lens, jump, time))
+}
+
 fn expect_in_view(size: Vector, jump: Jump) {
   usual = Camera(size, 0.0)
-  fits_anyway = moments(jump)
-    .all(time => shows_her(usual, tableau(jump, time).figure) and shows_label(usual, jump, time))
+  fits_anyway = fits(usual, jump)
   for time in moments(jump) {
     lens = of_jump(size, jump, time)
     expect shows_her(lens, tableau(jump, time).figure)
@@ -57,26 +61,29 @@ test "any jump is in view at any size, and is no smaller if it fits anyway" (
 // The verdict lies over a picture that's at least this wide, and reaches 280 pixels down at most.
 type WideWidth = Int where 758 <= it <= 1400
 
-fn expect_clear_of_verdict(size: Vector, jump: Jump) {
-  covered = 13.0 + min(328.0, 0.36 * size.x)
-  for time in moments(jump) {
-    lens = of_jump(size, jump, time, covered: covered)
-    expect shows_her(lens, tableau(jump, time).figure) and shows_label(lens, jump, time)
-    expect lens.scale >= of_jump(size, jump, time).scale
-  }
-
-  lens = of_jump(size, jump, end_time(jump), covered: covered)
-  var corners = lens.all(
-    parts_of(tableau(jump, end_time(jump)).figure).map(part => part + Vector { x: -0.12, y: 0.12 })
-  )
+fn ends_clear_of_verdict(lens: Camera, jump: Jump, covered: F64) -> Bool {
+  parts = parts_of(tableau(jump, end_time(jump)).figure)
+  var corners = lens.all(parts.map(part => part + Vector { x: -0.12, y: 0.12 }))
   if jump.outcome is not :snapped(_) {
     corners.push(lens.project(jump.highest().body.center) - Vector { x: 46.0, y: 30.0 })
   }
 
-  expect corners.all(at => at.x >= covered or at.y >= 280.0)
+  corners.all(at => at.x >= covered or at.y >= 280.0)
 }
 
-test "any jump ends clear of the verdict, and is no smaller for it" (
+fn expect_clear_of_verdict(size: Vector, jump: Jump) {
+  (usual, covered) = (Camera(size, 0.0), 13.0 + min(328.0, 0.36 * size.x))
+  fits_anyway = fits(usual, jump) and ends_clear_of_verdict(usual, jump, covered)
+  for time in moments(jump) {
+    lens = of_jump(size, jump, time, covered: covered)
+    expect shows_her(lens, tableau(jump, time).figure) and shows_label(lens, jump, time)
+    if fits_anyway { expect lens.scale == usual.scale }
+  }
+
+  expect ends_clear_of_verdict(of_jump(size, jump, end_time(jump), covered: covered), jump, covered)
+}
+
+test "any jump ends clear of the verdict, and is no smaller if it's clear anyway" (
   chosen: Plan,
   width: WideWidth,
   height: Height,

@@ -24,9 +24,9 @@ pub fn draw_preview(pen: Pen, size: Vector, chosen: Plan, bar: Int) {
   players(pen, lens, shown, chosen.pole, bar)
 }
 
-pub fn draw_jump(pen: Pen, size: Vector, jump: Jump, time: F64) {
+pub fn draw_jump(pen: Pen, size: Vector, jump: Jump, time: F64, covered: F64) {
   shown = staging.tableau(jump, time)
-  lens = framing.of_jump(size, jump, time)
+  lens = framing.of_jump(size, jump, time, covered: covered)
   stadium.draw(pen, lens, time, cheer(jump, time))
   height_line(pen, lens, jump.bar)
   trail(pen, lens, jump, time)

@@ -11,7 +11,22 @@ import ./vector { Vector }
 import ./wording
 
 // All that the picture depends on. It's painted again only when this has changed.
-data Subject { showing: Int, time: F64, draft: Plan, bar: Int, size: Vector, pixel_ratio: F64 }
+data Subject {
+  showing: Int,
+  time: F64,
+  draft: Plan,
+  bar: Int,
+  size: Vector,
+  covered: F64,
+  pixel_ratio: F64,
+}
+
+// How far into the picture the verdict reaches from the left. In a small window it's below instead.
+fn covered_width(canvas: HTMLCanvasElement) -> F64 {
+  verdict = document.query_selector("div.verdict") else return 0.0
+  (picture, card) = (canvas.get_bounding_client_rect(), verdict.get_bounding_client_rect())
+  if card.top < picture.bottom { card.right - picture.left } else { 0.0 }
+}
 
 fn keep_painted(canvas: HTMLCanvasElement) {
   var painted: Subject? = none
@@ -23,13 +38,14 @@ fn keep_painted(canvas: HTMLCanvasElement) {
       draft: game.draft,
       bar: game.standing.bar,
       size,
+      covered: covered_width(canvas),
       pixel_ratio: window.device_pixel_ratio,
     }
 
     if painted != some(wanted) and paint.fresh_pen(canvas) is some(pen) {
       painted = some(wanted)
       if playback.shown is some(jump) {
-        scene.draw_jump(pen, size, jump.value, playback.time)
+        scene.draw_jump(pen, size, jump.value, playback.time, wanted.covered)
       } else {
         scene.draw_preview(pen, size, game.draft, game.standing.bar)
       }

@@ -65,7 +65,9 @@ test "the mat is drawn where the tests of her landing take it to be" {
 // Reads her shorts or her vest back from the picture, and returns the camera that it was found
 // through.
 fn expect_her_drawn(tab: BrowserTab, jump: Jump, time: F64) -> Camera {
-  lens = framing.of_jump(picture_size(tab), jump, time)
+  size = picture_size(tab)
+  covered = if size.x < 758.0 { 0.0 } else { 12.8 + min(328.0, 0.36 * size.x) }
+  lens = framing.of_jump(size, jump, time, covered: covered)
   figure = staging.tableau(jump, time).figure
 
   // Her arm may be in front of either.
