@@ -67,6 +67,7 @@ fn expect_at_rest(jump: Jump) {
     time = F64(jump.landing().time + 10 * step)
     (now, next) = (tableau(jump, time).figure, tableau(jump, time + 10.0).figure)
     expect (next.hips() - now.hips()).length() < 0.25
+    expect is_on_mat or parts_of(now).all(part => part.y > -0.15)
     for part in if step < 30 { [now.hips()] } else { parts_of(now) } {
       expect is_on_mat or part.y > 0.5 or not (0.65 < part.x < 4.6)
     }
@@ -95,6 +96,11 @@ test "she doesn't hang off the far end of the mat" { expect_at_rest(Jump(even_po
 test "she comes off the mat's end smoothly, though she lands spinning" {
   timing = Timing { swing: 210, turn: 1245, release: 1600 }
   expect_at_rest(Jump(Plan { pole: Pole { sections: [8, 6, 5, 5, 5, 6] }, grip: 380, timing }, 400))
+}
+
+test "her legs don't swing through the ground as she rights herself" {
+  timing = Timing { swing: 405, turn: 1280, release: 1520 }
+  expect_at_rest(Jump(Plan { pole: Pole { sections: [3, 3, 2, 5, 4, 1] }, grip: 380, timing }, 400))
 }
 
 test "she doesn't hang off the front of the mat" {
