@@ -55,17 +55,18 @@ pub fn Figure.hand(self) -> Vector { @arms[0].end }
 pub fn Figure.shoulder(self) -> Vector { @arms[0].root }
 pub fn Figure.hips(self) -> Vector { @legs[0].root }
 
+fn Figure.joints(self) -> List<Vector> {
+  limbs = [@arms[0], @arms[1], @legs[0], @legs[1]]
+  [@head] + limbs.flat_map(limb => [limb.root, limb.joint, limb.end])
+}
+
 // How far left and right she reaches, with this much to spare around her head and each joint.
 pub fn Figure.span(self, spare: F64) -> (F64, F64) {
-  var left = @head.x, right = @head.x
-  for limb in [@arms[0], @arms[1], @legs[0], @legs[1]] {
-    for at in [limb.root, limb.joint, limb.end] {
-      (left, right) = (min(left, at.x), max(right, at.x))
-    }
-  }
-
-  (left - spare, right + spare)
+  across = @joints().map(at => at.x).sorted()
+  (across[0] - spare, across[across.size - 1] + spare)
 }
+
+pub fn Figure.lowest(self) -> F64 { @joints().map(at => at.y).sorted()[0] }
 
 // The elbow goes wherever it must for the hand to get there.
 pub fn reach(from: Vector, target: Vector, facing: F64 = 1.0) -> Limb {

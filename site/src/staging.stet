@@ -82,6 +82,9 @@ const cheering = pose((0.6, 0.72), (0.55, 0.25), (48.0, -35.0), (20.0, -12.0))
 const flat_out = pose((0.16, 0.72), (0.05, -0.1), (22.0, -18.0), (4.0, 0.0))
 const sitting = pose((-0.3, -0.05), (0.35, 0.15), (100.0, 25.0), (72.0, 68.0))
 
+// The ground is seen from a little above, so a hand that's on it may be drawn this low.
+const lowest_reach = -0.12
+
 type Berth = runway | mat | past_mat
 
 // She skids off the mat if she comes down at the very end of it.
@@ -138,5 +141,8 @@ fn settling(jump: Jump, since_landing: F64) -> Figure {
     blend(body.center.y, height + mat_top * min(overlap / 0.8, 1.0), share)
   }
 
-  body.pose.toward(resting, share).figure(Vector { x, y }, blend(body.tilt, tilt * facing, share))
+  // If she's tumbling, she rolls over whatever meets the ground.
+  (posed, lean) = (body.pose.toward(resting, share), blend(body.tilt, tilt * facing, share))
+  depth = max(lowest_reach - posed.figure(Vector { x, y }, lean).lowest(), 0.0)
+  posed.figure(Vector { x, y: y + depth }, lean)
 }
