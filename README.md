@@ -51,7 +51,8 @@ tested.
 It's also proved that a heavier pole always has a slower run-up.
 
 Everything on the screen is only tested: the controls, the figures, the words, the coach, saving,
-and some pixels of both canvases. So is the fact that a reload or a second tab gives no attempt back.
+where she comes to rest, that she stays in view, and some pixels of both canvases. So is the fact
+that a reload or a second tab gives no attempt back.
 
 ## What was decided
 
