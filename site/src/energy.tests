@@ -86,6 +86,15 @@ test "the figures and the chart run on to a snap that comes after her peak" {
   expect text_of(tab, ".verdict p").ends_with("659 J lost with the broken pole.")
   wait(200ms)
   expect painted_stream(tab, 2100.0, 0.6) == Stream.snap
+
+  // She peaks at 0.77 s, and a white ring marks the snap at 1.24 s.
+  jump = Jump(snaps_after_peak, 400)
+  expect [jump.highest().time, jump.reckoning().time].map(seconds) == ["0.77 s", "1.24 s"]
+  area = tab.bounding_box(css("#river"))
+  ring_x = area.width * (F64(jump.reckoning().time) + 160.0) / 2360.0 - 6.0
+  pixels = List.filled_by(20, row => tab.color_at(css("#river"), ring_x, 40.0 + 2.0 * F64(row)))
+  expect pixels.any(pixel => pixel.r > 220 and pixel.g > 220 and pixel.b > 220)
+
   tab.type("Moment of the jump", "1000")
   expect text_of(tab, ".figures h3") == "At 1.00 s | Wasted"
 }
