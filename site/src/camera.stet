@@ -45,7 +45,10 @@ pub fn Camera.showing(self, sights: [Sight]) -> Camera {
 
   var left = @left
   for sight in sights { left = max(left, sight.x - (@size.x - sight.room) / scale) }
-  for sight in sights { left = min(left, sight.x - (sight.covered + sight.room) / scale) }
+  for sight in sights {
+    left = min(left, sight.x - (sight.covered + sight.room) / scale)
+  }
+
   Camera { size: @size, scale, left, pan: @pan + (left - @left) }
 }
 
