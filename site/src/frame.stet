@@ -3,8 +3,10 @@
 import ./body { Body, millijoules, standing_height }
 import ./flex { Flex }
 import ./ledger { Ledger, Loss, Stores, muscle_limit }
+import ./pit { box }
 import ./plan { Timing }
 import ./pole { Bends, Pole, Section, bend_limit, section_count }
+import ./pose { Figure }
 import ./technique { Progress }
 import ./vector { Vector, heading }
 
@@ -67,6 +69,14 @@ pub fn Frame.new(flex: Flex) -> Frame {
 
 pub fn Frame.has_landed(self) -> Bool {
   @body.velocity.y < 0.0 and @body.center.y < standing_height + 0.03
+}
+
+// Where each part of her is, for the judge and the picture alike. Her low hand stays on the pole
+// until she's upside down.
+pub fn Frame.figure(self, flex: Flex) -> Figure {
+  figure = @body.figure()
+  if @hold != :holding or @progress.is_upside_down() { return figure }
+  figure.with_low_hand_on(flex.joints(@body.chord())[19] + box)
 }
 
 pub fn Frame.advance(edit self, flex: Flex, timing: Timing) {

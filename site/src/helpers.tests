@@ -40,6 +40,13 @@ pub const snaps_after_peak = Plan {
   timing: Timing { swing: 780, turn: 800, release: 1430 },
 }
 
+// At 3.65 m the pole meets the bar. Her low arm would meet it first, if it weren't on the pole.
+pub const low_arm_on_the_pole = Plan {
+  pole: Pole { sections: [1, 6, 9, 2, 7, 1] },
+  grip: 385,
+  timing: Timing { swing: 420, turn: 990, release: 1250 },
+}
+
 pub fn even_pole(stiffness: Stiffness) -> Plan {
   Plan { ..first_plan, pole: Pole { sections: [stiffness; 6] } }
 }

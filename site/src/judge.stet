@@ -17,7 +17,7 @@ pub fn bar_position(centimeters: Int) -> Vector { Vector { x: bar_x, y: F64(cent
 
 // She pushes the pole away as she lets go, so it only counts while she holds it.
 fn toucher(frame: Frame, flex: Flex, bar: Vector) -> Toucher? {
-  if frame.body.figure().gap_to(bar) < bar_radius { return :body }
+  if frame.figure(flex).gap_to(bar) < bar_radius { return :body }
   if frame.hold != :holding { return none }
   joints = flex.joints(frame.body.chord())
   for i in 1..joints.size {

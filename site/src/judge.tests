@@ -1,4 +1,4 @@
-import ./helpers { champion }
+import ./helpers { champion, low_arm_on_the_pole }
 import ./jump { Jump }
 import ./props
 
@@ -13,4 +13,8 @@ test "the pole counts all the way to its top, above her hands" {
   jump = Jump(champion, 400)
   top = props.pole_at(jump, 600.0)[5].points[5]
   expect toucher(jump.at(600.0), jump.flex, top) == Toucher.pole
+}
+
+test "her low arm is judged where it's drawn, on the pole" {
+  expect Jump(low_arm_on_the_pole, 365).outcome == :knocked(:pole)
 }

@@ -87,7 +87,7 @@ test "in a clearance, every part of her goes over the bar" (
   if jump.outcome != :cleared { return }
 
   for frame in jump.frames {
-    figure = frame.body.figure()
+    figure = frame.figure(jump.flex)
     parts = [figure.head, figure.hips(), figure.shoulder()]
       + [figure.arms[0], figure.arms[1], figure.legs[0], figure.legs[1]].flat_map(limb => [
         limb.joint,

@@ -80,6 +80,12 @@ pub fn reach(from: Vector, target: Vector, facing: F64 = 1.0) -> Limb {
   }
 }
 
+// Her low hand takes the pole, which runs from her top hand toward this point.
+pub fn Figure.with_low_hand_on(self, pole_below: Vector) -> Figure {
+  target = @hand() + (pole_below - @hand()).unit() * 0.45
+  Figure { ..self, arms: [@arms[0], reach(@shoulder(), target)] }
+}
+
 fn Leg.limb(self) -> Limb {
   knee = heading((@thigh - 90.0).to_radians()) * leg_bone
   Limb { root: Vector {}, joint: knee, end: knee + heading((@shin - 90.0).to_radians()) * leg_bone }

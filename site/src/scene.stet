@@ -48,7 +48,7 @@ fn trail(pen: Pen, lens: Camera, jump: Jump, time: F64) {
     if F64(frame.time) > time { break }
     if frame.time % 20 == 0 { path.push(frame.body.center) }
     if frame.time % exposure_ms != 0 or frame.time > last_exposure { continue }
-    cast.ghost(pen, lens, frame.body.figure())
+    cast.ghost(pen, lens, frame.figure(jump.flex))
     if frame.hold != :holding { continue }
     joints = jump.flex.joints(frame.body.chord()).map(joint => joint + box)
     line(pen, lens.all(joints), "rgb(205 215 255 / 0.2)", 1.5)

@@ -34,18 +34,7 @@ pub fn tableau(jump: Jump, time: F64) -> Tableau {
     return Tableau { figure: settling(jump, since_landing), pole, bar }
   }
 
-  frame = jump.at(time)
-  var figure = frame.body.figure()
-  if frame.hold == :holding and not frame.progress.is_upside_down() {
-    figure = with_low_hand_on(figure, jump.flex.joints(frame.body.chord())[19] + box)
-  }
-
-  Tableau { figure, pole, bar }
-}
-
-fn with_low_hand_on(figure: Figure, pole_below: Vector) -> Figure {
-  target = figure.hand() + (pole_below - figure.hand()).unit() * 0.45
-  Figure { ..figure, arms: [figure.arms[0], reach(figure.shoulder(), target)] }
+  Tableau { figure: jump.at(time).figure(jump.flex), pole, bar }
 }
 
 fn striding_leg(phase: F64) -> Leg {
@@ -71,7 +60,7 @@ fn running(flex: Flex, time: F64) -> Tableau {
   angle = leaving.chord().angle() + 1.3 * min(-time / 1150.0, 1.0)
   tip = figure.hand() - heading(angle) * flex.grip
   Tableau {
-    figure: with_low_hand_on(figure, tip),
+    figure: figure.with_low_hand_on(tip),
     pole: props.straight_pole(tip, angle),
     bar: Vector {},
     pan: meters * ease(-time / 700.0),
