@@ -1,18 +1,13 @@
 // Draws the vaulter, her pole and the bar.
 import browser
 import ./camera { Camera, depth }
+import ./outline { Coat, Strand, bar_width }
 import ./paint { Pen, disc, glow, gold, ink, line, point }
 import ./pit { bar_x, mat_top }
 import ./pole { Pole }
-import ./pose { Figure, Limb }
-import ./props { Strand }
+import ./pose { Figure }
 import ./vector { Vector }
 
-const skin = "#e8a878"
-const shaded_skin = "#b97a55"
-const vest = "#19d3b5"
-const shorts = "#0b7f86"
-const hair = "#7a3b1c"
 const tape = "#141a45"
 
 // A section is pale while it's straight, and goes through yellow to red as it nears its limit.
@@ -26,44 +21,24 @@ fn bone(pen: Pen, lens: Camera, from: Vector, to: Vector, color: Str, meters: F6
   line(pen, lens.all([from, to]), color, meters * lens.scale)
 }
 
-fn arm(pen: Pen, lens: Camera, limb: Limb, color: Str) {
-  bone(pen, lens, limb.root, limb.joint, color, 0.09)
-  bone(pen, lens, limb.joint, limb.end, color, 0.07)
-}
-
-fn leg(pen: Pen, lens: Camera, limb: Limb, color: Str, facing: F64) {
-  bone(pen, lens, limb.root, limb.joint, color, 0.135)
-  bone(pen, lens, limb.joint, limb.end, color, 0.09)
-  bone(pen, lens, limb.root, limb.root.toward(limb.joint, 0.25), shorts, 0.17)
-  shin = (limb.end - limb.joint).unit()
-  bone(pen, lens, limb.end, limb.end + shin.left() * (0.1 * facing) + shin * 0.03, gold, 0.07)
-}
-
-fn head(pen: Pen, lens: Camera, figure: Figure) {
-  up = (figure.shoulder() - figure.hips()).unit()
-  back = up.left() * figure.facing
-  crown = figure.head + back * 0.03 + up * 0.02
-  tail = [
-    crown + back * 0.08,
-    crown + back * 0.17 - up * 0.02,
-    crown + back * 0.2 - point(0.0, 0.14),
-  ]
-  line(pen, lens.all(tail), hair, 0.06 * lens.scale)
-  bone(pen, lens, figure.shoulder(), figure.head, skin, 0.07)
-  disc(pen, lens.project(crown), 0.108 * lens.scale, hair)
-  disc(pen, lens.project(figure.head - back * 0.02 - up * 0.015), 0.088 * lens.scale, skin)
+table color_of(coat: Coat) -> Str {
+  :skin        => "#e8a878"
+  :shaded_skin => "#b97a55"
+  :vest        => "#19d3b5"
+  :shorts      => "#0b7f86"
+  :shoe        => gold
+  :hair        => "#7a3b1c"
 }
 
 pub fn vaulter(pen: Pen, lens: Camera, figure: Figure) {
-  arm(pen, lens, figure.arms[1], shaded_skin)
-  leg(pen, lens, figure.legs[1], shaded_skin, figure.facing)
-  (hips, shoulder) = (figure.hips(), figure.shoulder())
-  bone(pen, lens, hips, shoulder.toward(hips, 0.3), skin, 0.17)
-  bone(pen, lens, shoulder.toward(hips, 0.1), shoulder.toward(hips, 0.42), vest, 0.21)
-  bone(pen, lens, hips, hips.toward(shoulder, 0.1), shorts, 0.2)
-  leg(pen, lens, figure.legs[0], skin, figure.facing)
-  head(pen, lens, figure)
-  arm(pen, lens, figure.arms[0], skin)
+  line(pen, lens.all(outline.ponytail(figure)), color_of(:hair), 0.06 * lens.scale)
+  for stroke in outline.strokes(figure) {
+    if stroke.from == stroke.to {
+      disc(pen, lens.project(stroke.from), stroke.width / 2.0 * lens.scale, color_of(stroke.coat))
+    } else {
+      bone(pen, lens, stroke.from, stroke.to, color_of(stroke.coat), stroke.width)
+    }
+  }
 }
 
 // Her outline at an earlier moment, as in a photograph that's exposed many times.
@@ -86,11 +61,11 @@ fn polyline(pen: Pen, points: [Vector]) {
   for at in points[1..] { pen.line_to(at.x, at.y) }
 }
 
-// A stiffer section is drawn thicker, and there's a band of tape where one meets the next.
+// There's a band of tape where one section meets the next.
 pub fn vaulting_pole(pen: Pen, lens: Camera, strands: [Strand], built: Pole) {
   for strand in strands {
     points = lens.all(strand.points)
-    width = (0.035 + 0.005 * F64(built.sections[strand.section])) * lens.scale
+    width = strand.width(built) * lens.scale
     heat = max(strand.strain - 0.6, 0.0)
     line(pen, points, "hsl({strain_hue(strand.strain)} 100% 60% / {heat * 0.7})", width * 3.2)
     line(pen, points, strain_color(strand.strain), width)
@@ -108,8 +83,8 @@ pub fn upright(pen: Pen, lens: Camera, side: F64, height: F64, bar: Vector) {
   bone(pen, lens, bottom, foot + point(0.0, height + 0.3), color, 0.04)
   bone(pen, lens, foot + point(-0.02, height - 0.04), foot + point(0.1, height - 0.04), color, 0.03)
   end = bar + depth * (1.1 * side)
-  bone(pen, lens, bar, end, gold, 0.05)
-  bone(pen, lens, bar.toward(end, 0.45), bar.toward(end, 0.65), "#3a2a20", 0.05)
+  bone(pen, lens, bar, end, gold, bar_width)
+  bone(pen, lens, bar.toward(end, 0.45), bar.toward(end, 0.65), "#3a2a20", bar_width)
   if side < 0.0 {
     glow(pen, lens.project(bar), 0.25 * lens.scale, "255 209 102", 0.6)
     disc(pen, lens.project(bar), 0.04 * lens.scale, ink)

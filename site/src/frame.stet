@@ -3,6 +3,7 @@
 import ./body { Body, millijoules, standing_height }
 import ./flex { Flex }
 import ./ledger { Ledger, Loss, Stores, muscle_limit }
+import ./outline { Strand, bent_pole }
 import ./pit { box }
 import ./plan { Timing }
 import ./pole { Bends, Pole, Section, bend_limit, section_count }
@@ -78,6 +79,9 @@ pub fn Frame.figure(self, flex: Flex) -> Figure {
   if @hold != :holding or @progress.is_upside_down() { return figure }
   figure.with_low_hand_on(flex.joints(@body.chord())[19] + box)
 }
+
+// Where the pole is while she holds it, for the judge and the picture alike.
+pub fn Frame.strands(self, flex: Flex) -> List<Strand> { bent_pole(flex, @body.chord(), @bends) }
 
 pub fn Frame.advance(edit self, flex: Flex, timing: Timing) {
   claim @ledger.run == old @ledger.run and @pole == old @pole

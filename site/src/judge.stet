@@ -1,12 +1,11 @@
 // The judge watches every frame of a jump, and says how it ended.
 import ./flex { Flex }
 import ./frame { Frame }
-import ./pit { bar_x, box, mat_front }
+import ./outline { bar_width }
+import ./pit { bar_x, mat_front }
 import ./pole { Section }
+import ./pose { Figure }
 import ./vector { Vector }
-
-const bar_radius = 0.015
-const pole_radius = 0.02
 
 pub type Toucher = body | pole
 pub data Touch { time: Int, by: Toucher }
@@ -15,13 +14,24 @@ pub type Outcome = cleared | snapped(Section) | knocked(Toucher) | under | short
 
 pub fn bar_position(centimeters: Int) -> Vector { Vector { x: bar_x, y: F64(centimeters) / 100.0 } }
 
+fn meets(from: Vector, to: Vector, width: F64, bar: Vector) -> Bool {
+  bar.distance_to(from, to) < (width + bar_width) / 2.0
+}
+
+fn body_meets(figure: Figure, bar: Vector) -> Bool {
+  outline.strokes(figure).any(stroke => meets(stroke.from, stroke.to, stroke.width, bar))
+}
+
 // She pushes the pole away as she lets go, so it only counts while she holds it.
 fn toucher(frame: Frame, flex: Flex, bar: Vector) -> Toucher? {
-  if frame.figure(flex).gap_to(bar) < bar_radius { return :body }
+  if body_meets(frame.figure(flex), bar) { return :body }
   if frame.hold != :holding { return none }
-  joints = flex.joints(frame.body.chord())
-  for i in 1..joints.size {
-    if (bar - box).distance_to(joints[i - 1], joints[i]) < bar_radius + pole_radius { return :pole }
+  for strand in frame.strands(flex) {
+    for i in 1..strand.points.size {
+      if meets(strand.points[i - 1], strand.points[i], strand.width(flex.pole), bar) {
+        return :pole
+      }
+    }
   }
 
   none

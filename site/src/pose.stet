@@ -137,14 +137,3 @@ pub fn Pose.figure(self, center: Vector, tilt: F64) -> Figure {
 pub fn Pose.inertia(self) -> F64 {
   4.0 + @figure(Vector {}, 0.0).masses().sum(((at, share)) => body_mass * share * at.dot(at))
 }
-
-// How much room there is between her skin and a point. It's negative if the point is inside her.
-pub fn Figure.gap_to(self, point: Vector) -> F64 {
-  var gap = min((point - @head).length() - 0.11, point.distance_to(@shoulder(), @hips()) - 0.1)
-  for limb in [@arms[0], @arms[1], @legs[0], @legs[1]] {
-    nearest = min(point.distance_to(limb.root, limb.joint), point.distance_to(limb.joint, limb.end))
-    gap = min(gap, nearest - 0.05)
-  }
-
-  gap
-}

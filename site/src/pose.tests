@@ -32,19 +32,3 @@ test "an arm keeps its length, however near or far the target is" {
   expect arm.joint.length().is_near(0.32, 1e-9)
     and (arm.end - arm.joint).length().is_near(0.32, 1e-9)
 }
-
-test "every part of her can touch a point" {
-  figure = piked.figure(Vector {}, 1.0)
-  for part in [
-    figure.head,
-    figure.hips(),
-    figure.hand(),
-    figure.arms[1].joint,
-    figure.legs[1].end,
-  ] {
-    expect figure.gap_to(part) < 0.0
-  }
-
-  upright = straight.figure(Vector {}, 0.0)
-  expect upright.gap_to(upright.hips() + Vector { x: 0.3 }).is_near(0.2, 1e-9)
-}

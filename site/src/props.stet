@@ -4,28 +4,13 @@ import ./body { fall_seconds, gravity }
 import ./flex { Flex, links_per_section }
 import ./judge { bar_position }
 import ./jump { Jump }
+import ./outline { Strand, bent_pole }
 import ./pit { box, mat_front, mat_top }
-import ./pole { Bends, Section, pole_meters, section_count, section_meters }
+import ./pole { Section, pole_meters, section_count, section_meters }
 import ./vector { Vector, blend, heading }
-
-// A stretch of one section. Its strain is its bend as a share of its limit.
-pub data Strand { section: Section, points: List<Vector>, strain: F64 = 0.0 }
 
 // A pole that has its tip in the box lies on the runway at this angle.
 const lying_angle = pi - 0.06
-
-pub fn bent_pole(flex: Flex, chord: Vector, bends: Bends) -> List<Strand> {
-  joints = flex.joints(chord).map(joint => joint + box)
-  var strands = List<Strand>()
-  for section in 0..section_count {
-    first = section * links_per_section
-    end = if section == section_count - 1 { joints.size } else { first + links_per_section + 1 }
-    strain = flex.pole.strain(section, bends)
-    strands.push(Strand { section, points: joints[first..end], strain })
-  }
-
-  strands
-}
 
 // The part of a straight pole that's between two distances from its tip.
 pub fn straight_pole(
@@ -89,12 +74,10 @@ pub fn crack_position(flex: Flex, chord: Vector, section: Section) -> Vector {
 
 // The pole at this many milliseconds after takeoff.
 pub fn pole_at(jump: Jump, time: F64) -> List<Strand> {
+  frame = jump.at(time)
   parting = jump.parting()
   seconds = (time - F64(parting.time)) / 1000.0
-  if seconds < 0.0 {
-    return bent_pole(jump.flex, jump.at(time).body.chord(), jump.at(time).bends)
-  }
-
+  if frame.hold == :holding and time <= F64(jump.landing().time) { return frame.strands(jump.flex) }
   if parting.hold is :snapped(section) {
     return broken_pole(jump.flex, parting.body.chord(), section, seconds)
   }

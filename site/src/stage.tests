@@ -5,6 +5,7 @@ import ./helpers {
 import ./camera { Camera }
 import ./framing
 import ./jump { Jump }
+import ./outline
 import ./plan { Plan, first_plan }
 import ./props
 import ./staging
@@ -23,6 +24,10 @@ fn color_at(tab: BrowserTab, place: Vector) -> Text {
 
 fn color_through(tab: BrowserTab, lens: Camera, place: Vector) -> Text {
   wait(200ms)
+  pixel_at(tab, lens, place)
+}
+
+fn pixel_at(tab: BrowserTab, lens: Camera, place: Vector) -> Text {
   at = lens.project(place)
   pixel = tab.color_at(css("#stage"), at.x, at.y)
   "#{pixel.r.hex(2)}{pixel.g.hex(2)}{pixel.b.hex(2)}"
@@ -44,6 +49,66 @@ test "she's drawn where the judge sees her" {
   expect color_at(tab, shorts) == "#0b7f86"
   tab.type("Moment of the jump", "300")
   expect color_at(tab, shorts) != "#0b7f86"
+}
+
+// Stops the champion's jump at a moment, in a picture whose pixels are under 4 mm wide.
+fn open_close_up(time: Int) -> (BrowserTab, Camera) {
+  tab = open_with(champion)
+  tab.resize(1600, 1100, pixel_ratio: 3.0)
+  tab.click("Jump at 4.00 m")
+  tab.type("Moment of the jump", "{time}")
+  wait(200ms)
+  (tab, framing.of_jump(picture_size(tab), Jump(champion, 400), F64(time)))
+}
+
+test "the canvas has all of the outline that's judged, and no skin or clothes outside it" {
+  set_time_limit(120s)
+  (tab, lens) = open_close_up(300)
+  jump = Jump(champion, 400)
+  strokes = outline.strokes(jump.at(300.0).figure(jump.flex))
+  coats = ["#e8a878", "#b97a55", "#19d3b5", "#0b7f86", "#ffd166", "#7a3b1c"]
+  var inside = 0, outside = 0
+  for stroke in strokes {
+    side = if stroke.from == stroke.to {
+      Vector { x: 1.0 }
+    } else {
+      (stroke.to - stroke.from).unit().left()
+    }
+
+    edge = stroke.width / 2.0
+    for offset in [-edge - 0.008, -edge + 0.008, edge - 0.008, edge + 0.008] {
+      place = stroke.from.toward(stroke.to, 0.7) + side * offset
+      depths = strokes.map(other => other.width / 2.0 - place.distance_to(other.from, other.to))
+
+      // A pixel on an edge is a blend of two colors.
+      if depths.any(depth => depth.abs() < 0.007) { continue }
+      color = pixel_at(tab, lens, place)
+      if depths.find_last_where(depth => depth > 0.0) is some(top) {
+        expect color == coats[Int(strokes[top].coat)]
+        inside += 1
+      } else {
+        expect coats[..5].all(coat => coat != color)
+        outside += 1
+      }
+    }
+  }
+
+  expect inside > 25 and outside > 15
+}
+
+test "the pole and the bar are painted as thick as they're judged" {
+  set_time_limit(120s)
+  (tab, lens) = open_close_up(0)
+  third = props.pole_at(Jump(champion, 400), 0.0)[2].points
+  (middle, along, edge, color) = each(
+    (third[2], third[3] - third[2], 0.0375, "#d6fff8"),
+    (Vector { x: 0.933, y: 4.185 }, Vector { x: 0.36, y: 0.2 }, 0.025, paint.gold),
+  )
+
+  for side in [along.unit().left(), along.unit().left() * -1.0] {
+    expect pixel_at(tab, lens, middle + side * (edge - 0.007)) == color
+    expect pixel_at(tab, lens, middle + side * (edge + 0.007)) != color
+  }
 }
 
 test "a red spot marks where the pole snapped" {

@@ -5,10 +5,11 @@ import ./flex { Flex }
 import ./frame { takeoff }
 import ./judge { bar_position }
 import ./jump { Jump }
+import ./outline { Strand }
 import ./pit { box, mat_across, mat_end, mat_front, mat_start, mat_top }
 import ./plan { Plan }
 import ./pose { Figure, Leg, Pose, pose, reach }
-import ./props { Strand }
+import ./props
 import ./vector { Vector, blend, ease, heading }
 
 pub const run_up_ms = 1700.0
