@@ -1,4 +1,5 @@
 // The judge watches every frame of a jump, and says how it ended.
+import ./contact { Offset, comes_within, millimeters }
 import ./flex { Flex }
 import ./frame { Frame }
 import ./outline { bar_width }
@@ -15,7 +16,7 @@ pub type Outcome = cleared | snapped(Section) | knocked(Toucher) | under | short
 pub fn bar_position(centimeters: Int) -> Vector { Vector { x: bar_x, y: F64(centimeters) / 100.0 } }
 
 fn meets(from: Vector, to: Vector, width: F64, bar: Vector) -> Bool {
-  bar.distance_to(from, to) < (width + bar_width) / 2.0
+  comes_within(Offset(from, bar), Offset(to, bar), millimeters((width + bar_width) / 2.0))
 }
 
 fn body_meets(figure: Figure, bar: Vector) -> Bool {

@@ -1,0 +1,73 @@
+// Why three dot products decide whether a line has a point within reach.
+part of contact
+
+// How much further than `reach` a point of the line is, as squares, in terms of the line's ends.
+spec fn excess(start: Int, both: Int, end: Int, done: Int, left: Int) -> Int {
+  start * left * left + 2 * both * done * left + end * done * done
+}
+
+proof fn near_is_no_excess(from: Offset, to: Offset, done: Int, left: Int, reach: Int) {
+  spec limit = reach * reach
+  claim is_near_at(from, to, done, left, reach)
+    == (done >= 0
+      and left >= 0
+      and excess(dot(from, from) - limit, dot(from, to) - limit, dot(to, to) - limit, done, left)
+        < 0)
+}
+
+proof fn never_dips(start: Int, both: Int, end: Int, done: Int, left: Int) {
+  require start >= 0, end >= 0, both >= 0 or both * both <= start * end
+  claim if done >= 0 and left >= 0 { excess(start, both, end, done, left) >= 0 }
+
+  if done < 0 or left < 0 { return }
+  prove start * left * left >= 0 and end * done * done >= 0
+  if both >= 0 {
+    prove both * done * left >= 0
+  } else {
+    // Complete the square.
+    root = start * left + both * done
+    rest = (start * end - both * both) * (done * done)
+    prove start > 0
+    mul_nonnegative(start * end - both * both, done * done)
+    prove start * excess(start, both, end, done, left) == root * root + rest
+    factor_is_not_negative(start, excess(start, both, end, done, left), root, rest)
+  }
+}
+
+proof fn factor_is_not_negative(scale: Int, factor: Int, root: Int, rest: Int) {
+  require scale > 0, rest >= 0, scale * factor == root * root + rest
+  claim factor >= 0
+}
+
+proof fn dips(start: Int, both: Int, end: Int) {
+  require start >= 0, end >= 0, both < 0, both * both > start * end
+  claim excess(start, both, end, start - both, end - both) < 0
+
+  prove excess(start, both, end, start - both, end - both)
+    == (start + end - 2 * both) * (start * end - both * both)
+}
+
+proof fn decided_by_dots(from: Offset, to: Offset, reach: Millimeters) {
+  spec start = dot(from, from) - reach * reach
+  spec both = dot(from, to) - reach * reach
+  spec end = dot(to, to) - reach * reach
+  claim has_point_within(from, to, reach)
+    == (start < 0 or end < 0 or (both < 0 and both * both > start * end))
+
+  if start < 0 {
+    prove is_near_at(from, to, 0, 1, reach)
+  } else if end < 0 {
+    prove is_near_at(from, to, 1, 0, reach)
+  } else if both < 0 and both * both > start * end {
+    dips(start, both, end)
+    near_is_no_excess(from, to, start - both, end - both, reach)
+    prove is_near_at(from, to, start - both, end - both, reach)
+  } else {
+    prove every done: Int {
+      every left: Int { not is_near_at(from, to, done, left, reach) }
+    } by {
+      near_is_no_excess(from, to, done, left, reach)
+      never_dips(start, both, end, done, left)
+    }
+  }
+}
