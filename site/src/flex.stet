@@ -27,6 +27,8 @@ data Shape {
 pub type Flex { pub readonly pole: Pole, pub readonly grip: F64, shapes: List<Shape> }
 
 pub fn Flex.new(pole: Pole, grip: F64) -> Flex {
+  claim result.pole == pole and identical(result.grip, grip)
+
   var shapes: List<Shape> = [trace_shape(pole, grip, 0.0, 0.0)]
   for step in 1..most_shapes {
     before = shapes[step - 1]

@@ -6,6 +6,7 @@ import ./outline { bar_width }
 import ./pit { bar_x, mat_front }
 import ./pole { Section }
 import ./pose { Figure }
+import ./rulebook { is_touched, she_touches }
 import ./vector { Vector }
 
 pub type Toucher = body | pole
@@ -13,33 +14,60 @@ pub data Touch { time: Int, by: Toucher }
 
 pub type Outcome = cleared | snapped(Section) | knocked(Toucher) | under | short | thrown_back
 
-pub fn bar_position(centimeters: Int) -> Vector { Vector { x: bar_x, y: F64(centimeters) / 100.0 } }
+pub fn bar_position(centimeters: Int) -> Vector {
+  claim identical(result, rulebook.bar_at(centimeters))
+
+  Vector { x: bar_x, y: F64(centimeters) / 100.0 }
+}
 
 fn meets(from: Vector, to: Vector, width: F64, bar: Vector) -> Bool {
+  claim result == rulebook.overlaps(from, to, width, bar)
+
   comes_within(Offset(from, bar), Offset(to, bar), millimeters((width + bar_width) / 2.0))
 }
 
 fn body_meets(figure: Figure, bar: Vector) -> Bool {
+  claim result == she_touches(figure, bar)
+
   outline.strokes(figure).any(stroke => meets(stroke.from, stroke.to, stroke.width, bar))
+}
+
+fn path_meets(points: [Vector], width: F64, bar: Vector) -> Bool {
+  claim result == rulebook.path_touches(points, width, bar)
+
+  for i in 1..points.size {
+    if meets(points[i - 1], points[i], width, bar) { return true }
+  }
+
+  false
 }
 
 // She pushes the pole away as she lets go, so it only counts while she holds it.
 fn toucher(frame: Frame, flex: Flex, bar: Vector) -> Toucher? {
+  claim (result is not none) == is_touched(frame, flex, bar)
+  claim (result == Toucher.body) == she_touches(frame.figure(flex), bar)
+
   if body_meets(frame.figure(flex), bar) { return :body }
   if frame.hold != :holding { return none }
-  for strand in frame.strands(flex) {
-    for i in 1..strand.points.size {
-      if meets(strand.points[i - 1], strand.points[i], strand.width(flex.pole), bar) {
-        return :pole
-      }
-    }
+  if frame.strands(flex).any(strand => path_meets(strand.points, strand.width(flex.pole), bar)) {
+    return :pole
   }
 
   none
 }
 
+pub spec fn is_first_touch(touch: Touch?, frames: [Frame], flex: Flex, bar: Vector) -> Bool {
+  found = touch else return every frame in frames { not is_touched(frame, flex, bar) }
+  any i in 0..frames.size {
+    frames[i].time == found.time
+      and is_touched(frames[i], flex, bar)
+      and (found.by == :body) == she_touches(frames[i].figure(flex), bar)
+      and every earlier in 0..i { not is_touched(frames[earlier], flex, bar) }
+  }
+}
+
 pub fn first_touch(frames: [Frame], flex: Flex, bar: Vector) -> Touch? {
-  claim (result is none) == every frame in frames { toucher(frame, flex, bar) is none }
+  claim is_first_touch(result, frames, flex, bar)
 
   for frame in frames {
     if toucher(frame, flex, bar) is some(by) { return Touch { time: frame.time, by } }
@@ -48,34 +76,51 @@ pub fn first_touch(frames: [Frame], flex: Flex, bar: Vector) -> Touch? {
   none
 }
 
-// The first frame in which her center is past the uprights.
-pub fn crossing(frames: [Frame]) -> read Frame? {
-  frames.first_where(frame => frame.body.center.x > bar_x)
-}
+fn passes_under(frames: [Frame], bar: Vector) -> Bool {
+  claim result == not rulebook.only_crosses_above(frames, bar)
 
-// She goes over the bar with a whole pole, nothing ever touches it, and she lands beyond it.
-pub spec fn is_clean(frames: [Frame], flex: Flex, bar: Vector) -> Bool {
-  last = frames.last() else return false
-  over = crossing(frames) else return false
-  last.hold is not :snapped(_)
-    and over.body.center.y > bar.y
-    and last.body.center.x > bar_x
-    and every frame in frames { toucher(frame, flex, bar) is none }
-}
-
-pub fn outcome(frames: [Frame], flex: Flex, bar: Vector) -> Outcome {
-  require not frames.is_empty()
-  claim (result == :cleared) == is_clean(frames, flex, bar)
-  claim every section: Section {
-    (result == :snapped(section)) == (frames[frames.size - 1].hold == :snapped(section))
+  var was_beyond = false
+  for frame in frames {
+    is_beyond = frame.body.center.x > bar.x
+    if is_beyond and not was_beyond and not (frame.body.center.y > bar.y) { return true }
+    was_beyond = is_beyond
   }
 
+  false
+}
+
+// How the jump ended, and the first touch of the bar, which there may be even if the pole snapped.
+pub fn decide(frames: [Frame], flex: Flex, bar: Vector) -> (Outcome, Touch?) {
+  require not frames.is_empty()
+  claim (result.0 == :cleared) == rulebook.is_clean(frames, flex, bar)
+  claim every section: Section {
+    (result.0 == :snapped(section)) == (frames[frames.size - 1].hold == :snapped(section))
+  }
+
+  claim is_first_touch(result.1, frames, flex, bar)
+  claim blames_the_toucher(result.0, result.1)
+
+  touch = first_touch(frames, flex, bar)
+  (outcome(frames, touch, bar), touch)
+}
+
+// Unless the pole snapped, the bar is said to be knocked just when it's touched, and by the same
+// thing.
+pub spec fn blames_the_toucher(ended: Outcome, touch: Touch?) -> Bool {
+  match ended {
+    :snapped(_) => true
+    :knocked(by) => touch?.by == by
+    else => touch is none
+  }
+}
+
+fn outcome(frames: [Frame], touch: Touch?, bar: Vector) -> Outcome {
   last = frames[frames.size - 1]
   if last.hold is :snapped(section) { return :snapped(section) }
-  if first_touch(frames, flex, bar) is some(touch) { return :knocked(touch.by) }
-  if last.body.velocity.x < 0.0 and last.body.center.x < mat_front { return :thrown_back }
-  is_beyond = last.body.center.x > bar_x
-  if not is_beyond { return :short }
-  over = crossing(frames) else return :short
-  if over.body.center.y > bar.y { :cleared } else { :under }
+  if touch is some(first) { return :knocked(first.by) }
+  if last.body.center.x > bar.x {
+    return if passes_under(frames, bar) { :under } else { :cleared }
+  }
+
+  if last.body.velocity.x < 0.0 and last.body.center.x < mat_front { :thrown_back } else { :short }
 }

@@ -1,4 +1,4 @@
-import ./helpers { champion, low_arm_on_the_pole, parts_of }
+import ./helpers { champion, even_pole, low_arm_on_the_pole, parts_of }
 import ./jump { Jump }
 import ./plan { Plan, Timing }
 import ./pole { Pole }
@@ -52,4 +52,11 @@ test "her head and the pole are judged as thick as they're drawn" {
   }
 
   expect Jump(by_the_pole, 360).outcome == :knocked(:pole)
+}
+
+// No plan is known to do this, so two jumps are joined to make one.
+test "going over doesn't count if she comes back and goes under" {
+  (over, under) = (Jump(champion, 500), Jump(Plan { ..even_pole(3), grip: 400 }, 500))
+  expect (over.outcome, under.outcome) == (Outcome.cleared, Outcome.under)
+  expect outcome(over.frames + under.frames, none, bar_position(500)) == :under
 }

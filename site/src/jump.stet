@@ -6,6 +6,7 @@ import ./ledger { muscle_limit }
 import ./meet { Meet }
 import ./plan { Plan }
 import ./pole { Bends, bend_limit, section_count }
+import ./rulebook { bar_at, is_clean }
 
 // No jump takes this long, but the loop shouldn't have to rely on that.
 const longest_ms = 4000
@@ -19,7 +20,9 @@ pub type Jump {
   pub readonly outcome: Outcome,
 }
   claim not @frames.is_empty() and @flex.pole == @plan.pole
-  claim (@outcome == :cleared) == judge.is_clean(@frames, @flex, bar_position(@bar))
+  claim (@outcome == :cleared) == is_clean(@frames, @flex, bar_at(@bar))
+  claim judge.is_first_touch(@touch, @frames, @flex, bar_at(@bar))
+  claim judge.blames_the_toucher(@outcome, @touch)
   // At no moment has she more energy than she took off with, and all that her muscles could add.
   claim every frame in @frames {
     frame.body.speed_energy() + frame.body.height_energy() + frame.ledger.stores.bend
@@ -39,8 +42,8 @@ pub fn Jump.new(plan: Plan, bar: Int) -> Jump {
 
   flex = Flex(plan.pole, plan.grip_meters())
   frames = simulate_flight(flex, plan)
-  touch = judge.first_touch(frames, flex, bar_position(bar))
-  Jump { plan, bar, flex, frames, touch, outcome: judge.outcome(frames, flex, bar_position(bar)) }
+  (outcome, touch) = judge.decide(frames, flex, bar_position(bar))
+  Jump { plan, bar, flex, frames, touch, outcome }
 }
 
 fn simulate_flight(flex: Flex, plan: Plan) -> List<Frame> {
@@ -74,7 +77,7 @@ pub fn attempt(edit meet: Meet, plan: Plan) -> Jump? {
     or (result is some(jump)
       and meet.record == jump.bar
       and jump.bar > old meet.record
-      and judge.is_clean(jump.frames, jump.flex, bar_position(jump.bar)))
+      and is_clean(jump.frames, jump.flex, bar_at(jump.bar)))
   claim if result is some(jump) and jump.outcome == :cleared { meet.record >= jump.bar }
 
   if meet.is_over() { return none }

@@ -35,7 +35,8 @@ test "a pole that she holds too long knocks the bar, though she's above it" {
 
 test "her center passing over the bar isn't enough, if a limb clips it" {
   jump = Jump(first_plan, 460)
-  expect judge.crossing(jump.frames)?.body.center.y is some(height) and height > 4.6
+  crossing = jump.frames.first_where(frame => frame.body.center.x > bar_x)
+  expect crossing?.body.center.y is some(height) and height > 4.6
   expect jump.outcome == :knocked(:body)
 }
 
