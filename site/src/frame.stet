@@ -85,6 +85,7 @@ pub fn Frame.strands(self, flex: Flex) -> List<Strand> { bent_pole(flex, @body.c
 
 pub fn Frame.advance(edit self, flex: Flex, timing: Timing) {
   claim @ledger.run == old @ledger.run and @pole == old @pole
+  claim @time == old @time + step_ms
   claim if old @hold != :holding { @hold == old @hold }
 
   if @time == 0 { @jolt(flex) }

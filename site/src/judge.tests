@@ -1,9 +1,11 @@
+import random
 import ./helpers { champion, even_pole, low_arm_on_the_pole, parts_of }
 import ./jump { Jump }
 import ./plan { Plan, Timing }
 import ./pole { Pole }
 import ./pose { pose }
 import ./props
+import ./staging { Tableau, tableau }
 
 test "the pole touches a bar that's on it as drawn, and not one that's a hand's width away" {
   jump = Jump(champion, 400)
@@ -19,7 +21,9 @@ test "the pole counts all the way to its top, above her hands" {
 }
 
 test "her low arm is judged where it's drawn, on the pole" {
-  expect Jump(low_arm_on_the_pole, 365).outcome == :knocked(:pole)
+  jump = Jump(low_arm_on_the_pole, 365)
+  expect jump.outcome == :knocked(:pole)
+  expect_touch_as_drawn(jump)
 }
 
 test "every part of her can touch the bar" {
@@ -59,4 +63,93 @@ test "going over doesn't count if she comes back and goes under" {
   (over, under) = (Jump(champion, 500), Jump(Plan { ..even_pole(3), grip: 400 }, 500))
   expect (over.outcome, under.outcome) == (Outcome.cleared, Outcome.under)
   expect outcome(over.frames + under.frames, none, bar_position(500)) == :under
+}
+
+// The room between the bar's edge and the nearest edge of her, and of the pole, in a picture. This
+// is measured in floats, with none of the judge's code.
+fn gaps_as_drawn(shown: Tableau, built: Pole, bar: Vector) -> (F64, F64) {
+  var to_her = 99.0, to_pole = 99.0
+  for stroke in outline.strokes(shown.figure) {
+    to_her = min(to_her, bar.distance_to(stroke.from, stroke.to) - stroke.width / 2.0)
+  }
+
+  for strand in shown.pole {
+    for i in 1..strand.points.size {
+      distance = bar.distance_to(strand.points[i - 1], strand.points[i])
+      to_pole = min(to_pole, distance - strand.width(built) / 2.0)
+    }
+  }
+
+  (to_her - 0.025, to_pole - 0.025)
+}
+
+// The judge rounds both coordinates and the reach to a millimeter.
+const rounding = 0.0013
+
+// Watches the picture as far as the first touch, which has to be the one that the judge called.
+fn expect_touch_as_drawn(jump: Jump) {
+  for frame in jump.frames {
+    shown = tableau(jump, F64(frame.time))
+    expect shown.bar == Vector { x: 0.6, y: F64(jump.bar) / 100.0 }
+    (to_her, to_pole) = gaps_as_drawn(shown, jump.plan.pole, shown.bar)
+    if jump.touch is some(touch) and touch.time == frame.time {
+      expect if touch.by == :body {
+        to_her < rounding
+      } else {
+        to_pole < rounding and to_her > -rounding
+      }
+
+      return
+    }
+
+    expect to_her > -rounding and (to_pole > -rounding or frame.hold != :holding)
+  }
+
+  expect jump.touch is none
+}
+
+// Each of her joints passes over the bar once more than it comes back, and so doesn't go under it.
+fn expect_all_of_her_over(jump: Jump) {
+  poses = jump.frames.map(frame => parts_of(tableau(jump, F64(frame.time)).figure))
+  for part in 0..poses[0].size {
+    var passes = 0
+    for i in 1..poses.size {
+      (from, to) = (poses[i - 1][part], poses[i][part])
+      if (from.x > 0.6) == (to.x > 0.6) or to.y < F64(jump.bar) / 100.0 { continue }
+      passes += if to.x > from.x { 1 } else { -1 }
+    }
+
+    expect passes == 1
+  }
+}
+
+type BarStep = Int where 0 <= it <= 20
+
+test "whatever the plan, the judge calls the touch that's drawn" (chosen: Plan, step: BarStep) {
+  set_time_limit(120s)
+  expect_touch_as_drawn(Jump(chosen, 350 + 5 * step))
+}
+
+// Most generated plans come nowhere near the bar, so these are all sensible ones.
+test "near the bar, the verdict agrees with the picture" {
+  set_time_limit(120s)
+  var dice = random.new(1), outcomes = List<Outcome>()
+  for _ in 0..300 {
+    var chosen = Plan { ..champion, grip: 385 + dice.below(45) }
+    for edit stiffness in chosen.pole.sections { stiffness = 5 + dice.below(3) }
+    chosen.timing = Timing {
+      swing: dice.below(400),
+      turn: 450 + dice.below(550),
+      release: 1000 + dice.below(400),
+    }
+
+    jump = Jump(chosen, 350 + 5 * dice.below(24))
+    expect_touch_as_drawn(jump)
+    if jump.outcome == :cleared { expect_all_of_her_over(jump) }
+    outcomes.push(jump.outcome)
+  }
+
+  for wanted in [Outcome.cleared, :knocked(:body), :knocked(:pole)] {
+    expect outcomes.count(seen => seen == wanted) >= 10
+  }
 }

@@ -20,6 +20,8 @@ pub type Jump {
   pub readonly outcome: Outcome,
 }
   claim not @frames.is_empty() and @flex.pole == @plan.pole
+  // The judge misses no moment.
+  claim every i, frame in @frames { frame.time == i * step_ms }
   claim (@outcome == :cleared) == is_clean(@frames, @flex, bar_at(@bar))
   claim judge.is_first_touch(@touch, @frames, @flex, bar_at(@bar))
   claim judge.blames_the_toucher(@outcome, @touch)
@@ -48,6 +50,7 @@ pub fn Jump.new(plan: Plan, bar: Int) -> Jump {
 
 fn simulate_flight(flex: Flex, plan: Plan) -> List<Frame> {
   claim not result.is_empty()
+  claim every i, frame in result { frame.time == i * step_ms }
   claim every frame in result {
     frame.pole == flex.pole and frame.ledger.run == takeoff(flex).speed_energy()
   }
@@ -60,6 +63,7 @@ fn simulate_flight(flex: Flex, plan: Plan) -> List<Frame> {
   var frames: List<Frame> = [frame]
   while not frame.has_landed() and frame.time < longest_ms {
     invariant not frames.is_empty() and frames[frames.size - 1].hold == frame.hold
+    invariant frame.time == (frames.size - 1) * step_ms
 
     frame.advance(flex, plan.timing)
     frames.push(frame)

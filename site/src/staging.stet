@@ -10,6 +10,7 @@ import ./pit { box, mat_across, mat_end, mat_front, mat_start, mat_top }
 import ./plan { Plan }
 import ./pose { Figure, Leg, Pose, pose, reach }
 import ./props
+import ./rulebook { bar_at, pole_touches, she_touches }
 import ./vector { Vector, blend, ease, heading }
 
 pub const run_up_ms = 1700.0
@@ -27,12 +28,34 @@ pub fn preview(plan: Plan, bar: Int) -> Tableau {
 }
 
 pub fn tableau(jump: Jump, time: F64) -> Tableau {
+  // From her takeoff to her landing, the picture has her and the pole that she holds just as the
+  // judge sees them.
+  spec frame = jump.at(time)
+  spec is_aloft = 0.0 <= time <= F64(jump.landing().time)
+  claim if is_aloft { identical(result.figure, frame.figure(jump.flex)) }
+  claim if is_aloft and frame.hold == :holding { identical(result.pole, frame.strands(jump.flex)) }
+
+  // So in a clearance, the bar stays up and nothing that counts is shown touching it.
+  claim if jump.outcome == :cleared { identical(result.bar, bar_at(jump.bar)) }
+  claim if is_aloft and jump.outcome == :cleared {
+    not she_touches(result.figure, result.bar)
+      and not (frame.hold == :holding and pole_touches(result.pole, jump.plan.pole, result.bar))
+  }
+
+  // And whatever is blamed for a knock is shown touching the bar's place at that moment.
+  claim if is_aloft and jump.outcome is :knocked(by) and jump.touch?.time == frame.time {
+    match by {
+      :body => she_touches(result.figure, bar_at(jump.bar))
+      :pole => pole_touches(result.pole, jump.plan.pole, bar_at(jump.bar))
+    }
+  }
+
   bar = props.bar_at(jump, time)
   if time < 0.0 { return Tableau { ..running(jump.flex, time), bar } }
   pole = props.pole_at(jump, time)
-  since_landing = time - F64(jump.landing().time)
-  if since_landing > 0.0 {
-    return Tableau { figure: settling(jump, since_landing), pole, bar }
+  landed = F64(jump.landing().time)
+  if time > landed {
+    return Tableau { figure: settling(jump, time - landed), pole, bar }
   }
 
   Tableau { figure: jump.at(time).figure(jump.flex), pole, bar }
