@@ -25,6 +25,19 @@ data Shape {
 
 // A squeeze is how much shorter than the grip the chord is, in meters.
 pub type Flex { pub readonly pole: Pole, pub readonly grip: F64, shapes: List<Shape> }
+  // A straight pole holds no energy, and each shape holds the work of pressing it that far.
+  claim @shapes.size >= 2 and @shapes[0].squeeze == 0.0 and @shapes[0].energy == 0.0
+  claim every i in 1..@shapes.size { holds_the_work(@shapes[i - 1], @shapes[i], @grip) }
+
+// A shape's squeeze is measured from its own joints, and work is the mean force times the distance.
+spec fn holds_the_work(from: Shape, to: Shape, grip: F64) -> Bool {
+  hands = to.joints.last() else return false
+  identical(to.squeeze, grip - hands.x)
+    and identical(
+      to.energy,
+      from.energy + (from.force + to.force) / 2.0 * (to.squeeze - from.squeeze),
+    )
+}
 
 pub fn Flex.new(pole: Pole, grip: F64) -> Flex {
   claim result.pole == pole and identical(result.grip, grip)

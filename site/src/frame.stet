@@ -35,12 +35,43 @@ pub type Frame {
   claim @ledger.stores.speed == @body.speed_energy()
     and @ledger.stores.height == @body.height_energy()
   claim @body.speed_energy() + @body.height_energy() <= @ledger.run + muscle_limit
+  // A pole that she has left has nothing more to give her.
+  claim @hold == :holding or @ledger.stores.bend == 0
   // A section has snapped only if it's past its own limit, and none is past it in a whole pole.
   claim if @hold is :snapped(section) {
     @bends[section] > bend_limit(@pole.sections[section])
   } else {
     every i in 0..section_count { @bends[i] <= bend_limit(@pole.sections[i]) }
   }
+
+// How far her hands press the pole's ends together. The pole is drawn from the same chord.
+pub spec fn Frame.shortening(self, flex: Flex) -> F64 { flex.grip - @body.chord().length() }
+
+// The energy that's booked to the pole is that of its shape, for as long as she holds it.
+spec fn Frame.books_its_shape(self, flex: Flex) -> Bool {
+  @ledger.stores.bend
+    == if @hold == :holding { millijoules(flex.energy(@shortening(flex))) } else { 0 }
+}
+
+// The same goes for the bends that are checked against the limits.
+pub spec fn Frame.is_true_to_shape(self, flex: Flex) -> Bool {
+  @books_its_shape(flex) and (@hold != :holding or @bends == flex.bends(@shortening(flex)))
+}
+
+// What may happen in one step. She and the pole gain no more energy than her muscles put in, which
+// is at most 1,600 W. If the pole snaps, it's by the bends of its shape, and those stay on record.
+pub spec fn follows(earlier: Frame, later: Frame, flex: Flex) -> Bool {
+  work = later.ledger.muscle - earlier.ledger.muscle
+  snapped_at = if earlier.hold == :holding {
+    flex.bends(later.shortening(flex))
+  } else {
+    earlier.bends
+  }
+
+  later.ledger.stores.total() <= earlier.ledger.stores.total() + work
+    and 0 <= work <= 1600 * (later.time - earlier.time)
+    and (later.hold is not :snapped(_) or later.bends == snapped_at)
+}
 
 // Her body as the tip meets the box. The whole of her run goes into the takeoff.
 pub fn takeoff(flex: Flex) -> Body {
@@ -56,7 +87,14 @@ pub fn takeoff(flex: Flex) -> Body {
 }
 
 pub fn Frame.new(flex: Flex) -> Frame {
+  claim result.is_true_to_shape(flex) and result.hold == :holding
+
   body = takeoff(flex)
+  squeeze = body.squeeze(flex)
+  if millijoules(flex.energy(squeeze)) != 0 or flex.bends(squeeze) != [0; section_count] {
+    panic("the pole is straight at takeoff")
+  }
+
   Frame {
     time: 0,
     body,
@@ -85,8 +123,10 @@ pub fn Frame.strands(self, flex: Flex) -> List<Strand> { bent_pole(flex, @body.c
 
 pub fn Frame.advance(edit self, flex: Flex, timing: Timing) {
   claim @ledger.run == old @ledger.run and @pole == old @pole
+  claim if (old self).is_true_to_shape(flex) { @is_true_to_shape(flex) }
+  claim follows(old self, self, flex)
   claim @time == old @time + step_ms
-  claim if old @hold != :holding { @hold == old @hold }
+  claim if old @hold != :holding { @hold == old @hold and @bends == old @bends }
 
   if @time == 0 { @jolt(flex) }
   if @hold == :holding and @time >= timing.release { @leave_pole(:left_in_pole) }
@@ -118,6 +158,10 @@ fn Frame.jolt(edit self, flex: Flex) {
 // Makes a change that she does no work for. If rounding has given it a little too much energy,
 // that's taken off her speed.
 fn Frame.drift(edit self, proposed: Body, flex: Flex, loss: Loss) {
+  claim if (old self).books_its_shape(flex) { @books_its_shape(flex) }
+  claim @ledger.stores.total() <= old @ledger.stores.total()
+    and @ledger.muscle == old @ledger.muscle
+
   stores = @measure(proposed, flex)
   excess = stores.total() - @ledger.stores.total()
   kept = max(1.0 - F64(excess + 1) / F64(stores.speed + 1), 0.0).sqrt()
@@ -128,6 +172,10 @@ fn Frame.drift(edit self, proposed: Body, flex: Flex, loss: Loss) {
 // She tries her next move at full effort, and then makes as much of it as she has the power for.
 // Its cost isn't quite in proportion to her effort, so finding how much can take a few tries.
 fn Frame.work(edit self, flex: Flex, timing: Timing) {
+  claim if (old self).books_its_shape(flex) { @books_its_shape(flex) }
+  claim 0 <= @ledger.muscle - old @ledger.muscle <= step_work
+  claim @ledger.stores.total() - old @ledger.stores.total() <= @ledger.muscle - old @ledger.muscle
+
   allowance = min(step_work, @ledger.muscle_left())
   var effort = 1.0
   for _ in 0..4 {
@@ -155,6 +203,10 @@ fn Frame.moved(self, flex: Flex, timing: Timing, seconds: F64) -> (Body, Progres
 
 fn Frame.bend(edit self, flex: Flex) {
   proved require @hold == :holding
+  claim @bends == flex.bends(@shortening(flex))
+  claim if (old self).books_its_shape(flex) { @books_its_shape(flex) }
+  claim @ledger.stores.total() <= old @ledger.stores.total()
+    and @ledger.muscle == old @ledger.muscle
 
   bends = flex.bends(@body.squeeze(flex))
   if @pole.breaking_section(bends) is some(section) {

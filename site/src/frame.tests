@@ -90,3 +90,52 @@ test "the bends that are checked against the limits are those of the pole's shap
   turned = at_tip.cross(at_top).atan2(at_tip.dot(at_top)).to_degrees()
   expect turned > 80.0 and (F64(frame.bends.sum()) / 10.0).is_near(turned, 1.0)
 }
+
+// A beam's energy, from nothing but the corners of the pole that's drawn and its sections'
+// stiffness.
+fn joules_in_curve(strands: [Strand], built: Pole) -> F64 {
+  var links = List<(Vector, F64)>()
+  for strand in strands {
+    rigidity = 450.0 + 150.0 * F64(built.sections[strand.section])
+    for i in 0..4 {
+      link = strand.points[i + 1] - strand.points[i]
+      links.push((link, link.length() / rigidity))
+    }
+  }
+
+  var joules = 0.0
+  for i in 1..links.size {
+    ((below, give_below), (above, give_above)) = (links[i - 1], links[i])
+    joules += below.cross(above).atan2(below.dot(above)).powi(2) / (give_below + give_above)
+  }
+
+  joules
+}
+
+test "the pole that's drawn reaches her hand, and has the energy that's booked" (chosen: Plan) {
+  set_time_limit(120s)
+  bending = Flex(chosen.pole, chosen.grip_meters())
+
+  // The force builds up over the first 10 cm, so the pole holds that much less than an ideal beam.
+  taken_up = bent_pole(bending, Vector { y: bending.grip - 0.1 }, [0; 6])
+  buckling_load = joules_in_curve(taken_up, chosen.pole) / 0.1
+  var frame = Frame(bending)
+  while frame.hold == :holding and not frame.has_landed() {
+    strands = frame.strands(bending)
+    (tip, held) = (strands[0].points[0], strands[5].points[4])
+    expect (held - frame.figure(bending).hand()).length() < 0.001
+
+    squeeze = min(bending.grip - (held - tip).length(), 0.1)
+    spared = buckling_load * (squeeze - squeeze * squeeze / 0.2)
+    booked = F64(frame.ledger.stores.bend) / 1000.0
+    expect booked.is_near(joules_in_curve(strands, chosen.pole) - spared, 1.0 + 0.01 * booked)
+    frame.advance(bending, chosen.timing)
+  }
+}
+
+test "the pole is straight at takeoff, at every grip" {
+  for grip in 380..=450 {
+    bending = Flex(Pole { sections: [12; 6] }, F64(grip) / 100.0)
+    expect Frame(bending).body.squeeze(bending).abs() < 1e-9
+  }
+}

@@ -1,6 +1,6 @@
 // A whole jump. It's worked out in full before any of it is shown, and has no chance in it.
 import ./flex { Flex }
-import ./frame { Frame, step_ms, takeoff }
+import ./frame { Frame, follows, step_ms, takeoff }
 import ./judge { Outcome, Touch, bar_position }
 import ./ledger { muscle_limit }
 import ./meet { Meet }
@@ -30,6 +30,9 @@ pub type Jump {
     frame.body.speed_energy() + frame.body.height_energy() + frame.ledger.stores.bend
       <= takeoff(@flex).speed_energy() + muscle_limit
   }
+  // The bend in that sum is the energy of the pole's shape, so none is off the books.
+  claim every frame in @frames { frame.is_true_to_shape(@flex) }
+  claim every i in 1..@frames.size { follows(@frames[i - 1], @frames[i], @flex) }
   // A pole that's been bent past any section's limit never gets her a clearance.
   claim every frame in @frames {
     frame.pole == @plan.pole and (frame.hold is not :snapped(_) or @outcome is :snapped(_))
@@ -50,6 +53,8 @@ pub fn Jump.new(plan: Plan, bar: Int) -> Jump {
 
 fn simulate_flight(flex: Flex, plan: Plan) -> List<Frame> {
   claim not result.is_empty()
+  claim every frame in result { frame.is_true_to_shape(flex) }
+  claim every i in 1..result.size { follows(result[i - 1], result[i], flex) }
   claim every i, frame in result { frame.time == i * step_ms }
   claim every frame in result {
     frame.pole == flex.pole and frame.ledger.run == takeoff(flex).speed_energy()
@@ -64,6 +69,7 @@ fn simulate_flight(flex: Flex, plan: Plan) -> List<Frame> {
   while not frame.has_landed() and frame.time < longest_ms {
     invariant not frames.is_empty() and frames[frames.size - 1].hold == frame.hold
     invariant frame.time == (frames.size - 1) * step_ms
+    invariant identical(frames[frames.size - 1], frame)
 
     frame.advance(flex, plan.timing)
     frames.push(frame)

@@ -19,7 +19,7 @@ pub type Ledger {
 }
   // Every millijoule came from her run or her muscles, and is either in a store or lost.
   claim @stores.total() + @losses.sum() == @run + @muscle
-  claim 0 <= @muscle <= muscle_limit
+  claim 0 <= @muscle <= muscle_limit <= 900_000
   claim every lost in @losses { lost >= 0 }
   claim @stores.total() <= @run + @muscle
 
