@@ -5,10 +5,24 @@ import ./game
 import ./help { Help, Shortcut }
 import ./playback
 import ./scoreboard { Scoreboard, Scorecard }
+import ./scorebook
 import ./stage { Stage, Transport }
 import ./verdict { Verdict }
 import ./wording { meters }
 import ./workshop { JumpPlanner, PoleBuilder }
+
+// These cover every handler, action and task, including one that's added later. Nothing is saved
+// but the plan and the steps of a career, so no control can go around the rules in career.stet.
+claim never uses Storage.set except [scorebook.enter, game.change_plan]
+
+// Only the main button and its key take an attempt or start a meet.
+claim never uses game.vault except [carry_on]
+claim never uses game.start_again except [carry_on]
+
+// A jump is only shown once it has been counted.
+claim before playback.begin(shown) {
+  any scorebook.enter(_) returned entered { identical(entered.1, some(shown)) }
+}
 
 var shows_help = false
 

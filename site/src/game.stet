@@ -1,23 +1,18 @@
 // What the page remembers: the plan that's being worked on, and the meet.
-import json { Json }
 import storage
-import ./jump
-import ./meet { Meet }
+import ./career { Career }
 import ./plan { Cue, Grip, Move, Plan, first_plan }
 import ./playback
 import ./pole { Section, Stiffness }
+import ./scorebook
 
-data Career { meet: Meet = Meet(), record_plan: Plan? = none }
-Career is Json
-
-live career = storage.slot("career", Career {})
 live workbench = storage.slot("plan", first_plan)
 
 // An attempt is saved as it begins, so a reload can't take it back. Until she lands, the page goes
 // on showing things as they were.
-var career_before = Career {}
+var career_before = Career()
 
-live known = if playback.is_live { @career_before } else { @career.value }
+live known = if playback.is_live { @career_before } else { scorebook.latest }
 
 // Whether the latest jump in this tab raised the record.
 pub var is_new_record = false
@@ -26,34 +21,27 @@ pub live standing = @known.meet
 pub live draft = @workbench.value
 pub live record_plan = @known.record_plan
 
+fn change_plan(change: pure fn(edit Plan)) { @workbench.change(change) }
+
 pub fn set_stiffness(section: Section, stiffness: Stiffness) {
-  @workbench.change(it => it.pole.sections[section] = stiffness)
+  change_plan(it => it.pole.sections[section] = stiffness)
 }
 
-pub fn set_grip(grip: Grip) { @workbench.change(it => it.grip = grip) }
+pub fn set_grip(grip: Grip) { change_plan(it => it.grip = grip) }
 
-pub fn set_cue(move: Move, cue: Cue) {
-  @workbench.change(it => it.timing = it.timing.moved(move, cue))
-}
+pub fn set_cue(move: Move, cue: Cue) { change_plan(it => it.timing = it.timing.moved(move, cue)) }
 
-pub fn set_plan(chosen: Plan) { @workbench.set(chosen) }
+pub fn set_plan(chosen: Plan) { change_plan(it => it = chosen) }
 
 pub fn vault() {
   if playback.is_live { return }
-  chosen = @draft
-  (before, attempt) = @career.change(it => {
-    before = copy it
-    attempt = jump.attempt(edit it.meet, chosen)
-    if it.meet.record > before.meet.record { it.record_plan = chosen }
-    (before, attempt)
-  })
-
+  (before, attempt) = scorebook.enter(:attempt(@draft))
   @career_before = before
   made = attempt else return
-  @is_new_record = @career.value.meet.record > before.meet.record
+  @is_new_record = scorebook.latest.meet.record > before.meet.record
   playback.begin(made)
 }
 
-pub fn move_bar(height: Int) { @career.change(it => it.meet.move_bar(height)) }
+pub fn move_bar(height: Int) { _ = scorebook.enter(:move_bar(height)) }
 
-pub fn start_again() { @career.change(it => it.meet.start_again()) }
+pub fn start_again() { _ = scorebook.enter(:start_again) }

@@ -1,0 +1,64 @@
+// All that's saved of her results, and the only steps that change it.
+import json { Json }
+import ./jump { Jump }
+import ./meet { Meet }
+import ./plan { Plan }
+import ./rulebook { bar_at, is_clean }
+
+// Other files can't write these fields.
+pub type Career { pub readonly meet: Meet = Meet(), pub readonly record_plan: Plan? = none }
+pub Career is Json
+
+pub fn Career.new() -> Career { Career {} }
+
+pub type Step = attempt(Plan) | move_bar(Int) | start_again
+
+// The record and its plan change only by an attempt that's a clean clearance of a higher bar.
+spec fn earns_its_record(was: Career, now: Career, step: Step, made: Jump?) -> Bool {
+  if step is :attempt(chosen) and made is some(jump) and now.meet.record > was.meet.record {
+    now.meet.record == was.meet.bar
+      and now.record_plan == chosen
+      and jump.plan == chosen
+      and is_clean(jump.frames, jump.flex, bar_at(was.meet.bar))
+  } else {
+    now.meet.record == was.meet.record and now.record_plan == was.record_plan
+  }
+}
+
+// Her misses stay, and so does the bar, until she clears it or the meet has ended with the third.
+spec fn gives_no_attempt_back(was: Meet, now: Meet, step: Step, made: Jump?) -> Bool {
+  if made is some(jump) {
+    is_made = is_clean(jump.frames, jump.flex, bar_at(was.bar))
+    if is_made {
+      return now.bar > was.bar and now.misses == 0 and now.best() == was.bar
+    }
+
+    return now.bar == was.bar and now.misses == was.misses + 1
+  }
+
+  if step == :start_again and was.misses == 3 { return now.misses == 0 and now.clearances == [] }
+  now.misses == was.misses
+    and now.clearances == was.clearances
+    and (was.misses == 0 or now.bar == was.bar)
+}
+
+// Returns the jump, if the step was one.
+pub fn Career.apply(edit self, step: Step) -> Jump? {
+  claim earns_its_record(old self, self, step, result)
+  claim gives_no_attempt_back(old @meet, @meet, step, result)
+  claim (result is not none) == (step is :attempt(_) and old @meet.misses < 3)
+  claim if result is some(made) and made.outcome == :cleared { @meet.record >= old @meet.bar }
+
+  match step {
+    :attempt(chosen) => {
+      to_beat = @meet.record
+      made = jump.attempt(edit @meet, chosen)
+      if @meet.record > to_beat { @record_plan = chosen }
+      return made
+    }
+    :move_bar(height) => @meet.move_bar(height)
+    :start_again => @meet.start_again()
+  }
+
+  none
+}

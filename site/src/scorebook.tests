@@ -1,0 +1,79 @@
+import json
+import random
+import test_tabs { BrowserTab, css }
+import ./helpers { jump_and_land, open_with, text_of, too_stiff }
+import ./plan { first_plan }
+
+with test_tabs
+
+fn saved_in(tab: BrowserTab) -> Career {
+  text = tab.stored(:local, "career") else return Career()
+  json.try_decode<Career>(text) else panic("the career can't be read")
+}
+
+test "a career that an earlier version saved carries on where it was" {
+  tab = open_with(too_stiff)
+  meet = `{"bar":420,"misses":2,"clearances":[{"height":400,"misses":1}],"record":440}`
+  tab.store(:local, "career", `{"meet":` + meet + `,"record_plan":` + json.encode(first_plan) + `}`)
+  tab.reload()
+  jump_and_land(tab)
+  expect text_of(tab, ".scorecard li") == "4.00 m XO | 4.20 m XXX"
+  expect text_of(tab, "#record") == "4.40 m" and saved_in(tab).record_plan == first_plan
+}
+
+type Control = jump | jump_and_reload | raise | lower | weaken_pole | mend_pole | replay
+
+// With its third section weakened, the opening plan snaps. Each session needs Chromium, so there
+// are two long ones and not hundreds of short ones.
+test "whatever is pressed in either of two tabs, what's saved agrees with a plain scorecard" {
+  set_time_limit(5m)
+  tabs = [open_with(first_plan), open_with(first_plan)]
+  var dice = random.new(each(1, 2)), meets = 1
+  var bar = 400, misses = 0, best = 0, record = 0, is_weak = false
+  while meets < 3 {
+    tab = tabs[dice.below(2)]
+    control = Control.all[dice.below(Control.all.size)]
+    match control {
+      :jump | :jump_and_reload => {
+        tab.click(css(".go"))
+        if control == :jump_and_reload { tab.reload() } else { tab.press("s") }
+        if misses == 3 {
+          (bar, misses, best) = (if best > 0 { best } else { min(bar, 400) }, 0, 0)
+          meets += 1
+        } else if not is_weak and Jump(first_plan, bar).outcome == :cleared {
+          (bar, misses, best, record) = (bar + 20, 0, bar, max(record, bar))
+        } else {
+          misses += 1
+        }
+      }
+      :raise | :lower => {
+        (label, height) = if control == :raise {
+          ("Raise the bar", bar + 5)
+        } else {
+          ("Lower the bar", bar - 5)
+        }
+
+        may_move = misses == 0 and height > best and height >= 350
+        expect tab.is_disabled(label) != may_move
+        if may_move {
+          tab.click(label)
+          bar = height
+        }
+      }
+      :weaken_pole | :mend_pole => {
+        is_weak = control == :weaken_pole
+        tab.type("Stiffness of section 3", if is_weak { "1" } else { "6" })
+      }
+      :replay => if not tab.is_disabled("Play") {
+        tab.click("Play")
+        tab.click("Skip to the landing")
+      }
+    }
+
+    meet = saved_in(tab).meet
+    expect (meet.bar, meet.misses, meet.record) == (bar, misses, record)
+    expect tabs.all(either => either.name_of(css("#attempts")) == "{3 - misses} of 3 left")
+  }
+
+  expect record > 0
+}
