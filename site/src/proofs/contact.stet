@@ -20,29 +20,20 @@ proof fn never_dips(start: Int, both: Int, end: Int, done: Int, left: Int) {
   claim if done >= 0 and left >= 0 { excess(start, both, end, done, left) >= 0 }
 
   if done < 0 or left < 0 { return }
-  prove start * left * left >= 0 and end * done * done >= 0
-  if both >= 0 {
-    prove both * done * left >= 0
-  } else {
+  if both < 0 {
     // Complete the square.
     root = start * left + both * done
     rest = (start * end - both * both) * (done * done)
-    prove start > 0
     mul_nonnegative(start * end - both * both, done * done)
     prove start * excess(start, both, end, done, left) == root * root + rest
-    factor_is_not_negative(start, excess(start, both, end, done, left), root, rest)
   }
-}
-
-proof fn factor_is_not_negative(scale: Int, factor: Int, root: Int, rest: Int) {
-  require scale > 0, rest >= 0, scale * factor == root * root + rest
-  claim factor >= 0
 }
 
 proof fn dips(start: Int, both: Int, end: Int) {
   require start >= 0, end >= 0, both < 0, both * both > start * end
   claim excess(start, both, end, start - both, end - both) < 0
 
+  // This is the nearest point of the line. Its first factor is positive, and its second negative.
   prove excess(start, both, end, start - both, end - both)
     == (start + end - 2 * both) * (start * end - both * both)
 }
@@ -61,12 +52,10 @@ proof fn decided_by_dots(from: Offset, to: Offset, reach: Millimeters) {
   } else if both < 0 and both * both > start * end {
     dips(start, both, end)
     near_is_no_excess(from, to, start - both, end - both, reach)
-    prove is_near_at(from, to, start - both, end - both, reach)
   } else {
     prove every done: Int {
       every left: Int { not is_near_at(from, to, done, left, reach) }
     } by {
-      near_is_no_excess(from, to, done, left, reach)
       never_dips(start, both, end, done, left)
     }
   }
