@@ -18,6 +18,7 @@ claim never uses Storage.set except [scorebook.enter, game.change_plan]
 // Only the main button and its key take an attempt or start a meet.
 claim never uses game.vault except [carry_on]
 claim never uses game.start_again except [carry_on]
+claim never uses scorebook.enter except [game.vault, game.start_again, game.move_bar]
 
 // A jump is only shown once it has been counted.
 claim before playback.begin(shown) {
