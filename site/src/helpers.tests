@@ -71,6 +71,16 @@ pub fn parts_of(figure: Figure) -> List<Vector> {
   [figure.head] + limbs.flat_map(limb => [limb.root, limb.joint, limb.end])
 }
 
+// How far a point is from the nearest point of a line segment.
+pub fn distance_to_line(point: Vector, from: Vector, to: Vector) -> F64 {
+  along = to - from
+  share = ((point - from).dot(along) / max(along.dot(along), 1e-12)).clamp(0.0, 1.0)
+  (point - from.toward(to, share)).length()
+}
+
+expect distance_to_line(Vector { x: 1.0, y: 2.0 }, Vector {}, Vector { x: 4.0 }) == 2.0
+expect distance_to_line(Vector { x: 7.0, y: 4.0 }, Vector {}, Vector { x: 4.0 }) == 5.0
+
 // Opens the page with a plan already on the workbench. Few frames keep the tests quick.
 pub fn open_with(chosen: Plan) -> BrowserTab {
   tab = open_blank_tab()

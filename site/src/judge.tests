@@ -1,5 +1,5 @@
 import random
-import ./helpers { champion, even_pole, low_arm_on_the_pole, parts_of }
+import ./helpers { champion, distance_to_line, even_pole, low_arm_on_the_pole, parts_of }
 import ./jump { Jump }
 import ./plan { Plan, Timing }
 import ./pole { Pole }
@@ -70,12 +70,12 @@ test "going over doesn't count if she comes back and goes under" {
 fn gaps_as_drawn(shown: Tableau, built: Pole, bar: Vector) -> (F64, F64) {
   var to_her = 99.0, to_pole = 99.0
   for stroke in outline.strokes(shown.figure) {
-    to_her = min(to_her, bar.distance_to(stroke.from, stroke.to) - stroke.width / 2.0)
+    to_her = min(to_her, distance_to_line(bar, stroke.from, stroke.to) - stroke.width / 2.0)
   }
 
   for strand in shown.pole {
     for i in 1..strand.points.size {
-      distance = bar.distance_to(strand.points[i - 1], strand.points[i])
+      distance = distance_to_line(bar, strand.points[i - 1], strand.points[i])
       to_pole = min(to_pole, distance - strand.width(built) / 2.0)
     }
   }

@@ -1,6 +1,7 @@
 import test_tabs { BrowserTab, css, wait }
 import ./helpers {
-  champion, even_pole, jump_and_land, open_with, parts_of, text_of, thrown_far_back, weak_fourth,
+  champion, distance_to_line, even_pole, jump_and_land, open_with, parts_of, text_of,
+  thrown_far_back, weak_fourth,
 }
 import ./camera { Camera }
 import ./framing
@@ -78,7 +79,8 @@ test "the canvas has all of the outline that's judged, and no skin or clothes ou
     edge = stroke.width / 2.0
     for offset in [-edge - 0.008, -edge + 0.008, edge - 0.008, edge + 0.008] {
       place = stroke.from.toward(stroke.to, 0.7) + side * offset
-      depths = strokes.map(other => other.width / 2.0 - place.distance_to(other.from, other.to))
+      depths =
+        strokes.map(other => other.width / 2.0 - distance_to_line(place, other.from, other.to))
 
       // A pixel on an edge is a blend of two colors.
       if depths.any(depth => depth.abs() < 0.007) { continue }

@@ -21,13 +21,6 @@ pub fn Vector.unit(self) -> Vector {
 
 pub fn Vector.toward(self, other: Vector, share: F64) -> Vector { self + (other - self) * share }
 
-// How far this point is from the nearest point of a line segment.
-pub fn Vector.distance_to(self, from: Vector, to: Vector) -> F64 {
-  along = to - from
-  share = ((self - from).dot(along) / max(along.dot(along), 1e-12)).clamp(0.0, 1.0)
-  (self - from.toward(to, share)).length()
-}
-
 pub fn blend(from: F64, to: F64, share: F64) -> F64 { from + (to - from) * share }
 
 // Goes from 0 to 1 as the share does, but starts and stops gently.
@@ -35,6 +28,3 @@ pub fn ease(share: F64) -> F64 {
   t = share.clamp(0.0, 1.0)
   t * t * (3.0 - 2.0 * t)
 }
-
-expect Vector { x: 1.0, y: 2.0 }.distance_to(Vector {}, Vector { x: 4.0 }) == 2.0
-expect Vector { x: 7.0, y: 4.0 }.distance_to(Vector {}, Vector { x: 4.0 }) == 5.0
