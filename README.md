@@ -21,27 +21,54 @@ plan, the meet and your record are kept in the browser.
 ## The rules, and what's proved
 
 **She never gains more energy than her run and her muscles supply.** It's proved that in every frame
-of every jump, the energy of her speed and her height, with the amount that's booked to the pole's
-bend, is no more than her energy at takeoff and 900 J of muscle work, in whole millijoules. That
-holds because the equations of motion only propose each step, and a ledger checks it and refuses one
-that would make energy. It's proved that the ledger balances, and that the chart's nine amounts add
-up to that supply. The formulas for energy, her limit on power, and that the equations are good
-enough for the ledger to trim only rounding, are only tested.
+of every jump, the energy of her speed, her height and the pole's bend is no more than her energy at
+takeoff and 900 J of muscle work, in whole millijoules, and that no step adds more than 1,600 W
+would. That holds because the equations of motion only propose each step, and a ledger checks it and
+refuses one that would make energy. It's proved that the ledger balances, and that the chart's nine
+amounts add up to that supply.
+
+It's proved that while she holds the pole, the bend that's booked is what the pole's table of shapes
+gives for the distance from the box to her hands in that frame, and that afterward it's nothing. Each
+shape in that table is proved to hold the work of pressing the pole that far. That the pole is
+straight at takeoff is checked at run time, in every jump. Only tested are the formulas for her own
+energy, the force in each shape, reading between two shapes, and that the ledger trims only rounding.
+A test also works the energy out afresh from the corners of the pole that's drawn.
 
 **A section breaks only when it's bent past its own limit.** It's proved that a section that snaps
 is past the limit of the stiffness that was chosen for it, and that in a whole pole no section is
-past its limit. Working out how far each section bends is only tested, against the textbook's
-elastica and the shape that's drawn.
+past its limit. Those bends are proved to come from the same table and the same distance. Working
+out how far each section bends is only tested, against the textbook's elastica and the shape that's
+drawn.
 
 **Each height allows exactly three attempts.** It's proved that she may jump if and only if she has
 fewer than three misses at this height, that each miss counts, that the bar can't be moved after a
 miss, and that it never comes back to a height that she has cleared in the same meet.
 
 **Only a clean clearance raises the record.** It's proved that an attempt changes the record only
-by raising it to that jump's bar, and only if the pole stayed whole, no touch was found in any
-frame, her center crossed above the bar, and she landed beyond it. Such a jump always counts, and
-moving the bar or starting a new meet leaves the record alone. Finding a touch, and the moment of
-crossing, are only tested.
+by raising it to that jump's bar, and only if the pole stayed whole, neither she nor the pole in her
+hands touched the bar in any frame, her center was above the bar each time that it got past the
+uprights, and she landed beyond them. Such a jump always counts. `rulebook` says all that without
+the judge's code. There a touch means that any point of a line in her outline or the pole's is near
+enough for it to overlap the bar. The two share only those outlines and the rounding to a
+millimeter, which has its own claim. Frames are 2 ms apart, and nothing between them is judged or
+shown.
+
+**The picture agrees with the judge.** It's proved that from takeoff to landing, the figure and the
+held pole that are staged for painting are the ones that are judged. So in a clearance the bar stays
+up and neither touches it, and whatever is blamed for a knock is touching the bar's place at that
+moment. The sizes of her parts, and painting them and the pole at those sizes, are only tested.
+
+**Only an attempt changes the saved record, and no control gives an attempt back.** A career changes
+by three kinds of step: an attempt, moving the bar, and starting a new meet. It's proved that only a
+clean attempt changes the record or its plan, and that her misses stay until she clears the bar or
+starts a new meet after the third. The compiler checks that no handler, action or task saves except
+by `scorebook.enter`, which takes one step, or by the function that saves the plan, and that only
+the main button's function calls the ones that jump or start a meet. It's proved that every jump
+that's shown was entered first. These last claims rest on Stet's experimental model of a page. The
+one line in which `enter` hands its step to storage is only tested. So is the fact that one press
+takes one step, and that a reload or a second tab gives no attempt back. That can't hold if the
+browser refuses or loses a save, as it may when two tabs save within a few milliseconds, or if
+what's saved is edited by hand.
 
 **The final account keeps the height that she reached.** It's proved that on a whole pole the
 account is taken from the frame in which she's highest, and that in no jump is more speed counted as
@@ -50,9 +77,8 @@ tested.
 
 It's also proved that a heavier pole always has a slower run-up.
 
-Everything on the screen is only tested: the controls, the figures, the words, the coach, saving,
-where she comes to rest, that she stays in view, and some pixels of both canvases. So is the fact
-that a reload or a second tab gives no attempt back.
+The rest of the screen is only tested: the controls, the figures, the words, the coach, where she
+comes to rest, that she stays in view, and some pixels of both canvases.
 
 ## What was decided
 
@@ -63,6 +89,8 @@ that a reload or a second tab gives no attempt back.
 - In the air, only her path is simulated. Her fold over the bar is scripted, and the bar is judged
   against that shape. The run-up, the landing and a falling pole or bar are only for the eye, so a
   pole that she has let go of can't knock the bar.
+- She, the pole and the bar are judged as thick as they're painted, shoes and all. Her ponytail
+  doesn't count, and nor do the glows or the white spot on the bar.
 - She comes to rest wholly on the mat, or on the ground and clear of it. If she comes down near an
   edge, she slides on or off. Where she rests has no part in the judging.
 - All of her stays in the picture, and so does her peak's label. If a jump outgrows the usual view,
@@ -80,11 +108,11 @@ It's all in site/src. The files in the first three rows have no vars or views.
 
 | Part | Files |
 |-|-|
-| The rules | `pole`, `ledger`, `frame`, `judge`, `jump`, `meet`, `plan` |
-| The physics | `flex`, `body`, `pose`, `technique`, `pit`, `vector` |
+| The rules | `pole`, `ledger`, `frame`, `rulebook`, `contact`, `judge`, `jump`, `meet`, `career`, `plan` |
+| The physics | `flex`, `body`, `pose`, `outline`, `technique`, `pit`, `vector` |
 | What's shown, as plain values | `river`, `staging`, `props`, `camera`, `report`, `coach`, `wording` |
 | Drawing | `scene`, `framing`, `stadium`, `cast`, `flourish`, `chart`, `paint` |
-| State | `game`, `playback` |
+| State | `game`, `scorebook`, `playback` |
 | Views | `app`, `stage`, `energy`, `workshop`, `scoreboard`, `verdict`, `help` |
 
 The page uses Stet's look, icons, dialog and shortcuts. It leaves extra/data_table, since the
