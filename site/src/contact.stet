@@ -10,6 +10,11 @@ pub type Millimeters = Int where -30_000 <= it <= 30_000
 pub fn millimeters(meters: F64) -> Millimeters {
   claim if meters.abs() <= 29.0 { (F64(result) - meters * 1000.0).abs() <= 0.501 }
 
+  // The judge's shortcut relies on these.
+  claim if 0.0 <= meters <= 0.2 { 0 <= result <= 250 }
+  claim if meters > 0.25 { result >= 250 }
+  claim if meters < -0.25 { result <= -250 }
+
   (meters * 1000.0).round().to_int_clamped(-30_000, 30_000)
 }
 

@@ -23,7 +23,16 @@ pub fn bar_position(centimeters: Int) -> Vector {
 fn meets(from: Vector, to: Vector, width: F64, bar: Vector) -> Bool {
   claim result == rulebook.overlaps(from, to, width, bar)
 
-  comes_within(Offset(from, bar), Offset(to, bar), millimeters((width + bar_width) / 2.0))
+  // Most lines are well to one side of the uprights, and are quicker to rule out before rounding.
+  (start, end, reach) = (from.x - bar.x, to.x - bar.x, (width + bar_width) / 2.0)
+  if 0.0 <= reach <= 0.2 and ((start > 0.25 and end > 0.25) or (start < -0.25 and end < -0.25)) {
+    prove 0 <= millimeters(reach) <= 250
+    prove Offset(from, bar).x == millimeters(start) and Offset(to, bar).x == millimeters(end)
+    proof contact.to_one_side(Offset(from, bar), Offset(to, bar), millimeters(reach))
+    return false
+  }
+
+  comes_within(Offset(from, bar), Offset(to, bar), millimeters(reach))
 }
 
 fn body_meets(figure: Figure, bar: Vector) -> Bool {

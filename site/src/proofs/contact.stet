@@ -60,3 +60,33 @@ proof fn decided_by_dots(from: Offset, to: Offset, reach: Millimeters) {
     }
   }
 }
+
+pub proof fn to_one_side(from: Offset, to: Offset, reach: Millimeters) {
+  require reach >= 0, min(from.x, to.x) >= reach or max(from.x, to.x) <= -reach
+  claim not has_point_within(from, to, reach)
+
+  prove every done: Int {
+    every left: Int { not is_near_at(from, to, done, left, reach) }
+  } by {
+    point_to_one_side(from, to, done, left, reach)
+  }
+}
+
+proof fn point_to_one_side(from: Offset, to: Offset, done: Int, left: Int, reach: Int) {
+  require reach >= 0, min(from.x, to.x) >= reach or max(from.x, to.x) <= -reach
+  claim not is_near_at(from, to, done, left, reach)
+
+  if done < 0 or left < 0 { return }
+  mul_monotonic(reach, from.x.abs(), left)
+  mul_monotonic(reach, to.x.abs(), done)
+  one_side_is_enough(
+    from.x * left + to.x * done,
+    from.y * left + to.y * done,
+    reach * (done + left),
+  )
+}
+
+proof fn one_side_is_enough(x: Int, y: Int, limit: Int) {
+  require 0 <= limit <= x.abs()
+  claim x * x + y * y >= limit * limit
+}
