@@ -47,6 +47,13 @@ pub const low_arm_on_the_pole = Plan {
   timing: Timing { swing: 420, turn: 990, release: 1250 },
 }
 
+// She goes past the uprights on the pole, and lets go just before she lands on the mat.
+pub const carries_it_past = Plan {
+  pole: Pole { sections: [5, 7, 4, 5, 5, 5] },
+  grip: 382,
+  timing: Timing { swing: 800, turn: 1310, release: 1530 },
+}
+
 pub fn even_pole(stiffness: Stiffness) -> Plan {
   Plan { ..first_plan, pole: Pole { sections: [stiffness; 6] } }
 }

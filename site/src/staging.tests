@@ -1,4 +1,6 @@
-import ./helpers { champion, even_plans, even_pole, falls_short, parts_of, too_stiff, weak_fourth }
+import ./helpers {
+  carries_it_past, champion, even_plans, even_pole, falls_short, parts_of, too_stiff, weak_fourth,
+}
 import ./plan { Plan, Timing, first_plan }
 import ./pole { Pole }
 
@@ -109,4 +111,13 @@ test "she doesn't hang off the front of the mat" {
 
 test "she doesn't sit inside the mat" {
   expect_at_rest(Jump(Plan { ..falls_short, grip: 400 }, 400))
+}
+
+fn pole_points(jump: Jump, time: F64) -> List<Vector> {
+  tableau(jump, time).pole.flat_map(strand => strand.points)
+}
+
+test "a pole that she has carried past the uprights ends up lying there" {
+  jump = Jump(carries_it_past, 500)
+  expect pole_points(jump, end_time(jump)).all(at => at.x >= 0.0 and at.y < 0.15)
 }
