@@ -121,3 +121,31 @@ test "a pole that she has carried past the uprights ends up lying there" {
   jump = Jump(carries_it_past, 500)
   expect pole_points(jump, end_time(jump)).all(at => at.x >= 0.0 and at.y < 0.15)
 }
+
+fn pole_height(jump: Jump, time: F64) -> F64 {
+  pole_points(jump, time).map(at => at.y).max() else panic("a pole has points")
+}
+
+fn expect_pole_to_fall(jump: Jump) {
+  expect pole_points(jump, end_time(jump)).all(at => -0.45 < at.y < 0.15)
+  if jump.outcome is :snapped(_) { return }
+
+  // Once it has sprung straight, it rises only as far as tipping over its own tip takes it.
+  var time = F64(jump.parting().time) + 300.0
+  var lowest = pole_height(jump, time)
+  while time < end_time(jump) {
+    expect pole_height(jump, time) < lowest + 0.1
+    lowest = min(lowest, pole_height(jump, time))
+    time += 50.0
+  }
+}
+
+test "whatever the plan, the pole that she leaves falls, and ends on the ground" (chosen: Plan) {
+  set_time_limit(120s)
+  expect_pole_to_fall(Jump(chosen, 450))
+}
+
+test "the pole falls and ends on the ground, wherever she leaves it" {
+  set_time_limit(120s)
+  for chosen in even_plans() { expect_pole_to_fall(Jump(chosen, 450)) }
+}
