@@ -9,8 +9,12 @@ import ./pit { box, mat_front, mat_top }
 import ./pole { Section, pole_meters, section_count, section_meters }
 import ./vector { Vector, blend, heading }
 
-// A pole that has its tip in the box lies on the runway at this angle.
-const lying_angle = pi - 0.06
+// A pole that has its tip in the box lies on the runway at this angle, or beside the mat at that.
+const runway_angle = pi - 0.06
+const mat_side_angle = -0.02
+
+// A pole that leans further over the mat than this is past the uprights, even at the lowest bar.
+const tipping_angle = 80.0.to_radians()
 
 // The part of a straight pole that's between two distances from its tip.
 pub fn straight_pole(
@@ -33,18 +37,25 @@ pub fn straight_pole(
   strands
 }
 
-fn toppled(angle: F64, seconds: F64) -> F64 {
-  min(angle.floor_mod(2.0 * pi) + 0.35 * seconds + 0.9 * seconds * seconds, lying_angle)
+fn toppling(seconds: F64) -> F64 { 0.35 * seconds + 0.9 * seconds * seconds }
+
+fn toppled_back(angle: F64, seconds: F64) -> F64 {
+  min(angle.floor_mod(2.0 * pi) + toppling(seconds), runway_angle)
 }
 
-// A pole that's let go springs straight, and topples back onto the runway.
+// A pole that's let go springs straight. She pushes it back toward the runway, unless she has
+// carried it past the uprights, and then it falls where it is.
 fn dropped_pole(flex: Flex, chord: Vector, seconds: F64) -> List<Strand> {
-  squeeze = (flex.grip - chord.length()) * (-seconds / 0.06).exp()
-  bent_pole(
-    flex,
-    heading(toppled(chord.angle(), seconds)) * (flex.grip - squeeze),
-    flex.bends(squeeze),
-  )
+  held = flex.grip - chord.length()
+  eased = held * (-seconds / 0.06).exp()
+  (angle, squeeze) = if chord.angle() < tipping_angle {
+    // If its tip has lifted out of the box, it stays out.
+    (max(chord.angle() - toppling(seconds), mat_side_angle), min(eased, held))
+  } else {
+    (toppled_back(chord.angle(), seconds), eased)
+  }
+
+  bent_pole(flex, heading(angle) * (flex.grip - squeeze), flex.bends(squeeze))
 }
 
 // The stump topples, and the top cartwheels away and lands flat.
@@ -59,7 +70,7 @@ fn broken_pole(flex: Flex, chord: Vector, section: Section, seconds: F64) -> Lis
   t = min(seconds, flight)
   middle = start + Vector { x: -2.5 * t, y: 4.0 * t - gravity * t * t / 2.0 }
   turned = blend(angle, 2.0 * pi, t / flight)
-  var strands = straight_pole(box, toppled((crack - box).angle(), seconds * 2.0), to: stump)
+  var strands = straight_pole(box, toppled_back((crack - box).angle(), seconds * 2.0), to: stump)
   strands.append(straight_pole(middle - heading(turned) * to_middle, turned, from: stump))
   for edit strand in strands {
     if strand.section == section { strand.strain = 1.0 }

@@ -14,7 +14,9 @@ import ./rulebook { bar_at, pole_touches, she_touches }
 import ./vector { Vector, blend, ease, heading }
 
 pub const run_up_ms = 1700.0
-const settling_ms = 900.0
+
+// That's long enough for a pole that she holds until she lands to fall flat.
+const settling_ms = 1300.0
 
 // `pan` is how far the camera has to look down the runway to keep her in view.
 pub data Tableau { figure: Figure, pole: List<Strand>, bar: Vector, pan: F64 = 0.0 }
