@@ -58,6 +58,19 @@ test "her head and the pole are judged as thick as they're drawn" {
   expect Jump(by_the_pole, 360).outcome == :knocked(:pole)
 }
 
+test "a pole that springs into the bar after she lets go knocks it off" {
+  springs_up = Plan {
+    pole: Pole { sections: [3, 5, 7, 7, 3, 7] },
+    grip: 443,
+    timing: Timing { swing: 200, turn: 650, release: 1080 },
+  }
+
+  jump = Jump(springs_up, 350)
+  expect jump.outcome == :knocked(:pole)
+  expect jump.touch is some(touch) and touch.time > jump.parting().time
+  expect_touch_as_drawn(jump)
+}
+
 // No plan is known to do this, so two jumps are joined to make one.
 test "going over doesn't count if she comes back and goes under" {
   (over, under) = (Jump(champion, 500), Jump(Plan { ..even_pole(3), grip: 400 }, 500))
