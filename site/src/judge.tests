@@ -115,10 +115,18 @@ fn expect_touch_as_drawn(jump: Jump) {
       return
     }
 
-    expect to_her > -rounding and (to_pole > -rounding or frame.hold != :holding)
+    expect to_her > -rounding and (to_pole > -rounding or frame.hold is :snapped(_))
   }
 
   expect jump.touch is none
+  if jump.outcome is :snapped(_) { return }
+
+  // The judging ends when she lands, and the pole may still be falling.
+  for since in 0..=1300 by 10 {
+    shown = tableau(jump, F64(jump.landing().time + since))
+    (to_her, to_pole) = gaps_as_drawn(shown, jump.plan.pole, shown.bar)
+    expect to_her > -rounding and to_pole > -rounding
+  }
 }
 
 // Each of her joints passes over the bar once more than it comes back, and so doesn't go under it.

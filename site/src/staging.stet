@@ -37,11 +37,11 @@ pub fn tableau(jump: Jump, time: F64) -> Tableau {
   claim if is_aloft { identical(result.figure, frame.figure(jump.flex)) }
   claim if is_aloft and frame.hold == :holding { identical(result.pole, frame.strands(jump.flex)) }
 
-  // So in a clearance, the bar stays up and nothing that counts is shown touching it.
+  // So in a clearance, the bar stays up and neither she nor the pole is shown touching it.
   claim if jump.outcome == :cleared { identical(result.bar, bar_at(jump.bar)) }
   claim if is_aloft and jump.outcome == :cleared {
     not she_touches(result.figure, result.bar)
-      and not (frame.hold == :holding and pole_touches(result.pole, jump.plan.pole, result.bar))
+      and not pole_touches(result.pole, jump.plan.pole, result.bar)
   }
 
   // And whatever is blamed for a knock is shown touching the bar's place at that moment.
