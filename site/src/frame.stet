@@ -3,7 +3,7 @@
 import ./body { Body, millijoules, standing_height }
 import ./flex { Flex }
 import ./ledger { Ledger, Loss, Stores, muscle_limit }
-import ./outline { Strand, bent_pole }
+import ./outline { Strand, bent_pole, dropped_pole }
 import ./pit { box }
 import ./plan { Timing }
 import ./pole { Bends, Pole, Section, bend_limit, section_count }
@@ -18,7 +18,8 @@ const takeoff_angle = 18.0.to_radians()
 // The most work that she can do in one step. A millijoule in a millisecond is a watt.
 const step_work = 1600 * step_ms
 
-pub type Hold = holding | released | snapped(Section)
+// A pole that she has let go of falls from where its chord was at that time.
+pub type Hold = holding | released(time: Int, chord: Vector) | snapped(Section)
 
 pub type Frame {
   pub readonly time: Int,
@@ -118,15 +119,18 @@ pub fn Frame.figure(self, flex: Flex) -> Figure {
   figure.with_low_hand_on(flex.joints(@body.chord())[19] + box)
 }
 
-// Where the pole is while she holds it, for the judge and the picture alike.
-pub fn Frame.strands(self, flex: Flex) -> List<Strand> { bent_pole(flex, @body.chord(), @bends) }
+// Where the pole is while it's whole, for the judge and the picture alike.
+pub fn Frame.strands(self, flex: Flex) -> List<Strand> {
+  :released(since, chord) = @hold else return bent_pole(flex, @body.chord(), @bends)
+  dropped_pole(flex, chord, F64(@time - since) / 1000.0)
+}
 
 pub fn Frame.advance(edit self, flex: Flex, timing: Timing) {
   claim @ledger.run == old @ledger.run and @pole == old @pole
   claim if (old self).is_true_to_shape(flex) { @is_true_to_shape(flex) }
   claim follows(old self, self, flex)
   claim @time == old @time + step_ms
-  claim if old @hold != :holding { @hold == old @hold and @bends == old @bends }
+  claim if old @hold != :holding { identical(@hold, old @hold) and @bends == old @bends }
 
   if @time == 0 { @jolt(flex) }
   if @hold == :holding and @time >= timing.release { @leave_pole(:left_in_pole) }
@@ -221,5 +225,5 @@ fn Frame.leave_pole(edit self, loss: Loss) {
   proved require @hold == :holding
 
   _ = @ledger.settle(Stores { ..@ledger.stores, bend: 0 }, loss)
-  @hold = :released
+  @hold = :released(@time, @body.chord())
 }

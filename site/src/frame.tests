@@ -30,7 +30,8 @@ test "her run becomes bend, and then height" {
 test "she holds each move until its cue" {
   expect frame_at(smooth, 120).progress.swing == 0.0 and frame_at(smooth, 122).progress.swing > 0.0
   expect frame_at(smooth, 580).progress.turn == 0.0 and frame_at(smooth, 582).progress.turn > 0.0
-  expect frame_at(smooth, 1100).hold == :holding and frame_at(smooth, 1102).hold == :released
+  expect frame_at(smooth, 1100).hold == :holding
+    and frame_at(smooth, 1102).hold is :released(1100, _)
 }
 
 test "letting go of a bent pole wastes all that's in it" {

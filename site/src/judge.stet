@@ -51,13 +51,12 @@ fn path_meets(points: [Vector], width: F64, bar: Vector) -> Bool {
   false
 }
 
-// She pushes the pole away as she lets go, so it only counts while she holds it.
 fn toucher(frame: Frame, flex: Flex, bar: Vector) -> Toucher? {
   claim (result is not none) == is_touched(frame, flex, bar)
   claim (result == Toucher.body) == she_touches(frame.figure(flex), bar)
 
   if body_meets(frame.figure(flex), bar) { return :body }
-  if frame.hold != :holding { return none }
+  if frame.hold is :snapped(_) { return none }
   if frame.strands(flex).any(strand => path_meets(strand.points, strand.width(flex.pole), bar)) {
     return :pole
   }

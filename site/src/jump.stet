@@ -67,7 +67,7 @@ fn simulate_flight(flex: Flex, plan: Plan) -> List<Frame> {
   var frame = Frame(flex)
   var frames: List<Frame> = [frame]
   while not frame.has_landed() and frame.time < longest_ms {
-    invariant not frames.is_empty() and frames[frames.size - 1].hold == frame.hold
+    invariant not frames.is_empty() and identical(frames[frames.size - 1].hold, frame.hold)
     invariant frame.time == (frames.size - 1) * step_ms
     invariant identical(frames[frames.size - 1], frame)
 

@@ -1,10 +1,11 @@
 // The solid shapes of the vaulter, her pole and the bar, in meters. The picture paints these and
 // the judge tests them, so neither has sizes of its own.
+import math { pi }
 import ./flex { Flex, links_per_section }
 import ./pit { box }
 import ./pole { Bends, Pole, Section, section_count }
 import ./pose { Figure, Limb }
-import ./vector { Vector }
+import ./vector { Vector, heading }
 
 pub const bar_width = 0.05
 
@@ -83,4 +84,32 @@ pub fn bent_pole(flex: Flex, chord: Vector, bends: Bends) -> List<Strand> {
   }
 
   strands
+}
+
+// A pole that has its tip in the box lies on the runway at this angle, or beside the mat at that.
+const runway_angle = pi - 0.06
+const mat_side_angle = -0.02
+
+// A pole that leans further over the mat than this is past the uprights, even at the lowest bar.
+const tipping_angle = 80.0.to_radians()
+
+fn toppling(seconds: F64) -> F64 { 0.35 * seconds + 0.9 * seconds * seconds }
+
+pub fn toppled_back(angle: F64, seconds: F64) -> F64 {
+  min(angle.floor_mod(2.0 * pi) + toppling(seconds), runway_angle)
+}
+
+// A pole that's let go springs straight. She pushes it back toward the runway, unless she has
+// carried it past the uprights, and then it falls where it is.
+pub fn dropped_pole(flex: Flex, chord: Vector, seconds: F64) -> List<Strand> {
+  held = flex.grip - chord.length()
+  eased = held * (-seconds / 0.06).exp()
+  (angle, squeeze) = if chord.angle() < tipping_angle {
+    // If its tip has lifted out of the box, it stays out.
+    (max(chord.angle() - toppling(seconds), mat_side_angle), min(eased, held))
+  } else {
+    (toppled_back(chord.angle(), seconds), eased)
+  }
+
+  bent_pole(flex, heading(angle) * (flex.grip - squeeze), flex.bends(squeeze))
 }

@@ -32,10 +32,10 @@ pub spec fn pole_touches(strands: [Strand], built: Pole, bar: Vector) -> Bool {
   any strand in strands { path_touches(strand.points, strand.width(built), bar) }
 }
 
-// The pole counts only while she holds it.
+// The pole counts whether or not she's holding it. Once it has snapped, the jump is lost anyway.
 pub spec fn is_touched(frame: Frame, flex: Flex, bar: Vector) -> Bool {
   she_touches(frame.figure(flex), bar)
-    or (frame.hold == :holding and pole_touches(frame.strands(flex), flex.pole, bar))
+    or (frame.hold is not :snapped(_) and pole_touches(frame.strands(flex), flex.pole, bar))
 }
 
 pub spec fn is_beyond(frame: Frame, bar: Vector) -> Bool { frame.body.center.x > bar.x }

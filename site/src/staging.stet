@@ -30,12 +30,14 @@ pub fn preview(plan: Plan, bar: Int) -> Tableau {
 }
 
 pub fn tableau(jump: Jump, time: F64) -> Tableau {
-  // From her takeoff to her landing, the picture has her and the pole that she holds just as the
-  // judge sees them.
+  // From her takeoff to her landing, the picture has her and a whole pole just as the judge
+  // sees them.
   spec frame = jump.at(time)
   spec is_aloft = 0.0 <= time <= F64(jump.landing().time)
   claim if is_aloft { identical(result.figure, frame.figure(jump.flex)) }
-  claim if is_aloft and frame.hold == :holding { identical(result.pole, frame.strands(jump.flex)) }
+  claim if is_aloft and frame.hold is not :snapped(_) {
+    identical(result.pole, frame.strands(jump.flex))
+  }
 
   // So in a clearance, the bar stays up and neither she nor the pole is shown touching it.
   claim if jump.outcome == :cleared { identical(result.bar, bar_at(jump.bar)) }
