@@ -71,6 +71,21 @@ test "a pole that springs into the bar after she lets go knocks it off" {
   expect_touch_as_drawn(jump)
 }
 
+test "folding over the bar is a clearance, though her center of mass passes under it" {
+  folds_around = Plan {
+    pole: Pole { sections: [3, 5, 7, 6, 8, 7] },
+    grip: 398,
+    timing: Timing { swing: 0, turn: 500, release: 1050 },
+  }
+
+  jump = Jump(folds_around, 505)
+  crossing = jump.frames.first_where(frame => frame.body.center.x > 0.6)
+  expect crossing?.body.center.y is some(height) and height < 5.05
+  expect_touch_as_drawn(jump)
+  expect_all_of_her_over(jump)
+  expect jump.outcome == :cleared
+}
+
 // No plan is known to do this, so two jumps are joined to make one.
 test "going over doesn't count if she comes back and goes under" {
   (over, under) = (Jump(champion, 500), Jump(Plan { ..even_pole(3), grip: 400 }, 500))
