@@ -82,7 +82,7 @@ test "folding over the bar is a clearance, though her center of mass passes unde
   crossing = jump.frames.first_where(frame => frame.body.center.x > 0.6)
   expect crossing?.body.center.y is some(height) and height < 5.05
   expect_touch_as_drawn(jump)
-  expect_all_of_her_over(jump)
+  expect passes_over(jump).all(passes => passes == 1)
   expect jump.outcome == :cleared
 }
 
@@ -144,26 +144,35 @@ fn expect_touch_as_drawn(jump: Jump) {
   }
 }
 
-// Each of her joints passes over the bar once more than it comes back, and so doesn't go under it.
-fn expect_all_of_her_over(jump: Jump) {
+// For each of her joints, how many more times it passes over the bar than it comes back over it.
+fn passes_over(jump: Jump) -> List<Int> {
   poses = jump.frames.map(frame => parts_of(tableau(jump, F64(frame.time)).figure))
-  for part in 0..poses[0].size {
-    var passes = 0
-    for i in 1..poses.size {
-      (from, to) = (poses[i - 1][part], poses[i][part])
+  var passes = List.filled(poses[0].size, 0)
+  for i in 1..poses.size {
+    for part, to in poses[i] {
+      from = poses[i - 1][part]
       if (from.x > 0.6) == (to.x > 0.6) or to.y < F64(jump.bar) / 100.0 { continue }
-      passes += if to.x > from.x { 1 } else { -1 }
+      passes[part] += if to.x > from.x { 1 } else { -1 }
     }
-
-    expect passes == 1
   }
+
+  passes
+}
+
+// With a whole pole and no touch, all of her goes over in a clearance, and none of her in a miss.
+fn expect_side_as_drawn(jump: Jump) {
+  if jump.outcome is :snapped(_) | :knocked(_) { return }
+  wanted = if jump.outcome == :cleared { 1 } else { 0 }
+  expect passes_over(jump).all(passes => passes == wanted)
 }
 
 type BarStep = Int where 0 <= it <= 20
 
-test "whatever the plan, the judge calls the touch that's drawn" (chosen: Plan, step: BarStep) {
+test "whatever the plan, the judge calls what's drawn" (chosen: Plan, step: BarStep) {
   set_time_limit(120s)
-  expect_touch_as_drawn(Jump(chosen, 350 + 5 * step))
+  jump = Jump(chosen, 350 + 5 * step)
+  expect_touch_as_drawn(jump)
+  expect_side_as_drawn(jump)
 }
 
 // Most generated plans come nowhere near the bar, so these are all sensible ones.
@@ -181,7 +190,7 @@ test "near the bar, the verdict agrees with the picture" {
 
     jump = Jump(chosen, 350 + 5 * dice.below(24))
     expect_touch_as_drawn(jump)
-    if jump.outcome == :cleared { expect_all_of_her_over(jump) }
+    expect_side_as_drawn(jump)
     outcomes.push(jump.outcome)
   }
 

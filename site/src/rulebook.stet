@@ -38,13 +38,17 @@ pub spec fn is_touched(frame: Frame, flex: Flex, bar: Vector) -> Bool {
     or (frame.hold is not :snapped(_) and pole_touches(frame.strands(flex), flex.pole, bar))
 }
 
-pub spec fn is_beyond(frame: Frame, bar: Vector) -> Bool { frame.body.center.x > bar.x }
+// If nothing touches the bar, all of her passes it on the same side as her hips. Her center of mass
+// may not, since it's outside her when she's folded.
+spec fn hips(frame: Frame) -> Vector { frame.body.figure().hips() }
 
-// Each time that her center gets past the uprights, it's above the bar.
+pub spec fn is_beyond(frame: Frame, bar: Vector) -> Bool { hips(frame).x > bar.x }
+
+// Each time that her hips get past the uprights, they're above the bar.
 pub spec fn only_crosses_above(frames: [Frame], bar: Vector) -> Bool {
   every i in 0..frames.size {
     if is_beyond(frames[i], bar) and (i == 0 or not is_beyond(frames[i - 1], bar)) {
-      frames[i].body.center.y > bar.y
+      hips(frames[i]).y > bar.y
     }
   }
 }
