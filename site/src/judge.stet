@@ -89,8 +89,9 @@ fn passes_under(frames: [Frame], bar: Vector) -> Bool {
 
   var was_beyond = false
   for frame in frames {
-    is_beyond = frame.body.center.x > bar.x
-    if is_beyond and not was_beyond and not (frame.body.center.y > bar.y) { return true }
+    hips = frame.body.figure().hips()
+    is_beyond = hips.x > bar.x
+    if is_beyond and not was_beyond and not (hips.y > bar.y) { return true }
     was_beyond = is_beyond
   }
 
@@ -126,7 +127,7 @@ fn outcome(frames: [Frame], touch: Touch?, bar: Vector) -> Outcome {
   last = frames[frames.size - 1]
   if last.hold is :snapped(section) { return :snapped(section) }
   if touch is some(first) { return :knocked(first.by) }
-  if last.body.center.x > bar.x {
+  if last.body.figure().hips().x > bar.x {
     return if passes_under(frames, bar) { :under } else { :cleared }
   }
 
