@@ -1,7 +1,7 @@
 import test_tabs { BrowserTab, css, wait }
 import ./helpers {
-  champion, jump_and_land, open_with, peaks_on_the_pole, snaps_after_peak, text_of, thrown_far_back,
-  weak_fourth,
+  bends_twice, champion, jump_and_land, open_with, peaks_on_the_pole, snaps_after_peak, text_of,
+  thrown_far_back, weak_fourth,
 }
 import ./jump { Jump }
 import ./plan { Plan, first_plan }
@@ -138,6 +138,23 @@ test "a snap is painted as a stream of waste" {
   jump_and_land(tab)
   wait(200ms)
   expect painted_stream(tab, 1200.0, 0.7) == Stream.snap
+}
+
+// Places all across the height stream at a moment, as shares of the way down the river.
+fn across_height(jump: Jump, time: F64) -> List<F64> {
+  crossing = river.course(jump).first_where(it => it.time == time) else panic("no such crossing")
+  List.filled_by(41, step => crossing.of(:height).at(0.1 + 0.02 * F64(step)))
+}
+
+test "on a phone, the label of a late snap doesn't run off the chart" {
+  tab = open_with(bends_twice)
+  tab.resize(390, 1000)
+  jump_and_land(tab)
+  wait(200ms)
+  expect text_of(tab, ".verdict h2") == "Section 4 snapped"
+  for share in across_height(Jump(bends_twice, 400), 2190.0) {
+    expect painted_stream(tab, 2190.0, share) == Stream.height
+  }
 }
 
 test "dragging along the chart scrubs the jump, and hovering doesn't" {

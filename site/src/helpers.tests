@@ -54,6 +54,13 @@ pub const carries_it_past = Plan {
   timing: Timing { swing: 800, turn: 1310, release: 1530 },
 }
 
+// The pole bends, straightens at 0.6 s, and bends again from 1.3 s until it snaps at 1.58 s.
+pub const bends_twice = Plan {
+  pole: Pole { sections: [4, 8, 7, 5, 7, 4] },
+  grip: 410,
+  timing: Timing { swing: 1240, turn: 1250, release: 1600 },
+}
+
 pub fn even_pole(stiffness: Stiffness) -> Plan {
   Plan { ..first_plan, pole: Pole { sections: [stiffness; 6] } }
 }
