@@ -150,10 +150,14 @@ fn mark_snap(pen: Pen, size: Vector, jump: Jump, reached: [Crossing]) {
   before = reached.last_where(crossing => crossing.time < snapped_at) else return
   share = before.sections[..section].sum() + before.sections[section] / 2.0
   at = place(size, snapped_at, before.of(:bend).at(share))
-  tag(pen, "Section {section + 1} snapped", at + point(72.0, 0.0))
+  text = "Section {section + 1} snapped"
+  tag(pen, text, beside_mark(size, at, text))
   disc(pen, at, 7.5, ink)
   disc(pen, at, 5.0, alarm)
 }
+
+// The center of a mark's tag.
+fn beside_mark(size: Vector, mark: Vector, text: Str) -> Vector { mark + point(72.0, 0.0) }
 
 // The moves that are planned for the next jump. A name slides right to clear the one before it.
 fn cues(pen: Pen, size: Vector, draft: Timing) {
