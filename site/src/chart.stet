@@ -1,7 +1,9 @@
 // Draws the river of energy.
 import browser
 import ./jump { Jump }
-import ./paint { Pen, alarm, dashes, disc, faint_ink, ink, label, line, point, scatter, shape, tag }
+import ./paint {
+  Pen, alarm, dashes, disc, faint_ink, ink, label, line, point, scatter, shape, tag, tag_reach,
+}
 import ./plan { Move, Timing }
 import ./pole { section_count }
 import ./river { Crossing, Stream, first_ms, last_ms }
@@ -156,8 +158,11 @@ fn mark_snap(pen: Pen, size: Vector, jump: Jump, reached: [Crossing]) {
   disc(pen, at, 5.0, alarm)
 }
 
-// The center of a mark's tag.
-fn beside_mark(size: Vector, mark: Vector, text: Str) -> Vector { mark + point(72.0, 0.0) }
+// The center of a mark's tag, which is on its right if there's room.
+fn beside_mark(size: Vector, mark: Vector, text: Str) -> Vector {
+  offset = point(tag_reach(text) + 6.0, 0.0)
+  if mark.x + offset.x + tag_reach(text) <= size.x { mark + offset } else { mark - offset }
+}
 
 // The moves that are planned for the next jump. A name slides right to clear the one before it.
 fn cues(pen: Pen, size: Vector, draft: Timing) {
