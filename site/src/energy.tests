@@ -4,6 +4,7 @@ import ./helpers {
   thrown_far_back, weak_fourth,
 }
 import ./jump { Jump }
+import ./paint { point }
 import ./plan { Plan, first_plan }
 
 with test_tabs
@@ -154,6 +155,20 @@ test "on a phone, the label of a late snap doesn't run off the chart" {
   expect text_of(tab, ".verdict h2") == "Section 4 snapped"
   for share in across_height(Jump(bends_twice, 400), 2190.0) {
     expect painted_stream(tab, 2190.0, share) == Stream.height
+  }
+}
+
+test "no line cuts across her height while the pole is straight between two bends" {
+  tab = open_with(bends_twice)
+  jump_and_land(tab)
+  wait(200ms)
+  area = tab.bounding_box(css("#river"))
+  size = point(area.width, area.height)
+  for share in across_height(Jump(bends_twice, 400), 780.0) {
+    at = chart.place(size, 780.0, share)
+
+    // The stream and its specks are both as blue as can be, and a line is dark.
+    expect tab.color_at(css("#river"), at.x, at.y).b == 255
   }
 }
 
