@@ -80,7 +80,7 @@ fn flow(pen: Pen, size: Vector, reached: [Crossing], drift: F64) {
     specks(pen, size, reached, stream, drift)
   }
 
-  divide_bend(pen, size, reached)
+  for path in hairlines(size, reached) { line(pen, path, "rgb(11 12 36 / 0.22)", 1.0) }
 }
 
 // Streaks of light ride along each stream, wherever it's wide enough to carry them.
@@ -98,18 +98,18 @@ fn specks(pen: Pen, size: Vector, reached: [Crossing], stream: Stream, drift: F6
 }
 
 // A hairline runs between each section's part of the bend and the next's, with the tip's on top.
-fn divide_bend(pen: Pen, size: Vector, reached: [Crossing]) {
+fn hairlines(size: Vector, reached: [Crossing]) -> List<List<Vector>> {
+  var paths = List<List<Vector>>()
   bent = reached.filter(crossing => crossing.of(:bend).width() > 0.0)
   for section in 1..section_count {
-    path = bent.map(
-      crossing => place(
-        size,
-        crossing.time,
-        crossing.of(:bend).at(crossing.sections[..section].sum()),
-      )
-    )
-    line(pen, path, "rgb(11 12 36 / 0.22)", 1.0)
+    paths.push(bent.map(crossing => above_section(size, crossing, section)))
   }
+
+  paths
+}
+
+fn above_section(size: Vector, crossing: Crossing, section: Int) -> Vector {
+  place(size, crossing.time, crossing.of(:bend).at(crossing.sections[..section].sum()))
 }
 
 // A stream is named where it's widest, if there's room.
