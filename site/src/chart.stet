@@ -100,12 +100,26 @@ fn specks(pen: Pen, size: Vector, reached: [Crossing], stream: Stream, drift: F6
 // A hairline runs between each section's part of the bend and the next's, with the tip's on top.
 fn hairlines(size: Vector, reached: [Crossing]) -> List<List<Vector>> {
   var paths = List<List<Vector>>()
-  bent = reached.filter(crossing => crossing.of(:bend).width() > 0.0)
-  for section in 1..section_count {
-    paths.push(bent.map(crossing => above_section(size, crossing, section)))
+  for bent in bent_stretches(reached) {
+    for section in 1..section_count {
+      paths.push(bent.map(crossing => above_section(size, crossing, section)))
+    }
   }
 
   paths
+}
+
+// There's more than one if the pole straightens, and she comes down on it again.
+fn bent_stretches(reached: [Crossing]) -> List<List<Crossing>> {
+  var stretches = List<List<Crossing>>(), was_bent = false
+  for crossing in reached {
+    is_bent = crossing.of(:bend).width() > 0.0
+    if is_bent and not was_bent { stretches.push([]) }
+    if is_bent { stretches[stretches.size - 1].push(crossing) }
+    was_bent = is_bent
+  }
+
+  stretches
 }
 
 fn above_section(size: Vector, crossing: Crossing, section: Int) -> Vector {
