@@ -125,6 +125,15 @@ test "two tabs that jump at the same time share three attempts" {
   expect first.is_visible("Start a new meet") and second.is_visible("Start a new meet")
 }
 
+test "the clock doesn't say minus zero just before takeoff" {
+  tab = open_with(first_plan)
+  tab.click("Jump at 4.00 m")
+  tab.type("Moment of the jump", "-2")
+  expect text_of(tab, "#clock") == "0.00 s"
+  tab.type("Moment of the jump", "-6")
+  expect text_of(tab, "#clock") == "-0.01 s"
+}
+
 test "pausing, scrubbing and replaying a jump don't take another attempt" {
   set_time_limit(120s)
   tab = open_with(champion)
