@@ -1,4 +1,5 @@
-// Where the pole and the bar are shown. The fall of a snapped pole or a knocked bar is only for the eye.
+// Where the pole and the bar are shown. The fall of a snapped pole or a knocked bar is only for the
+// eye.
 import math { pi }
 import ./body { fall_seconds, gravity }
 import ./flex { Flex, links_per_section }

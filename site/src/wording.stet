@@ -6,7 +6,9 @@ pub fn meters(centimeters: Int) -> Text {
 
 expect meters(405) == "4.05 m"
 
-pub fn seconds(milliseconds: Int) -> Text { "{(F64(milliseconds) / 1000.0).round_to(2).to_fixed(2)} s" }
+pub fn seconds(milliseconds: Int) -> Text {
+  "{(F64(milliseconds) / 1000.0).round_to(2).to_fixed(2)} s"
+}
 
 expect seconds(1290) == "1.29 s"
 
