@@ -19,9 +19,11 @@ pub type Jump {
   pub readonly touch: Touch?,
   pub readonly outcome: Outcome,
 }
-  claim not @frames.is_empty() and @flex.pole == @plan.pole
-  // The judge misses no moment.
+  claim not @frames.is_empty()
+  claim @flex.pole == @plan.pole and identical(@flex.grip, @plan.grip_meters())
+  // The judge misses no moment, and watches until she's down.
   claim every i, frame in @frames { frame.time == i * step_ms }
+  claim rulebook.is_down(@frames[@frames.size - 1])
   claim (@outcome == :cleared) == is_clean(@frames, @flex, bar_at(@bar))
   claim judge.is_first_touch(@touch, @frames, @flex, bar_at(@bar))
   claim judge.blames_the_toucher(@outcome, @touch)
@@ -52,7 +54,7 @@ pub fn Jump.new(plan: Plan, bar: Int) -> Jump {
 }
 
 fn simulate_flight(flex: Flex, plan: Plan) -> List<Frame> {
-  claim not result.is_empty()
+  claim not result.is_empty() and rulebook.is_down(result[result.size - 1])
   claim every frame in result { frame.is_true_to_shape(flex) }
   claim every i in 1..result.size { follows(result[i - 1], result[i], flex) }
   claim every i, frame in result { frame.time == i * step_ms }

@@ -53,6 +53,11 @@ pub spec fn only_crosses_above(frames: [Frame], bar: Vector) -> Bool {
   }
 }
 
+// She has fallen to about the height at which she stands, far below any bar.
+pub spec fn is_down(frame: Frame) -> Bool {
+  frame.body.center.y < 1.1 and frame.body.velocity.y < 0.0
+}
+
 // She goes over the bar with a whole pole, nothing ever touches it, and she lands beyond it.
 pub spec fn is_clean(frames: [Frame], flex: Flex, bar: Vector) -> Bool {
   last = frames.last() else return false
