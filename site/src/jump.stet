@@ -8,7 +8,7 @@ import ./plan { Plan }
 import ./pole { Bends, bend_limit, section_count }
 import ./rulebook { bar_at, is_clean }
 
-// No jump takes this long, but the loop shouldn't have to rely on that.
+// She lets go within 1.6 s, and hasn't the energy to stay in the air for the rest of this.
 const longest_ms = 4000
 
 pub type Jump {
@@ -68,11 +68,12 @@ fn simulate_flight(flex: Flex, plan: Plan) -> List<Frame> {
 
   var frame = Frame(flex)
   var frames: List<Frame> = [frame]
-  while not frame.has_landed() and frame.time < longest_ms {
+  while not frame.has_landed() {
     invariant not frames.is_empty() and identical(frames[frames.size - 1].hold, frame.hold)
     invariant frame.time == (frames.size - 1) * step_ms
     invariant identical(frames[frames.size - 1], frame)
 
+    if frame.time >= longest_ms { panic("she lands within four seconds") }
     frame.advance(flex, plan.timing)
     frames.push(frame)
   }
