@@ -47,7 +47,7 @@ pub view Help(on.close) {
       <h3>"The meet"</h3>
       <p>
         "She has three attempts at each height, and you can move the bar until she has missed it. "
-        "A jump counts if she goes over on a whole pole, and nothing touches the bar. "
+        "A jump counts if she goes over on a whole pole, and nothing but her ponytail touches the bar. "
         "There's no luck in it, and 5.25 m can be done."
       </p>
       <shortcuts.Sheet commands={commands}/>
