@@ -11,6 +11,26 @@ It's a web page written in Stet, whose pages are experimental. It has only been 
     stet test           # runs its tests, some of them in Chromium
     stet release        # writes the site to site/dist
 
+## Questions for the owner
+
+Each says what the page does today, and then what it could do instead.
+
+1. **May a new meet give three more attempts at a height?** It does, as in athletics, so she can try
+   one height without end. Otherwise three misses would close that height for good.
+2. **Should her fold over the bar cost muscle work?** It's free, and it's outside the ledger. It
+   never changes her path, but it does keep her off the bar. If the speed of her limbs is counted,
+   she's briefly over her supply in about 1 jump in 20: by up to 1,330 J, and by 170 J in a plan
+   that clears 5.25 m. Charging for it would slow the fold, and the heights would need tuning again.
+3. **Should her ponytail knock the bar?** It doesn't, and it's drawn over the bar in about 1
+   clearance in 14. If it did, the opening plan would miss 4.40 m.
+4. **May she jump when the browser can't save?** She may, and a notice says that it wasn't saved. A
+   reload then gives those attempts back, and loses a record set with them. A browser that's killed
+   can lose its last minute in the same way, and a save that can't be read is set aside with no
+   notice. The page could refuse to jump, and move the career to storage that outlasts a crash,
+   though an older version of the page wouldn't find it there.
+5. **Should going back to the record's plan ask first?** It replaces the plan on the controls, with
+   no undo. It could ask, or swap the two.
+
 ## How to play
 
 Set the stiffness of the six sections, the grip, and the moments when she swings, turns upside down
@@ -28,11 +48,13 @@ refuses one that would make energy. It's proved that the ledger balances, and th
 amounts add up to that supply.
 
 It's proved that while she holds the pole, the bend that's booked is what the pole's table of shapes
-gives for the distance from the box to her hands in that frame, and that afterward it's nothing. Each
-shape in that table is proved to hold the work of pressing the pole that far. That the pole is
+gives for the distance from the box to her hands in that frame, and that afterward it's nothing.
+Each shape in that table is proved to hold the work of pressing the pole that far. That the pole is
 straight at takeoff is checked at run time, in every jump. Only tested are the formulas for her own
-energy, the force in each shape, reading between two shapes, and that the ledger trims only rounding.
-A test also works the energy out afresh from the corners of the pole that's drawn.
+energy, the force in each shape, reading between two shapes, and that the ledger trims only
+rounding. A test also works the energy out afresh from the corners of the pole that's drawn. Her
+speed is that of a rigid body, so it leaves out her limbs' own motion, and her scripted turning in
+the air.
 
 **A section breaks only when it's bent past its own limit.** It's proved that a section that snaps
 is past the limit of the stiffness that was chosen for it, and that in a whole pole no section is
@@ -44,41 +66,46 @@ drawn.
 fewer than three misses at this height, that each miss counts, that the bar can't be moved after a
 miss, and that it never comes back to a height that she has cleared in the same meet.
 
-**Only a clean clearance raises the record.** It's proved that an attempt changes the record only
-by raising it to that jump's bar, and only if the pole stayed whole, neither she nor the pole in her
-hands touched the bar in any frame, her center was above the bar each time that it got past the
-uprights, and she landed beyond them. Such a jump always counts. `rulebook` says all that without
+**Only a clean clearance raises the record.** It's proved that an attempt changes the record only by
+raising it to that jump's bar, and only if the pole stayed whole, neither she nor the pole touched
+the bar in any frame, held or not, her hips were above the bar each time that they got past the
+uprights, and they ended beyond them. Such a jump always counts. `rulebook` says all that without
 the judge's code. There a touch means that any point of a line in her outline or the pole's is near
-enough for it to overlap the bar. The two share only those outlines and the rounding to a
-millimeter, which has its own claim. Frames are 2 ms apart, and nothing between them is judged or
-shown.
+enough for it to overlap the bar. The two share only her figure, those outlines and the rounding to
+a millimeter, which has its own claim. It's proved that the frames run on until she's down, and that
+this takes no more than four seconds is checked in every jump. They're 2 ms apart, and nothing
+between them is judged or shown. That the rest of her goes the same side of the bar as her hips is
+only tested.
 
 **The picture agrees with the judge.** It's proved that from takeoff to landing, the figure and the
-held pole that are staged for painting are the ones that are judged. So in a clearance the bar stays
-up and neither touches it, and whatever is blamed for a knock is touching the bar's place at that
-moment. The sizes of her parts, and painting them and the pole at those sizes, are only tested.
+unbroken pole that are staged for painting are the ones that are judged. So in a clearance the bar
+stays up and neither touches it, and whatever is blamed for a knock is touching the bar's place at
+that moment. Only tested are the sizes of her parts, painting them and the pole at those sizes, and
+that a pole that's still falling when she lands misses the bar.
 
 **Only an attempt changes the saved record, and no control gives an attempt back.** A career changes
 by three kinds of step: an attempt, moving the bar, and starting a new meet. It's proved that only a
 clean attempt changes the record or its plan, and that her misses stay until she clears the bar or
 starts a new meet after the third. The compiler checks that no handler, action or task saves except
 by `scorebook.enter`, which takes one step, or by the function that saves the plan, and that only
-the main button's function calls the ones that jump or start a meet. It's proved that every jump
-that's shown was entered first. These last claims rest on Stet's experimental model of a page. The
-one line in which `enter` hands its step to storage is only tested. So is the fact that one press
-takes one step, and that a reload or a second tab gives no attempt back. That can't hold if the
-browser refuses or loses a save, as it may when two tabs save within a few milliseconds, or if
-what's saved is edited by hand.
+the main button's function calls the ones that jump or start a meet. It's proved that
+`playback.begin` is only given a jump that was entered. No claim stops `playback` from showing one
+in some other way. These last claims rest on Stet's experimental model of a page. The one line in
+which `enter` hands its step to storage is only tested. So is the fact that one press takes one
+step, and that a reload or a second tab gives no attempt back. That can't hold if the browser
+refuses or loses a save, as it may when two tabs save within a few milliseconds, or if what's saved
+is edited by hand.
 
 **The final account keeps the height that she reached.** It's proved that on a whole pole the
 account is taken from the frame in which she's highest, and that in no jump is more speed counted as
 waste than she had in that frame. Picking the biggest waste, and running on to a snap, are only
 tested.
 
-It's also proved that a heavier pole always has a slower run-up.
+It's also proved that a heavier pole always has a slower run-up. That she takes off at that speed,
+and moves at the plan's moments, is only tested.
 
 The rest of the screen is only tested: the controls, the figures, the words, the coach, where she
-comes to rest, that she stays in view, and some pixels of both canvases.
+and the pole come to rest, that she stays in view, and some pixels of both canvases.
 
 ## What was decided
 
@@ -87,8 +114,10 @@ comes to rest, that she stays in view, and some pixels of both canvases.
 - The model is a plausible one, and is tuned to be fun. She's a 60 kg rigid body that changes shape
   as she hangs from the pole. The pole's weight slows her run, but it has no inertia in the jump.
 - In the air, only her path is simulated. Her fold over the bar is scripted, and the bar is judged
-  against that shape. The run-up, the landing and a falling pole or bar are only for the eye, so a
-  pole that she has let go of can't knock the bar.
+  against that shape. She may clear it with her center of mass below it.
+- A pole that she lets go of is scripted too, and can knock the bar as it springs straight. It falls
+  back toward the runway, or beside the mat if she has carried it past the uprights. The run-up, the
+  landing and the fall of a snapped pole or a knocked bar are only for the eye.
 - She, the pole and the bar are judged as thick as they're painted, shoes and all. Her ponytail
   doesn't count, and nor do the glows or the white spot on the bar.
 - She comes to rest wholly on the mat, or on the ground and clear of it. If she comes down near an
