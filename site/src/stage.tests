@@ -146,7 +146,7 @@ fn expect_her_drawn(tab: BrowserTab, jump: Jump, time: F64) -> Camera {
 test "a jump that outgrows the usual view is drawn, whether it's skipped or dragged through" {
   set_time_limit(120s)
   (chosen, headline, detail) = each(
-    (even_pole(5), "She hit the bar on the way up", "peaked at 4.54 m"),
+    (even_pole(5), "The pole knocked the bar off", "peaked at 4.54 m"),
     (even_pole(2), "Section 3 snapped", "bent to 37.1°"),
     (Plan { ..even_pole(3), grip: 400 }, "She went under the bar", "peaked at 3.31 m"),
     (thrown_far_back, "The pole threw her backward", "peaked at 3.01 m"),
