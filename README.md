@@ -11,26 +11,6 @@ It's a web page written in Stet, whose pages are experimental. It has only been 
     stet test           # runs its tests, some of them in Chromium
     stet release        # writes the site to site/dist
 
-## Questions for the owner
-
-Each says what the page does today, and then what it could do instead.
-
-1. **May a new meet give three more attempts at a height?** It does, as in athletics, so she can try
-   one height without end. Otherwise three misses would close that height for good.
-2. **Should her fold over the bar cost muscle work?** It's free, and it's outside the ledger. It
-   never changes her path, but it does keep her off the bar. If the speed of her limbs is counted,
-   she's briefly over her supply in about 1 jump in 20: by up to 1,330 J, and by 170 J in a plan
-   that clears 5.25 m. Charging for it would slow the fold, and the heights would need tuning again.
-3. **Should her ponytail knock the bar?** It doesn't, and it's drawn over the bar in about 1
-   clearance in 14. If it did, the opening plan would miss 4.40 m.
-4. **May she jump when the browser can't save?** She may, and a notice says that it wasn't saved. A
-   reload then gives those attempts back, and loses a record set with them. A browser that's killed
-   can lose its last minute in the same way, and a save that can't be read is set aside with no
-   notice. The page could refuse to jump, and move the career to storage that outlasts a crash,
-   though an older version of the page wouldn't find it there.
-5. **Should going back to the record's plan ask first?** It replaces the plan on the controls, with
-   no undo. It could ask, or swap the two.
-
 ## How to play
 
 Set the stiffness of the six sections, the grip, and the moments when she swings, turns upside down
@@ -109,17 +89,20 @@ and the pole come to rest, that she stays in view, and some pixels of both canva
 
 ## What was decided
 
-- The three attempts belong to a meet, as in athletics. Three misses end it, and a new meet starts
-  afresh and keeps the record. A height may be passed over until she has missed it.
+- Three attempts means three at each height in one meet, as in athletics. Three misses end the meet,
+  and a new one gives three more and keeps the record. A height may be passed over until she has
+  missed it.
 - The model is a plausible one, and is tuned to be fun. She's a 60 kg rigid body that changes shape
   as she hangs from the pole. The pole's weight slows her run, but it has no inertia in the jump.
 - In the air, only her path is simulated. Her fold over the bar is scripted, and the bar is judged
   against that shape. She may clear it with her center of mass below it.
+- Her fold is free. The energy rule counts her as one body, so the chart leaves the fold out, and
+  the fold must never change the path of her center of mass.
 - A pole that she lets go of is scripted too, and can knock the bar as it springs straight. It falls
   back toward the runway, or beside the mat if she has carried it past the uprights. The run-up, the
   landing and the fall of a snapped pole or a knocked bar are only for the eye.
 - She, the pole and the bar are judged as thick as they're painted, shoes and all. Her ponytail
-  doesn't count, and nor do the glows or the white spot on the bar.
+  doesn't knock the bar, and nor do the glows or the white spot on the bar count.
 - She comes to rest wholly on the mat, or on the ground and clear of it. If she comes down near an
   edge, she slides on or off. Where she rests has no part in the judging.
 - All of her stays in the picture, and so does her peak's label. If a jump outgrows the usual view,
@@ -130,6 +113,10 @@ and the pole come to rest, that she stays in view, and some pixels of both canva
 - The chart and its figures stop changing at her peak, whether or not she has let go, and the
   biggest waste is that of the same moment. If the pole snaps later they run on to the snap, under
   "When the pole snapped", but the verdict blames no more speed than she had at her peak.
+- She may jump when the browser can't save, and a notice says that it wasn't saved. A reload then
+  gives those attempts back, and loses a record set with them. Saves stay in the browser's local
+  storage, so a browser that's killed can lose its last minute in the same way.
+- Going back to the record's plan doesn't ask first.
 
 ## The code
 

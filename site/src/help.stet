@@ -44,6 +44,9 @@ pub view Help(on.close) {
           "Too soon leaves energy in the pole. Too late drags the pole into the bar."
         </li>
       </ul>
+      <p>
+        "Her fold in the air is free, and never changes her path. The chart counts her as one body, and leaves the fold out."
+      </p>
       <h3>"The meet"</h3>
       <p>
         "She has three attempts at each height, and you can move the bar until she has missed it. "

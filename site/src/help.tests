@@ -12,6 +12,12 @@ test "the help opens and closes, and keys don't jump while it's open" {
   expect not tab.is_visible(role(:dialog))
 }
 
+test "the help says that the chart leaves her fold out" {
+  tab = open_with(too_stiff)
+  tab.click("How it works")
+  expect tab.has_text(role(:dialog), "The chart counts her as one body, and leaves the fold out.")
+}
+
 test "the keys do what the help says, even from a slider" {
   tab = open_with(too_stiff)
   tab.press_in("Grip", "j")
