@@ -97,6 +97,10 @@ fn aim_in_air(body: Body, progress: Progress) -> Position {
 
 // In the air her shape is scripted. It changes neither her path nor her energy.
 pub fn shaped_in_air(body: Body, progress: Progress, seconds: F64) -> Body {
+  claim identical(result, Body { ..body, pose: result.pose, tilt: result.tilt })
+  claim result.speed_energy() == body.speed_energy()
+    and result.height_energy() == body.height_energy()
+
   aim = aim_in_air(body, progress)
   turn = ((aim.tilt.to_radians() - body.tilt) * 16.0).clamp(-7.0, 7.0)
   Body {
