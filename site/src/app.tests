@@ -1,12 +1,8 @@
-import test_tabs { BrowserTab, css, open_tab, wait }
-import ./helpers { champion, jump_and_land, open_with, text_of, too_stiff }
+import test_tabs { css, open_tab, wait }
+import ./helpers { champion, jump_and_land, open_with, score, text_of, too_stiff }
 import ./plan { first_plan }
 
 with test_tabs
-
-fn score(tab: BrowserTab) -> Text {
-  "{text_of(tab, "#bar")}, {tab.name_of(css("#attempts"))}, {text_of(tab, "#record")}"
-}
 
 test "the page opens on the stadium, with its red runway" {
   tab = open_tab("/")

@@ -106,6 +106,28 @@ pub fn open_with(chosen: Plan) -> BrowserTab {
 
 pub fn text_of(tab: BrowserTab, selector: Str) -> Text { tab.texts(css(selector)).join(" | ") }
 
+pub fn score(tab: BrowserTab) -> Text {
+  "{text_of(tab, "#bar")}, {tab.name_of(css("#attempts"))}, {text_of(tab, "#record")}"
+}
+
+// The ten sliders, each with its value in this plan.
+fn settings(chosen: Plan) -> List<(Text, Int)> {
+  List.filled_by(6, i => ("Stiffness of section {i + 1}", Int(chosen.pole.sections[i]))) + [
+    ("Grip", chosen.grip),
+    ("Swing", chosen.timing.swing),
+    ("Upside down", chosen.timing.turn),
+    ("Let go", chosen.timing.release),
+  ]
+}
+
+pub fn set_controls(tab: BrowserTab, chosen: Plan) {
+  for (name, value) in settings(chosen) { tab.type(name, "{value}") }
+}
+
+pub fn expect_controls(tab: BrowserTab, chosen: Plan) {
+  for (name, value) in settings(chosen) { expect (name, tab.value(name)) == (name, "{value}") }
+}
+
 pub fn jump_and_land(tab: BrowserTab) {
   tab.click(css(".go"))
   tab.click("Skip to the landing")

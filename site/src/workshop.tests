@@ -1,6 +1,8 @@
-import test_tabs { css }
-import ./helpers { jump_and_land, open_with, text_of, weak_fourth }
-import ./plan { first_plan }
+import test_tabs { BrowserTab, css }
+import ./helpers {
+  champion, expect_controls, jump_and_land, open_with, score, set_controls, text_of, weak_fourth,
+}
+import ./plan { Plan, first_plan }
 
 with test_tabs
 
@@ -53,6 +55,51 @@ test "the plan that set the record can be had back, after a worse one" {
   jump_and_land(tab)
   tab.click("Go back to the plan that set your record")
   expect text_of(tab, "label b") == "4.10 m | 0.25 s | 0.60 s | 1.00 s"
+}
+
+const go_back = "Go back to the plan that set your record"
+const come_back = "Return to the plan you had"
+
+fn offers(tab: BrowserTab) -> Text { text_of(tab, "fieldset button") }
+
+// She has cleared 4.00 m with the opening plan, and the champion's is on the controls.
+fn open_experiment() -> BrowserTab {
+  tab = open_with(first_plan)
+  jump_and_land(tab)
+  set_controls(tab, champion)
+  tab
+}
+
+test "going back and returning restores all ten settings, and leaves the meet alone" {
+  set_time_limit(120s)
+  tab = open_experiment()
+  tab.click(go_back)
+  expect_controls(tab, first_plan)
+  expect offers(tab) == come_back and score(tab) == "4.20 m, 3 of 3 left, 4.00 m"
+  tab.click(come_back)
+  expect_controls(tab, champion)
+  expect offers(tab) == go_back and score(tab) == "4.20 m, 3 of 3 left, 4.00 m"
+}
+
+test "returning is still offered after a new record" {
+  set_time_limit(120s)
+  tab = open_experiment()
+  tab.click(go_back)
+  jump_and_land(tab)
+  expect text_of(tab, ".verdict h2") == "4.20 m is a new record!" and offers(tab) == come_back
+  tab.click(come_back)
+  expect_controls(tab, champion)
+}
+
+test "changing a setting ends the offer, and the changed plan is the next to be returned to" {
+  set_time_limit(120s)
+  tab = open_experiment()
+  tab.click(go_back)
+  tab.type("Grip", "415")
+  expect offers(tab) == go_back
+  tab.click(go_back)
+  tab.click(come_back)
+  expect_controls(tab, Plan { ..first_plan, grip: 415 })
 }
 
 test "a saved plan that breaks the rules is replaced by the first one" {
