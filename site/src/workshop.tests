@@ -1,3 +1,4 @@
+import random
 import test_tabs { BrowserTab, css }
 import ./helpers {
   champion, expect_controls, jump_and_land, open_with, score, set_controls, text_of, weak_fourth,
@@ -100,6 +101,76 @@ test "changing a setting ends the offer, and the changed plan is the next to be 
   tab.click(go_back)
   tab.click(come_back)
   expect_controls(tab, Plan { ..first_plan, grip: 415 })
+}
+
+type Control = take_offer | stiffness | grip | cue | main_button | raise | reload
+
+// The experiment's third section is too weak, so it misses, and meets come to an end.
+test "whatever is pressed in either of two tabs, the controls and the offer follow a plain model" {
+  set_time_limit(5m)
+  tabs = [open_with(first_plan), open_with(first_plan)]
+  jump_and_land(tabs[0])
+  var dice = random.new(each(1, 2)), returns = 0
+  var draft = first_plan, best = first_plan, had: List<Plan?> = [none, none]
+  for _ in 0..70 {
+    which = dice.below(4) / 3
+    (tab, before, score_before) = (tabs[which], copy draft, score(tabs[which]))
+    record_before = text_of(tab, "#record")
+    control = if dice.below(3) == 0 {
+      :take_offer
+    } else {
+      Control.all[dice.below(Control.all.size)]
+    }
+
+    match control {
+      :take_offer => if had[which] is some(earlier) {
+        tab.click(come_back)
+        draft = earlier
+        returns += 1
+      } else if draft != best {
+        tab.click(go_back)
+        draft = best
+      }
+      :stiffness => {
+        draft.pole.sections[2] = if draft.pole.sections[2] == 6 { 1 } else { 6 }
+        tab.type("Stiffness of section 3", "{draft.pole.sections[2]}")
+      }
+      :grip => {
+        draft.grip = if draft.grip == 410 { 405 } else { 410 }
+        tab.type("Grip", "{draft.grip}")
+      }
+      :cue => {
+        draft.timing =
+          draft.timing.moved(:release, if draft.timing.release == 950 { 1000 } else { 950 })
+        tab.type("Let go", "{draft.timing.release}")
+      }
+      :main_button => {
+        tab.click(css(".go"))
+        tab.press("s")
+        if text_of(tab, "#record") != record_before { best = draft }
+      }
+      :raise => if tab.is_enabled("Raise the bar") { tab.click("Raise the bar") }
+      :reload => {
+        tab.reload()
+        had[which] = none
+      }
+    }
+
+    if draft != before {
+      went_back = control == :take_offer and had[which] is none
+      had = [none, none]
+      if went_back { had[which] = before }
+      expect score(tab) == score_before
+    }
+
+    expect_controls(tab, draft)
+    for i, either in tabs {
+      expect offers(either)
+        == if had[i] is not none { come_back } else if draft != best { go_back } else { "" }
+    }
+  }
+
+  expect returns > 2
 }
 
 test "a saved plan that breaks the rules is replaced by the first one" {
