@@ -77,6 +77,12 @@ step, and that a reload or a second tab gives no attempt back. That can't hold i
 refuses or loses a save, as it may when two tabs save within a few milliseconds, or if what's saved
 is edited by hand.
 
+**Going back to the record's plan and then returning gives exactly the plan that you had.** That's
+proved of the two changes to the plan, and so is the rule that a slider ends the offer only by
+changing the plan. The compiler checks that the function that makes them takes no step of the
+career, so it leaves the attempts, the bar and the record alone. Only tested are the button that
+calls it, and that the page keeps the offer through jumps and meets.
+
 **The final account keeps the height that she reached.** It's proved that on a whole pole the
 account is taken from the frame in which she's highest, and that in no jump is more speed counted as
 waste than she had in that frame. Picking the biggest waste, and running on to a snap, are only
@@ -117,7 +123,9 @@ and the pole come to rest, that she stays in view, and some pixels of both canva
 - She may jump when the browser can't save, and a notice says that it wasn't saved. A reload then
   gives those attempts back, and loses a record set with them. Saves stay in the browser's local
   storage, so a browser that's killed can lose its last minute in the same way.
-- Going back to the record's plan doesn't ask first.
+- Going back to the record's plan doesn't ask first. "Return to the plan you had" takes its place,
+  and lasts through jumps, moves of the bar and new meets. It ends when it's taken, when the plan is
+  changed in this tab or another, or at a reload.
 
 ## The code
 
@@ -125,7 +133,7 @@ It's all in site/src. The files in the first three rows have no vars or views.
 
 | Part | Files |
 |-|-|
-| The rules | `pole`, `ledger`, `frame`, `rulebook`, `contact`, `judge`, `jump`, `meet`, `career`, `plan` |
+| The rules | `pole`, `ledger`, `frame`, `rulebook`, `contact`, `judge`, `jump`, `meet`, `career`, `plan`, `revision` |
 | The physics | `flex`, `body`, `pose`, `outline`, `technique`, `pit`, `vector` |
 | What's shown, as plain values | `river`, `staging`, `props`, `camera`, `report`, `coach`, `wording` |
 | Drawing | `scene`, `framing`, `stadium`, `cast`, `flourish`, `chart`, `paint` |

@@ -1,12 +1,16 @@
 // What the page remembers: the plan that's being worked on, and the meet.
 import storage
 import ./career { Career }
-import ./plan { Cue, Grip, Move, Plan, first_plan }
+import ./plan { Plan, first_plan }
 import ./playback
-import ./pole { Section, Stiffness }
+import ./revision { Revision }
 import ./scorebook
 
-live workbench = storage.slot("plan", first_plan)
+// The plan that going back to the record's replaced, for as long as it can be returned to.
+pub var set_aside: Plan? = none
+
+// Returning would overwrite a change that was made in another tab, so that ends the offer too.
+live workbench = storage.slot("plan", first_plan, on.outside_change: @set_aside = none)
 
 // An attempt is saved as it begins, so a reload can't take it back. Until she lands, the page goes
 // on showing things as they were.
@@ -21,17 +25,13 @@ pub live standing = @known.meet
 pub live draft = @workbench.value
 pub live record_plan = @known.record_plan
 
-fn change_plan(change: pure fn(edit Plan)) { @workbench.change(change) }
+pub fn change_plan(change: Revision) {
+  // It leaves the attempts, the bar and the record alone.
+  claim never uses scorebook.enter
 
-pub fn set_stiffness(section: Section, stiffness: Stiffness) {
-  change_plan(it => it.pole.sections[section] = stiffness)
+  earlier = copy @set_aside
+  @set_aside = @workbench.change(it => change.apply(edit it, earlier))
 }
-
-pub fn set_grip(grip: Grip) { change_plan(it => it.grip = grip) }
-
-pub fn set_cue(move: Move, cue: Cue) { change_plan(it => it.timing = it.timing.moved(move, cue)) }
-
-pub fn set_plan(chosen: Plan) { change_plan(it => it = chosen) }
 
 pub fn vault() {
   if playback.is_live { return }

@@ -4,6 +4,7 @@ import ./game
 import ./plan { Move, highest_grip, latest_cue, lowest_grip }
 import ./playback
 import ./pole { Section, bend_limit, section_count, softest, stiffest }
+import ./revision { Revision }
 import ./wording { degrees, meters, seconds }
 
 // The most that each section has bent in the jump that's on show.
@@ -49,7 +50,7 @@ view SectionColumn(section: Section) {
       min={softest}
       max={stiffest}
       value={@stiffness}
-      on.input={game.set_stiffness(section, value)}
+      on.input={game.change_plan(:stiffness(section, value))}
     />
     <span class="tube" style.height="{10 + @stiffness}px">{section_name(section)}</span>
     <span class="limit">"{bend_limit(@stiffness) / 10}°"</span>
@@ -97,7 +98,7 @@ pub view JumpPlanner() {
         min={lowest_grip}
         max={highest_grip}
         value={game.draft.grip}
-        on.input={game.set_grip(value)}
+        on.input={game.change_plan(:grip(value))}
       />
       <b>{meters(game.draft.grip)}</b>
     </label>
@@ -112,15 +113,37 @@ pub view JumpPlanner() {
           max={latest_cue}
           step="10"
           value={game.draft.timing.of(move)}
-          on.input={game.set_cue(move, value)}
+          on.input={game.change_plan(:cue(move, value))}
         />
         <b>{seconds(game.draft.timing.of(move))}</b>
       </label>
     }
-    if game.record_plan is some(best) and best != game.draft {
-      <button class="link" on.click={game.set_plan(best)}>
-        "Go back to the plan that set your record"
-      </button>
-    }
+    <PlanOffer/>
   </fieldset>
+}
+
+live offer: Revision? = if game.set_aside is not none {
+  :come_back
+} else if game.record_plan is some(best) and best != game.draft {
+  :go_back(best)
+} else {
+  none
+}
+
+// Like the main button, it's one button for both, and neither a double click nor a held key counts
+// twice.
+view PlanOffer() {
+  change = @offer else return
+
+  <button
+    class="link"
+    on.keydown.enter={if event.repeat { event.prevent_default() }}
+    on.click={if event.click_count <= 1 { game.change_plan(change) }}
+  >
+    if change == :come_back {
+      "Return to the plan you had"
+    } else {
+      "Go back to the plan that set your record"
+    }
+  </button>
 }

@@ -1,3 +1,4 @@
+import json
 import random
 import test_tabs { BrowserTab, css }
 import ./helpers {
@@ -101,6 +102,52 @@ test "changing a setting ends the offer, and the changed plan is the next to be 
   tab.click(go_back)
   tab.click(come_back)
   expect_controls(tab, Plan { ..first_plan, grip: 415 })
+}
+
+test "the offer lasts through a move of the bar and a new meet" {
+  set_time_limit(120s)
+  tab = open_experiment()
+  tab.click(go_back)
+  for _ in 0..8 { tab.click("Raise the bar") }
+  for _ in 0..3 { jump_and_land(tab) }
+  tab.click("Start a new meet")
+  tab.click(come_back)
+  expect_controls(tab, champion)
+}
+
+test "the plan can be returned to when the browser can't save" {
+  set_time_limit(120s)
+  tab = open_experiment()
+  tab.set_storage_full(true)
+  tab.click(go_back)
+  expect_controls(tab, first_plan)
+  tab.click(come_back)
+  expect_controls(tab, champion)
+}
+
+test "what's set aside is the newest plan, even one from another tab that hadn't been heard of" {
+  set_time_limit(120s)
+  tab = open_experiment()
+  tab.store(:local, "plan", json.encode(weak_fourth), is_heard: false)
+  tab.click(go_back)
+  tab.click(come_back)
+  expect_controls(tab, weak_fourth)
+}
+
+test "a double click or a held key only goes back, and the button keeps the focus" {
+  set_time_limit(120s)
+  tab = open_experiment()
+  if each(true, false) {
+    tab.double_click(go_back)
+  } else {
+    tab.focus(go_back)
+    tab.key_down("enter")
+    tab.key_repeat("enter")
+    tab.key_up("enter")
+  }
+
+  expect_controls(tab, first_plan)
+  expect tab.is_focused(come_back)
 }
 
 type Control = take_offer | stiffness | grip | cue | main_button | raise | reload

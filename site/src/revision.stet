@@ -1,0 +1,48 @@
+// The only ways in which the plan on the controls changes.
+import ./plan { Cue, Grip, Move, Plan }
+import ./pole { Section, Stiffness }
+
+pub type Revision =
+  | stiffness(Section, Stiffness)
+  | grip(Grip)
+  | cue(Move, Cue)
+  | go_back(Plan)
+  | come_back
+
+// Going back to the record's plan sets the draft aside, until it's returned to or a setting
+// changes. This is given what was set aside, and returns what's set aside now.
+pub fn Revision.apply(self, edit draft: Plan, set_aside: Plan?) -> Plan? {
+  claim match self {
+    :go_back(best) => draft == best and result == some(set_aside else old draft)
+    :come_back => draft == (set_aside else old draft) and result is none
+    else => result == if draft == old draft { set_aside } else { none }
+  }
+
+  before = copy draft
+  match self {
+    :stiffness(section, stiffness) => draft.pole.sections[section] = stiffness
+    :grip(grip) => draft.grip = grip
+    :cue(move, cue) => draft.timing = draft.timing.moved(move, cue)
+    :go_back(best) => {
+      draft = best
+      return set_aside else before
+    }
+    :come_back => {
+      draft = set_aside else before
+      return none
+    }
+  }
+
+  if draft == before { set_aside } else { none }
+}
+
+spec fn after_going_back_and_returning(had: Plan, best: Plan) -> Plan {
+  var draft = had
+  set_aside = Revision.go_back(best).apply(edit draft, none)
+  _ = Revision.come_back.apply(edit draft, set_aside)
+  draft
+}
+
+pub proof fn going_back_loses_nothing(had: Plan, best: Plan) {
+  claim after_going_back_and_returning(had, best) == had
+}
