@@ -1,0 +1,1 @@
+// The notice that a save couldn't be read.

@@ -1,0 +1,50 @@
+import test_tabs { BrowserTab, css, open_tab, role }
+import ./helpers { expect_controls, jump_and_land, open_with, score, text_of }
+import ./plan { first_plan }
+
+with test_tabs
+
+const results_lost = "Your saved results couldn't be read, so they start afresh."
+const plan_lost = "Your saved plan couldn't be read, so it starts afresh."
+
+fn notices(tab: BrowserTab) -> List<Text> { tab.texts(css("#unreadable p")) }
+
+fn cut_in_half(tab: BrowserTab, key: Str, is_heard: Bool = true) {
+  text = tab.stored(:local, key) else panic("nothing is saved")
+  tab.store(:local, key, text.first_bytes(text.size / 2), is_heard: is_heard)
+}
+
+// She has cleared this many heights with the opening plan, and then the grip was set to 4.20 m.
+fn open_after_clearing(heights: Int) -> BrowserTab {
+  tab = open_with(first_plan)
+  for _ in 0..heights { jump_and_land(tab) }
+  tab.type("Grip", "420")
+  tab
+}
+
+test "results that can't be read get a notice, and the plan is kept" {
+  set_time_limit(120s)
+  tab = open_after_clearing(2)
+  cut_in_half(tab, "career")
+  tab.reload()
+  expect notices(tab) == [results_lost] and tab.has_text(role(:alert), results_lost)
+  expect score(tab) == "4.00 m, 3 of 3 left, None yet"
+  expect text_of(tab, "label b").starts_with("4.20 m")
+  jump_and_land(tab)
+  tab.reload()
+  expect notices(tab) == []
+}
+
+test "a plan that can't be read gets a notice, and the results are kept" {
+  set_time_limit(120s)
+  tab = open_after_clearing(1)
+  cut_in_half(tab, "plan")
+  tab.reload()
+  expect notices(tab) == [plan_lost] and score(tab) == "4.20 m, 3 of 3 left, 4.00 m"
+  expect_controls(tab, first_plan)
+}
+
+test "a first visit has no notice" {
+  tab = open_tab("/")
+  expect notices(tab) == [] and not tab.is_visible("Dismiss")
+}
