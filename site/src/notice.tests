@@ -9,9 +9,9 @@ const plan_lost = "Your saved plan couldn't be read, so it starts afresh."
 
 fn notices(tab: BrowserTab) -> List<Text> { tab.texts(css("#unreadable p")) }
 
-fn cut_in_half(tab: BrowserTab, key: Str, is_heard: Bool = true) {
+fn cut_in_half(tab: BrowserTab, key: Str) {
   text = tab.stored(:local, key) else panic("nothing is saved")
-  tab.store(:local, key, text.first_bytes(text.size / 2), is_heard: is_heard)
+  tab.store(:local, key, text.first_bytes(text.size / 2))
 }
 
 // She has cleared this many heights with the opening plan, and then the grip was set to 4.20 m.
@@ -47,4 +47,43 @@ test "a plan that can't be read gets a notice, and the results are kept" {
 test "a first visit has no notice" {
   tab = open_tab("/")
   expect notices(tab) == [] and not tab.is_visible("Dismiss")
+}
+
+// The text cut short, with each of its names misspelled in turn, and replaced by other JSON.
+fn damaged_copies(text: Str) -> List<Text> {
+  names = Set.of(text.split('"').list().filter(part => part.bytes.all(c => c is 'a'..='z' | '_')))
+  var copies: List<Text> = ["null", "[]", "\{}"]
+  for size in [0, 1, text.size / 2, text.size - 1] { copies.push(text.first_bytes(size)) }
+  for name in names { copies.push(text.replace("\"{name}\"", "\"x{name}\"")) }
+  copies
+}
+
+// The damage is found as the page opens, as another tab saves, or only as this one saves over it.
+type Finding = on_opening | on_hearing | on_saving
+
+test "however a save is damaged, and whenever that's found, the page says which and keeps the other" {
+  set_time_limit(5m)
+  tab = open_after_clearing(1)
+  (key, other, words) = each(("career", "plan", results_lost), ("plan", "career", plan_lost))
+  finding = each(Finding.on_opening, Finding.on_hearing, Finding.on_saving)
+  whole = tab.stored(:local, key) else panic("nothing is saved")
+  kept = tab.stored(:local, other)
+  for damaged in damaged_copies(whole) {
+    tab.store(:local, key, damaged, is_heard: finding == :on_hearing)
+    match finding {
+      :on_opening => tab.reload()
+      :on_hearing => {}
+      :on_saving => if key == "plan" {
+        tab.type("Swing", "100")
+      } else {
+        tab.click("Raise the bar")
+      }
+    }
+
+    expect (damaged, notices(tab)) == (damaged, [words])
+    expect tab.stored(:local, other) == kept
+    tab.click("Dismiss")
+    tab.store(:local, key, whole)
+    expect notices(tab) == [] and text_of(tab, "#record") == "4.00 m" and tab.value("Grip") == "420"
+  }
 }
