@@ -83,6 +83,9 @@ changing the plan. The compiler checks that the function that makes them takes n
 career, so it leaves the attempts, the bar and the record alone. Only tested are the button that
 calls it, and that the page keeps the offer through jumps and meets.
 
+**A save that can't be read is never dropped without a notice.** That's only tested, on both saves,
+with text that's cut short or has lost a name, whether it's found on opening or just before a save.
+
 **The final account keeps the height that she reached.** It's proved that on a whole pole the
 account is taken from the frame in which she's highest, and that in no jump is more speed counted as
 waste than she had in that frame. Picking the biggest waste, and running on to a snap, are only
@@ -123,6 +126,10 @@ and the pole come to rest, that she stays in view, and some pixels of both canva
 - She may jump when the browser can't save, and a notice says that it wasn't saved. A reload then
   gives those attempts back, and loses a record set with them. Saves stay in the browser's local
   storage, so a browser that's killed can lose its last minute in the same way.
+- If the saved results or the saved plan can't be read, a notice says which, that one starts afresh,
+  and the other is kept. A page that's open when the damage is done says so too, and keeps what it
+  had. The notice stays until it's dismissed, and comes back at each visit until the next save
+  replaces the damaged one. Damage that leaves a valid save, such as a changed digit, isn't noticed.
 - Going back to the record's plan doesn't ask first. "Return to the plan you had" takes its place,
   and lasts through jumps, moves of the bar and new meets. It ends when it's taken, when the plan is
   changed in this tab or another, or at a reload.
@@ -138,9 +145,10 @@ It's all in site/src. The files in the first three rows have no vars or views.
 | What's shown, as plain values | `river`, `staging`, `props`, `camera`, `report`, `coach`, `wording` |
 | Drawing | `scene`, `framing`, `stadium`, `cast`, `flourish`, `chart`, `paint` |
 | State | `game`, `scorebook`, `playback` |
-| Views | `app`, `stage`, `energy`, `workshop`, `scoreboard`, `verdict`, `help` |
+| Views | `app`, `stage`, `energy`, `workshop`, `scoreboard`, `verdict`, `notice`, `help` |
 
 The page uses Stet's look, icons, dialog and shortcuts. It leaves extra/data_table, since the
 scorecard is a row of chips and the energy figures are a legend, with nothing to sort or filter. It
 leaves widgets/range_slider, which has two thumbs where the timing needs three, and toasts, since a
-verdict has to stay while the plan is changed.
+verdict has to stay while the plan is changed. The notice of an unreadable save is the look's alert,
+since a toast that stayed would float over the main button, or over the jump on a phone.

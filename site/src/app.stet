@@ -3,6 +3,7 @@ import widgets/shortcuts
 import ./energy { EnergyChart }
 import ./game
 import ./help { Help, Shortcut }
+import ./notice { Notice }
 import ./playback
 import ./scoreboard { Scoreboard, Scorecard }
 import ./scorebook
@@ -30,33 +31,36 @@ var shows_help = false
 view Page() {
   var listener = shortcuts.Listener()
 
-  <main
+  <div
     class="dark"
     on.keydown={
       if not event.repeat and @listener.press(event, help.commands) is some(key) { obey(key) }
     }
   >
-    <header>
-      <h1>"A Pole for the " <em>"Record"</em></h1>
-      <button class="icon ghost" aria-label="How it works" on.click={@shows_help = true}>
-        <Icon name={icons.circle_question_mark}/>
-      </button>
-      <Scoreboard/>
-    </header>
-    <section class="arena panel" aria-label="The jump">
-      <div class="picture"><Stage/></div>
-      <Transport/>
-      <Verdict/>
-    </section>
-    <EnergyChart/>
-    <aside class="panel">
-      <PoleBuilder/>
-      <JumpPlanner/>
-      <Scorecard/>
-      <footer><MainButton/></footer>
-    </aside>
+    <Notice/>
+    <main>
+      <header>
+        <h1>"A Pole for the " <em>"Record"</em></h1>
+        <button class="icon ghost" aria-label="How it works" on.click={@shows_help = true}>
+          <Icon name={icons.circle_question_mark}/>
+        </button>
+        <Scoreboard/>
+      </header>
+      <section class="arena panel" aria-label="The jump">
+        <div class="picture"><Stage/></div>
+        <Transport/>
+        <Verdict/>
+      </section>
+      <EnergyChart/>
+      <aside class="panel">
+        <PoleBuilder/>
+        <JumpPlanner/>
+        <Scorecard/>
+        <footer><MainButton/></footer>
+      </aside>
+    </main>
     if @shows_help { <Help on.close={@shows_help = false}/> }
-  </main>
+  </div>
 }
 
 // It's one button throughout, and never disabled outright, so that it keeps the focus. Its meaning

@@ -11,6 +11,18 @@ pub Career is Json
 
 pub fn Career.new() -> Career { Career {} }
 
+// A part whose name is damaged takes its default, so this refuses a save that has lost one.
+pub fn from_text(text: Str) -> Career? {
+  found = try json.try_decode<Career>(text)
+  parts = json.parse(text) catch _ { return none }
+  if not parts.at("meet").has_value() { return none }
+  if found.meet.record > 0 and found.record_plan is none {
+    parts.root().deny_unknown_names(["meet", "record_plan"]) catch _ { return none }
+  }
+
+  found
+}
+
 pub type Step = attempt(Plan) | move_bar(Int) | start_again
 
 // The record and its plan change only by an attempt that's a clean clearance of a higher bar.

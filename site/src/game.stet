@@ -1,6 +1,7 @@
 // What the page remembers: the plan that's being worked on, and the meet.
 import storage
 import ./career { Career }
+import ./notice
 import ./plan { Plan, first_plan }
 import ./playback
 import ./revision { Revision }
@@ -11,6 +12,14 @@ pub var set_aside: Plan? = none
 
 // Returning would overwrite a change that was made in another tab, so that ends the offer too.
 live workbench = storage.slot("plan", first_plan, on.outside_change: @set_aside = none)
+
+fn report_damage() { notice.report(:plan, @workbench.found is not none) }
+
+task watch_for_damage {
+  run while @workbench.is_unreadable
+
+  report_damage()
+}
 
 // An attempt is saved as it begins, so a reload can't take it back. Until she lands, the page goes
 // on showing things as they were.
@@ -28,6 +37,11 @@ pub live record_plan = @known.record_plan
 pub fn change_plan(change: Revision) {
   // It leaves the attempts, the bar and the record alone.
   claim never uses scorebook.enter
+
+  // The save may have been damaged unheard, and this is about to replace it.
+  was_unreadable = @workbench.is_unreadable
+  @workbench.read_again()
+  if @workbench.is_unreadable and not was_unreadable { report_damage() }
 
   earlier = copy @set_aside
   @set_aside = @workbench.change(it => change.apply(edit it, earlier))

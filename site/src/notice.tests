@@ -6,6 +6,8 @@ with test_tabs
 
 const results_lost = "Your saved results couldn't be read, so they start afresh."
 const plan_lost = "Your saved plan couldn't be read, so it starts afresh."
+const results_kept = "Your saved results couldn't be read, so the ones on this page are kept."
+const plan_kept = "Your saved plan couldn't be read, so the one on this page is kept."
 
 fn notices(tab: BrowserTab) -> List<Text> { tab.texts(css("#unreadable p")) }
 
@@ -64,7 +66,8 @@ type Finding = on_opening | on_hearing | on_saving
 test "however a save is damaged, and whenever that's found, the page says which and keeps the other" {
   set_time_limit(5m)
   tab = open_after_clearing(1)
-  (key, other, words) = each(("career", "plan", results_lost), ("plan", "career", plan_lost))
+  (key, other, if_lost, if_kept) =
+    each(("career", "plan", results_lost, results_kept), ("plan", "career", plan_lost, plan_kept))
   finding = each(Finding.on_opening, Finding.on_hearing, Finding.on_saving)
   whole = tab.stored(:local, key) else panic("nothing is saved")
   kept = tab.stored(:local, other)
@@ -80,10 +83,45 @@ test "however a save is damaged, and whenever that's found, the page says which 
       }
     }
 
-    expect (damaged, notices(tab)) == (damaged, [words])
+    // A page that's already open has no need to start afresh.
+    is_kept = finding != :on_opening
+    expect (damaged, notices(tab)) == (damaged, [if is_kept { if_kept } else { if_lost }])
+    expect (text_of(tab, "#record") == "4.00 m" and tab.value("Grip") == "420") == is_kept
     expect tab.stored(:local, other) == kept
     tab.click("Dismiss")
     tab.store(:local, key, whole)
     expect notices(tab) == [] and text_of(tab, "#record") == "4.00 m" and tab.value("Grip") == "420"
   }
+}
+
+test "one notice names both saves, outlasts a jump, and stays away once it's dismissed" {
+  set_time_limit(120s)
+  tab = open_after_clearing(1)
+  for key in ["plan", "career"] { cut_in_half(tab, key) }
+  tab.reload()
+  jump_and_land(tab)
+  expect notices(tab) == [plan_lost, results_lost] and text_of(tab, "#record") == "4.00 m"
+  tab.click("Dismiss")
+  tab.type("Grip", "420")
+  expect notices(tab) == []
+}
+
+test "on a phone, the notice is in view from the controls, and clear of the main button" {
+  tab = open_with(first_plan)
+  (width, height) = each((320, 700), (667, 375))
+  tab.resize(width, height)
+  tab.focus("Let go")
+  cut_in_half(tab, "plan")
+  (area, button) = (tab.bounding_box(css("#unreadable")), tab.bounding_box(css(".go")))
+  expect tab.bounding_box(css("h1")).y < 0.0 and area.y >= 0.0 and not area.overlaps(button)
+  expect not tab.overflows_horizontally(css("html"))
+}
+
+test "damage to the saved plan doesn't take away the plan that can be returned to" {
+  set_time_limit(120s)
+  tab = open_after_clearing(1)
+  tab.click("Go back to the plan that set your record")
+  cut_in_half(tab, "plan")
+  tab.click("Return to the plan you had")
+  expect notices(tab) == [plan_kept] and tab.value("Grip") == "420"
 }

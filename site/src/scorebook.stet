@@ -2,11 +2,27 @@
 import storage
 import ./career { Career, Step }
 import ./jump { Jump }
+import ./notice
 
-live saved = storage.slot("career", Career())
+live saved = storage.slot("career", Career(), from_text: career.from_text)
+
+fn report_damage() { notice.report(:results, @saved.found is not none) }
+
+task watch_for_damage {
+  run while @saved.is_unreadable
+
+  report_damage()
+}
 
 pub live latest = @saved.value
 
 // Returns the career as it was, and the jump if there was one. The step is applied again if another
 // tab saves meanwhile.
-pub fn enter(step: Step) -> (Career, Jump?) { @saved.change(it => (copy it, it.apply(step))) }
+pub fn enter(step: Step) -> (Career, Jump?) {
+  // The save may have been damaged unheard, and this is about to replace it.
+  was_unreadable = @saved.is_unreadable
+  @saved.read_again()
+  if @saved.is_unreadable and not was_unreadable { report_damage() }
+
+  @saved.change(it => (copy it, it.apply(step)))
+}
