@@ -185,3 +185,24 @@ test "the verdict hides neither her nor her peak's label, even at its longest" {
     expect area.x + at.x > card.x + card.width or area.y + at.y > card.y + card.height
   }
 }
+
+// The slider is long enough to drag, and the other controls of the replay are whole and apart.
+fn expect_usable_replay(tab: BrowserTab, width: Int) {
+  expect (width, tab.bounding_box("Moment of the jump").width >= 200.0) == (width, true)
+  expect not tab.overflows_horizontally(css("html"))
+  expect not tab.overflows_horizontally(css(".transport"))
+  controls = tab.bounding_boxes(css(".transport button, .transport input, #clock"))
+  expect controls.size == 7
+  for i, control in controls {
+    expect control.width >= 24.0 and 0.0 <= control.x <= F64(width) - control.width
+    expect controls[..i].all(other => not other.overlaps(control))
+  }
+}
+
+test "on a phone held upright, the replay slider is at least 200 pixels long" {
+  (width, height) = each((320, 700), (360, 740), (390, 844))
+  tab = open_with(first_plan)
+  tab.resize(width, height)
+  jump_and_land(tab)
+  expect_usable_replay(tab, width)
+}
