@@ -206,3 +206,15 @@ test "on a phone held upright, the replay slider is at least 200 pixels long" {
   jump_and_land(tab)
   expect_usable_replay(tab, width)
 }
+
+// The clock is at its widest in the run-up, where it has a minus sign.
+test "the replay can be used in a window of any width" {
+  set_time_limit(120s)
+  tab = open_with(first_plan)
+  jump_and_land(tab)
+  tab.type("Moment of the jump", "-1000")
+  for width in List.filled_by(41, step => 320 + 7 * step) + [640, 960, 961, 1152, 1153, 1920] {
+    tab.resize(width, 700)
+    expect_usable_replay(tab, width)
+  }
+}
