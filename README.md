@@ -119,6 +119,7 @@ and the pole come to rest, that she stays in view, and some pixels of both canva
   the camera slides as she climbs, and draws back only if that won't hold her takeoff, the bar and
   her landing. It also keeps her and the label out from under the verdict, even if that crowds the
   bar's own label off the right edge.
+- The replay slider is at least 200 px long. On a phone held upright it has a row of its own.
 - Height energy is counted from where she stands.
 - The chart and its figures stop changing at her peak, whether or not she has let go, and the
   biggest waste is that of the same moment. If the pole snaps later they run on to the snap, under
