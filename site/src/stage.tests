@@ -4,6 +4,7 @@ import ./helpers {
   thrown_far_back, weak_fourth,
 }
 import ./camera { Camera }
+import ./flourish
 import ./framing
 import ./jump { Jump }
 import ./outline
@@ -217,4 +218,37 @@ test "the replay can be used in a window of any width" {
     tab.resize(width, 700)
     expect_usable_replay(tab, width)
   }
+}
+
+// The browser scrolls by whole pixels, so the picture may be out by less than one.
+fn expect_picture_in_sight(tab: BrowserTab, width: Int, height: Int) {
+  area = tab.bounding_box(css("#stage"))
+  expect area.x >= 0.0 and area.x + area.width <= F64(width)
+  expect area.y > -1.0 and area.y + area.height < F64(height) + 1.0
+  for other in tab.bounding_boxes(css(".go, .transport, [role=alert]")) {
+    expect not other.overlaps(area)
+  }
+}
+
+test "on a phone held sideways, the whole picture is in sight from the run-up to the landing" {
+  set_time_limit(120s)
+  (width, height) = each((844, 390), (667, 375))
+  tab = open_with(first_plan)
+  tab.resize(width, height)
+  tab.click("Jump at 4.00 m")
+  while not tab.is_visible("Play") {
+    expect_picture_in_sight(tab, width, height)
+    wait(500ms)
+  }
+
+  expect_picture_in_sight(tab, width, height)
+  expect not tab.bounding_box(css(".transport")).overlaps(tab.bounding_box(css(".go")))
+
+  // The label is 92 pixels by 20, and its top is 30 above the white spot.
+  jump = Jump(first_plan, 400)
+  lens = framing.of_jump(picture_size(tab), jump, staging.end_time(jump))
+  spot = lens.project(jump.highest().body.center)
+  expect flourish.peak_label(jump) == "Peak 4.98 m"
+  expect color_through(tab, lens, jump.highest().body.center) == paint.ink
+  expect spot.y >= 30.0 and 46.0 <= spot.x <= lens.size.x - 46.0
 }
