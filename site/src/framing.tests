@@ -45,9 +45,9 @@ fn expect_in_view(size: Vector, jump: Jump) {
   }
 }
 
-// The styles keep the picture at least 320 pixels high.
+// The picture is 120 pixels high in a window of 240.
 type Width = Int where 200 <= it <= 1800
-type Height = Int where 320 <= it <= 1400
+type Height = Int where 120 <= it <= 1400
 
 test "any jump is in view at any size, and is no smaller if it fits anyway" (
   chosen: Plan,
@@ -58,8 +58,9 @@ test "any jump is in view at any size, and is no smaller if it fits anyway" (
   expect_in_view(Vector { x: F64(width), y: F64(height) }, Jump(chosen, 450))
 }
 
-// The verdict lies over a picture that's at least this wide, and reaches 280 pixels down at most.
+// The verdict lies over a picture that's at least this large, and reaches 280 pixels down at most.
 type WideWidth = Int where 758 <= it <= 1400
+type WideHeight = Int where 320 <= it <= 1400
 
 fn ends_clear_of_verdict(lens: Camera, jump: Jump, covered: F64) -> Bool {
   parts = parts_of(tableau(jump, end_time(jump)).figure)
@@ -86,7 +87,7 @@ fn expect_clear_of_verdict(size: Vector, jump: Jump) {
 test "any jump ends clear of the verdict, and is no smaller if it's clear anyway" (
   chosen: Plan,
   width: WideWidth,
-  height: Height,
+  height: WideHeight,
 ) {
   set_time_limit(120s)
   expect_clear_of_verdict(Vector { x: F64(width), y: F64(height) }, Jump(chosen, 450))
@@ -107,13 +108,14 @@ test "she's in view wherever she comes down" {
 }
 
 // A search found no plan that takes her feet or her peak higher than these do.
-test "the highest jumps fit the shortest picture" {
+test "the highest jumps fit the shortest pictures" {
   (built, timing) = each(
     (Pole { sections: [1, 5, 9, 9, 4, 1] }, Timing { swing: 130, turn: 549, release: 1278 }),
     (Pole { sections: [1, 5, 9, 9, 6, 1] }, Timing { swing: 80, turn: 517, release: 1230 }),
   )
 
-  expect_in_view(laptop, Jump(Plan { pole: built, grip: each(449, 450), timing }, 450))
+  size = Vector { ..laptop, y: each(120.0, 200.0, 255.0, 320.0) }
+  expect_in_view(size, Jump(Plan { pole: built, grip: each(449, 450), timing }, 450))
 }
 
 test "she stays in view when she flies far past the mat" {

@@ -1,4 +1,4 @@
-import test_tabs { BrowserTab, css, wait }
+import test_tabs { BrowserTab, css, role, wait }
 import ./helpers {
   champion, distance_to_line, even_pole, jump_and_land, open_with, parts_of, text_of,
   thrown_far_back, weak_fourth,
@@ -220,11 +220,10 @@ test "the replay can be used in a window of any width" {
   }
 }
 
-// The browser scrolls by whole pixels, so the picture may be out by less than one.
 fn expect_picture_in_sight(tab: BrowserTab, width: Int, height: Int) {
   area = tab.bounding_box(css("#stage"))
   expect area.x >= 0.0 and area.x + area.width <= F64(width)
-  expect area.y > -1.0 and area.y + area.height < F64(height) + 1.0
+  expect area.y >= 0.0 and area.y + area.height <= F64(height)
   for other in tab.bounding_boxes(css(".go, .transport, [role=alert]")) {
     expect not other.overlaps(area)
   }
@@ -251,4 +250,46 @@ test "on a phone held sideways, the whole picture is in sight from the run-up to
   expect flourish.peak_label(jump) == "Peak 4.98 m"
   expect color_through(tab, lens, jump.highest().body.center) == paint.ink
   expect spot.y >= 30.0 and 46.0 <= spot.x <= lens.size.x - 46.0
+}
+
+test "in any window, from either end of the page, a jump is in sight with nothing over it" {
+  set_time_limit(5m)
+  tab = open_with(first_plan)
+  width = each(320, 568, 740, 960, 1024, 1400)
+  for height in [240, 320, 360, 430, 500, 700] {
+    for start in ["How it works", "Let go"] {
+      // A notice is up, and there are always three attempts.
+      tab.store(:local, "career", "damaged")
+      tab.resize(width, height)
+      tab.reload()
+      tab.focus(start)
+      tab.press("j")
+      expect_picture_in_sight(tab, width, height)
+      wait(300ms)
+      expect_picture_in_sight(tab, width, height)
+    }
+  }
+}
+
+test "the picture comes back into sight when a jump is carried on with, or the phone is turned" {
+  tab = open_with(first_plan)
+  tab.resize(390, 844)
+  tab.click("Jump at 4.00 m")
+  tab.resize(844, 390)
+  wait(300ms)
+  expect_picture_in_sight(tab, 844, 390)
+  tab.click("Pause")
+  tab.scroll_by(css("html"), 0.0, 600.0)
+  expect tab.bounding_box(css("#stage")).y < -100.0
+  tab.click("Carry on with the jump")
+  expect_picture_in_sight(tab, 844, 390)
+}
+
+test "the notice that the browser can't save doesn't cover the picture" {
+  tab = open_with(first_plan)
+  tab.resize(667, 375)
+  tab.set_storage_full(true)
+  tab.click("Jump at 4.00 m")
+  expect tab.has_text(role(:alert), "couldn't be saved")
+  expect_picture_in_sight(tab, 667, 375)
 }
