@@ -119,6 +119,9 @@ and the pole come to rest, that she stays in view, and some pixels of both canva
   the camera slides as she climbs, and draws back only if that won't hold her takeoff, the bar and
   her landing. It also keeps her and the label out from under the verdict, even if that crowds the
   bar's own label off the right edge.
+- While she jumps, the whole picture is in the window with nothing over it, so it's smaller in a
+  short window. The page scrolls to it when a jump begins or is carried on with, and when the phone
+  is turned. It doesn't stop you scrolling away, and a replay doesn't scroll.
 - The replay slider is at least 200 px long. On a phone held upright it has a row of its own.
 - Height energy is counted from where she stands.
 - The chart and its figures stop changing at her peak, whether or not she has let go, and the

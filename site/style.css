@@ -13,6 +13,11 @@
   --good: #5fe3b0;
   --alarm: #ff5a6e;
   --font-size: 14px;
+
+  /* While she jumps, the picture is in the window with this much to spare below it. */
+  --below-picture: 0.1rem;
+  --tallest-picture: calc(100svh - var(--below-picture) - 0.3rem);
+  scroll-padding-block: 0.1rem var(--below-picture);
 }
 
 :root, .dark {
@@ -52,7 +57,7 @@ h2 { margin: 0; font-size: 0.95rem; }
 
 .panel { border-radius: 0.8rem; background: var(--panel); }
 .arena { grid-area: arena; position: relative; display: grid; grid-template: 1fr auto / minmax(0, 1fr); overflow: hidden; }
-.picture { position: relative; min-height: 20rem; }
+.picture { position: relative; min-height: min(20rem, var(--tallest-picture)); max-height: var(--tallest-picture); }
 
 aside { grid-area: aside; display: flex; flex-direction: column; gap: clamp(0.5rem, 1.6vh, 1.4rem); padding: 0.9rem 1rem 1rem; }
 aside > footer { display: grid; margin-top: auto; }
@@ -64,7 +69,10 @@ aside > footer { display: grid; margin-top: auto; }
 .go { min-height: 3rem; font-size: 1.1rem; font-weight: 700; }
 
 @media (max-width: 60rem) {
+  /* That's room for the main button, which floats here, and for a row of the replay's controls. */
+  :root { --below-picture: 7.2rem; }
   main { grid-template: "header" "arena" "energy" "aside" / minmax(0, 1fr); align-content: start; padding: 0.6rem 0.6rem 4.5rem; }
   .picture { height: min(84vw, 26rem); }
   .go { position: fixed; z-index: 1; inset: auto 0.6rem 0.6rem; box-shadow: 0 0.3rem 0.8rem 0.7rem var(--night); }
+  .go[aria-disabled="true"] { opacity: 1; filter: brightness(0.6); }
 }

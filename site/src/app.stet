@@ -98,8 +98,5 @@ fn carry_on() {
     game.start_again()
   } else {
     game.vault()
-
-    // On a phone, the controls are a long way below the stadium.
-    Window.scroll_into_view("stage")
   }
 }

@@ -7,13 +7,18 @@ const least_height = 7.2
 const least_width = 8.6
 const furthest = 4.2
 
+// No jump peaks this high. A peak's label needs these pixels above it, however short the picture.
+const highest_peak = 5.6
+const headroom = 32.0
+
 // Things that have depth are drawn askew, and this is how far their far side is from their middle.
 pub const depth = Vector { x: 0.36, y: 0.2 }
 
 pub data Camera { size: Vector, scale: F64, left: F64, pan: F64 }
 
 pub fn Camera.new(size: Vector, pan: F64) -> Camera {
-  scale = max(min(size.y / least_height, size.x / least_width), 1.0)
+  by_height = min(size.y / least_height, (size.y - headroom) / (highest_peak - lowest))
+  scale = max(min(by_height, size.x / least_width), 1.0)
   spare = size.x / scale - least_width
   Camera { size, scale, left: furthest + spare * 0.22 - size.x / scale + pan, pan }
 }

@@ -56,6 +56,17 @@ fn keep_painted(canvas: HTMLCanvasElement) {
 }
 
 pub view Stage() {
+  // On a phone, the controls are a long way below the stadium, and turning it moves everything.
+  task stay_in_sight {
+    run while playback.is_live and playback.is_playing
+
+    upright = window.match_media("(orientation: portrait)")
+    loop {
+      Window.scroll_into_view("stage")
+      _ = await upright.next_change()
+    }
+  }
+
   <canvas
     id="stage"
     role="img"

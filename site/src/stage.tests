@@ -255,18 +255,20 @@ test "on a phone held sideways, the whole picture is in sight from the run-up to
 test "in any window, from either end of the page, a jump is in sight with nothing over it" {
   set_time_limit(5m)
   tab = open_with(first_plan)
+  tab.store(:local, "plan", "damaged, so that a notice is up")
   width = each(320, 568, 740, 960, 1024, 1400)
   for height in [240, 320, 360, 430, 500, 700] {
     for start in ["How it works", "Let go"] {
-      // A notice is up, and there are always three attempts.
-      tab.store(:local, "career", "damaged")
       tab.resize(width, height)
-      tab.reload()
       tab.focus(start)
       tab.press("j")
       expect_picture_in_sight(tab, width, height)
-      wait(300ms)
+      wait(100ms)
       expect_picture_in_sight(tab, width, height)
+      tab.press("s")
+
+      // She starts again with three attempts.
+      tab.store(:local, "career", none)
     }
   }
 }

@@ -21,7 +21,7 @@ button { justify-self: start; }
 @media (prefers-reduced-motion: reduce) { article { animation: none; } }
 
 /* A small picture has no sky to spare, so the card goes below it. */
-@media (max-width: 72rem) {
+@media (max-width: 72rem), (max-height: 20.4rem) {
   .verdict { position: static; width: auto; }
   article { margin: 0 0.6rem 0.6rem; }
 }
