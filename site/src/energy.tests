@@ -158,6 +158,65 @@ test "on a phone, the label of a late snap doesn't run off the chart" {
   }
 }
 
+// She has snapped the pole late in the jump, in a window this wide.
+fn open_late_snap(width: Int) -> BrowserTab {
+  tab = open_with(bends_twice)
+  tab.resize(width, 740)
+  jump_and_land(tab)
+  wait(200ms)
+  tab
+}
+
+test "on a phone, the word Takeoff isn't cut by the chart's edge" {
+  tab = open_late_snap(each(320, 360))
+  bottom = tab.bounding_box(css("#river")).height
+  inked = [0.0, 4.0, 5.0, 6.0].map(
+    x => List.filled_by(16, row => tab.color_at(css("#river"), x, bottom - 1.0 - F64(row)).a).max()
+  )
+
+  expect inked[0] == 0 and inked[1..].any(opacity => opacity != 0)
+}
+
+test "on a phone, no stream's name runs under the label of a snap" {
+  set_time_limit(120s)
+  tab = open_late_snap(each(320, 360))
+  area = tab.bounding_box(css("#river"))
+
+  // The label is a dark pill, 132 pixels by 20, on the left of the mark. Only letters are as dark.
+  jump = Jump(bends_twice, 400)
+  snapped_at = F64(jump.parting().time)
+  before = river.course(jump).last_where(it => it.time < snapped_at) else panic("no such crossing")
+  share = before.of(:bend).at(before.sections[..3].sum() + before.sections[3] / 2.0)
+  mark = chart.place(point(area.width, area.height), snapped_at, share)
+  for step in 0..55 {
+    x = mark.x - 127.0 + 2.0 * F64(step)
+    for y in [mark.y - 11.5, mark.y + 11.5] {
+      pixel = tab.color_at(css("#river"), x, y)
+      expect pixel.r + pixel.g + pixel.b > 150
+    }
+  }
+}
+
+// Each figure is on one line, with a gap before it, and nothing in the panel runs into anything.
+fn expect_figures_apart(tab: BrowserTab) {
+  (names, amounts) =
+    (tab.bounding_boxes(css(".figures dt")), tab.bounding_boxes(css(".figures dd")))
+  expect names.size == 9
+  for i, name in names {
+    expect amounts[i].x - (name.x + name.width) >= 6.0 and amounts[i].height < 24.0
+  }
+
+  parts = names + amounts + tab.bounding_boxes(css(".energy :is(h2, h3, #supply, canvas)"))
+  for i, part in parts { expect parts[..i].all(other => not other.overlaps(part)) }
+  expect not tab.overflows_horizontally(css(".energy, .figures dt, .figures dl, .figures h3"))
+}
+
+test "on a phone, there's a gap between each figure and its name" {
+  tab = open_late_snap(each(320, 360))
+  expect figure(tab, "Bracing her body") == 453
+  expect_figures_apart(tab)
+}
+
 test "no line cuts across her height while the pole is straight between two bends" {
   tab = open_with(bends_twice)
   jump_and_land(tab)
