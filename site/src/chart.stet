@@ -24,11 +24,44 @@ pub fn place(size: Vector, time: F64, share: F64) -> Vector {
   )
 }
 
+// Some words on the chart. `size` is that of their font.
+data Label { text: Text, center: Vector, color: Text, size: F64 = 12.0 }
+
+// Where a section snapped, and the tag that says so.
+data Snap { mark: Vector, label: Label }
+
+// All of the chart's words. They're placed before any is painted.
+data Lettering {
+  times: List<Label>,
+  moves: List<Label>,
+  streams: List<Label> = [],
+  snap: Snap? = none,
+}
+
+fn letter_source(size: Vector, draft: Timing) -> Lettering {
+  Lettering { times: time_labels(size), moves: move_labels(size, draft) }
+}
+
+fn letter_jump(size: Vector, jump: Jump, reached: [Crossing], draft: Timing) -> Lettering {
+  var words = letter_source(size, draft)
+  words.snap = snap_of(size, jump, reached)
+  for stream in Stream.all {
+    if stream_label(size, reached, stream) is some(name) { words.streams.push(name) }
+  }
+
+  words
+}
+
+fn write(pen: Pen, words: Label) {
+  label(pen, words.text, words.center, words.color, size: words.size)
+}
+
 // `drift` is a clock in milliseconds, which keeps the specks in the river moving.
 pub fn draw_source(pen: Pen, size: Vector, source: [Crossing], draft: Timing, drift: F64) {
-  axis(pen, size)
+  words = letter_source(size, draft)
+  axis(pen, size, words.times)
   flow(pen, size, source, drift)
-  cues(pen, size, draft)
+  cues(pen, size, draft, words.moves)
 }
 
 pub fn draw_jump(
@@ -40,33 +73,47 @@ pub fn draw_jump(
   draft: Timing,
   drift: F64,
 ) {
-  reached = course[..max(course.partition_point(crossing => crossing.time <= time), 2)]
-  axis(pen, size)
+  reached = reached_by(course, time)
+  words = letter_jump(size, jump, reached, draft)
+  axis(pen, size, words.times)
   flow(pen, size, reached, drift)
   end = F64(jump.reckoning().time)
   if time > end { dashes(pen, full_height(size, end), "rgb(11 12 36 / 0.6)") }
 
-  cues(pen, size, draft)
+  cues(pen, size, draft, words.moves)
   for move in Move.all {
     used = jump.plan.timing.of(move)
     if used != draft.of(move) { dashes(pen, full_height(size, F64(used)), move.color) }
   }
 
-  for stream in Stream.all { name_stream(pen, size, reached, stream) }
+  for name in words.streams { write(pen, name) }
   if time > 0.0 { line(pen, full_height(size, time), ink, 2.0) }
-  mark_snap(pen, size, jump, reached)
+  if words.snap is some(snap) { mark_snap(pen, snap) }
+}
+
+fn reached_by(course: [Crossing], time: F64) -> [Crossing] {
+  course[..max(course.partition_point(crossing => crossing.time <= time), 2)]
 }
 
 fn full_height(size: Vector, time: F64) -> List<Vector> {
   [place(size, time, 0.0), place(size, time, 1.0)]
 }
 
-fn axis(pen: Pen, size: Vector) {
-  for time in [0.0, 500.0, 1000.0, 1500.0, 2000.0] {
+const ticks = [0.0, 500.0, 1000.0, 1500.0, 2000.0]
+
+fn axis(pen: Pen, size: Vector, times: [Label]) {
+  for time in ticks {
     line(pen, full_height(size, time), "rgb(255 255 255 / 0.08)", 1.0)
-    text = if time == 0.0 { "Takeoff" } else { "{(time / 1000.0).to_fixed(1)} s" }
-    label(pen, text, place(size, time, 1.0) + point(0.0, 11.0), faint_ink, size: 11.0)
   }
+
+  for words in times { write(pen, words) }
+}
+
+fn time_labels(size: Vector) -> List<Label> {
+  ticks.map(time => {
+    text = if time == 0.0 { "Takeoff" } else { "{(time / 1000.0).to_fixed(1)} s" }
+    Label { text, center: place(size, time, 1.0) + point(0.0, 11.0), color: faint_ink, size: 11.0 }
+  })
 }
 
 fn flow(pen: Pen, size: Vector, reached: [Crossing], drift: F64) {
@@ -127,7 +174,7 @@ fn above_section(size: Vector, crossing: Crossing, section: Int) -> Vector {
 }
 
 // A stream is named where it's widest, if there's room.
-fn name_stream(pen: Pen, size: Vector, reached: [Crossing], stream: Stream) {
+fn stream_label(size: Vector, reached: [Crossing], stream: Stream) -> Label? {
   half_name = F64(stream.label.size) * 3.6 + 4.0
   reach = half_name / size.x * (last_ms - first_ms)
   latest = reached[reached.size - 1].time - reach
@@ -136,17 +183,15 @@ fn name_stream(pen: Pen, size: Vector, reached: [Crossing], stream: Stream) {
   // Where the width is steady, the latest place wins, so that the name doesn't flicker about.
   widest = fitting.max_by(
     crossing => width_near(reached, crossing.time, reach, stream) + crossing.time * 1e-6
-  ) else return
+  ) else return none
   room = width_near(reached, widest.time, reach, stream) * (size.y - top_margin - bottom_margin)
-  if room < 10.5 { return }
-  at = place(size, widest.time, widest.of(stream).at(0.5))
-  label(
-    pen,
-    stream.label,
-    at,
-    if stream == :muscle { ink } else { dark_ink },
+  if room < 10.5 { return none }
+  Label {
+    text: stream.label,
+    center: place(size, widest.time, widest.of(stream).at(0.5)),
+    color: if stream == :muscle { ink } else { dark_ink },
     size: room.clamp(10.0, 12.0),
-  )
+  }
 }
 
 // How much of a stream's width is clear for `reach` milliseconds on each side of a moment.
@@ -159,17 +204,21 @@ fn width_near(reached: [Crossing], time: F64, reach: F64, stream: Stream) -> F64
   (ends.map(banks => banks.bottom).min() else 0.0) - (ends.map(banks => banks.top).max() else 0.0)
 }
 
-fn mark_snap(pen: Pen, size: Vector, jump: Jump, reached: [Crossing]) {
-  :snapped(section) = jump.outcome else return
+fn snap_of(size: Vector, jump: Jump, reached: [Crossing]) -> Snap? {
+  :snapped(section) = jump.outcome else return none
   snapped_at = F64(jump.parting().time)
-  if reached[reached.size - 1].time < snapped_at { return }
-  before = reached.last_where(crossing => crossing.time < snapped_at) else return
+  if reached[reached.size - 1].time < snapped_at { return none }
+  before = try reached.last_where(crossing => crossing.time < snapped_at)
   share = before.sections[..section].sum() + before.sections[section] / 2.0
-  at = place(size, snapped_at, before.of(:bend).at(share))
+  mark = place(size, snapped_at, before.of(:bend).at(share))
   text = "Section {section + 1} snapped"
-  tag(pen, text, beside_mark(size, at, text))
-  disc(pen, at, 7.5, ink)
-  disc(pen, at, 5.0, alarm)
+  Snap { mark, label: Label { text, center: beside_mark(size, mark, text), color: ink } }
+}
+
+fn mark_snap(pen: Pen, snap: Snap) {
+  tag(pen, snap.label.text, snap.label.center)
+  disc(pen, snap.mark, 7.5, ink)
+  disc(pen, snap.mark, 5.0, alarm)
 }
 
 // The center of a mark's tag, which is on its right if there's room.
@@ -178,19 +227,33 @@ fn beside_mark(size: Vector, mark: Vector, text: Str) -> Vector {
   if mark.x + offset.x + tag_reach(text) <= size.x { mark + offset } else { mark - offset }
 }
 
-// The moves that are planned for the next jump. A name slides right to clear the one before it.
-fn cues(pen: Pen, size: Vector, draft: Timing) {
-  var free_from = 0.0
+// The moves that are planned for the next jump.
+fn cues(pen: Pen, size: Vector, draft: Timing, names: [Label]) {
+  for move in Move.all {
+    (name, time) = (names[Int(move)], F64(draft.of(move)))
+    top = place(size, time, 0.0)
+    path = [name.center + point(0.0, 8.0), top - point(0.0, 3.0), place(size, time, 1.0)]
+    line(pen, path, "rgb(11 12 36 / 0.45)", 3.5)
+    line(pen, path, move.color, 1.5)
+    write(pen, name)
+  }
+}
+
+// A name slides right to clear the one before it.
+fn move_labels(size: Vector, draft: Timing) -> List<Label> {
+  var names = List<Label>(), free_from = 0.0
   for move in Move.all {
     top = place(size, F64(draft.of(move)), 0.0)
     width = F64(move.label.size) * 7.4
     after = F64(Move.all.size - 1 - Int(move)) * 80.0
     start = max(min(top.x - width / 2.0, size.x - width - after), free_from)
     free_from = start + width + 8.0
-    name_at = point(start + width / 2.0, 8.0)
-    path = [name_at + point(0.0, 8.0), top - point(0.0, 3.0), place(size, F64(draft.of(move)), 1.0)]
-    line(pen, path, "rgb(11 12 36 / 0.45)", 3.5)
-    line(pen, path, move.color, 1.5)
-    label(pen, move.label, name_at, move.color)
+    names.push(Label {
+      text: move.label,
+      center: point(start + width / 2.0, 8.0),
+      color: move.color,
+    })
   }
+
+  names
 }
