@@ -1,5 +1,5 @@
-import ./helpers { bends_twice, even_plans }
-import ./plan { Cue, Plan }
+import ./helpers { bends_twice, even_plans, snaps_after_peak, weak_fourth }
+import ./plan { Cue, Plan, first_plan }
 
 // The chart is 278 pixels wide in a window of 320.
 type Width = Int where 278 <= it <= 1600
@@ -14,6 +14,101 @@ test "a snap's tag is beside its mark and on the chart, at any moment and width"
   center = beside_mark(size, mark, "Section 4 snapped")
   expect 66.0 <= center.x <= size.x - 66.0
   expect (center.x - mark.x).abs().is_near(72.0, 1.0) and center.y == mark.y
+}
+
+// A scroll bar can take 15 pixels more.
+type AnyWidth = Int where 263 <= it <= 1600
+type Height = Int where 170 <= it <= 320
+
+// A letter's width, in hundredths of the font's size. In DejaVu Sans Bold it's up to 68.
+type Font = Int where 45 <= it <= 70
+
+fn width_in(font: Font, text: Str, size: F64) -> F64 {
+  narrow = text.bytes.count(c => c is ' ' | '.')
+  (F64(text.size) - F64(narrow) / 2.0) * size * F64(font) / 100.0
+}
+
+// A part of the chart that's written on.
+data Patch { name: Text, center: Vector, width: F64, height: F64 }
+
+fn expect_legible(size: Vector, font: Font, words: Lettering) {
+  expect words.times.map(it => it.text) == ["Takeoff", "0.5 s", "1.0 s", "1.5 s", "2.0 s"]
+  expect words.moves.map(it => it.text) == ["Swing", "Upside down", "Let go"]
+  var patches = (words.times + words.moves + words.streams).map(it => Patch {
+    name: it.text,
+    center: it.center,
+    width: width_in(font, it.text, it.size) + 2.0,
+    height: it.size,
+  })
+
+  if words.snap is some(snap) {
+    patches.push(Patch {
+      name: snap.label.text,
+      center: snap.label.center,
+      width: 132.0,
+      height: 20.0,
+    })
+
+    patches.push(Patch { name: "the snap's mark", center: snap.mark, width: 11.0, height: 11.0 })
+  }
+
+  for i, patch in patches {
+    expect patch.width / 2.0 <= patch.center.x <= size.x - patch.width / 2.0
+    expect patch.height / 2.0 <= patch.center.y <= size.y - patch.height / 2.0
+    touched = patches[..i].filter(
+      other => (patch.center.x - other.center.x).abs() < (patch.width + other.width) / 2.0
+        and (patch.center.y - other.center.y).abs() < (patch.height + other.height) / 2.0
+    )
+
+    expect touched.map(other => "{other.name} and {patch.name}") == []
+  }
+}
+
+fn expect_legible_throughout(size: Vector, font: Font, chosen: Plan, draft: Timing) {
+  jump = Jump(chosen, 450)
+  course = river.course(jump)
+  for step in 0..=11 {
+    time = 200.0 * F64(step)
+    words = letter_jump(size, jump, reached_by(course, time), draft)
+    expect_legible(size, font, words)
+    if jump.outcome is :snapped(section) and time >= F64(jump.parting().time) {
+      expect words.snap?.label.text == "Section {section + 1} snapped"
+    }
+  }
+}
+
+test "before a jump, no label is cut or runs into another" (
+  draft: Timing,
+  width: AnyWidth,
+  font: Font,
+) {
+  size = point(F64(width), 192.0)
+  expect_legible(size, font, letter_source(size, draft))
+}
+
+test "in any jump, no label is cut or runs into another, and a snap is always named" (
+  chosen: Plan,
+  draft: Timing,
+  width: AnyWidth,
+  height: Height,
+  font: Font,
+) {
+  set_time_limit(120s)
+  expect_legible_throughout(point(F64(width), F64(height)), font, chosen, draft)
+}
+
+test "on a phone's chart, no label is cut or runs into another, wherever the pole snaps" {
+  set_time_limit(120s)
+  size = point(each(263.0, 278.0, 318.0), 192.0)
+  for chosen in even_plans() + [bends_twice, snaps_after_peak, weak_fourth] {
+    expect_legible_throughout(size, 68, chosen, chosen.timing)
+  }
+}
+
+test "the streams are still named where there's room" {
+  (size, jump) = (point(each(278.0, 715.0), 192.0), Jump(first_plan, 400))
+  names = letter_jump(size, jump, river.course(jump), first_plan.timing).streams.map(it => it.text)
+  expect ["Speed", "Height", "Bracing her body"].all(name => names.has(name))
 }
 
 // Five hairlines cross the bend wherever there is one, and none goes anywhere else.

@@ -217,6 +217,24 @@ test "on a phone, there's a gap between each figure and its name" {
   expect_figures_apart(tab)
 }
 
+test "at any width, the figures are whole and apart, and the invitation is clear of the axis" {
+  set_time_limit(120s)
+  tab = open_with(each(bends_twice, thrown_far_back, champion))
+  widths = [320, 340, 360, 384, 385, 390, 412, 480, 640, 641, 961, 1400]
+  for width in widths {
+    tab.resize(width, 740)
+    expect_figures_apart(tab)
+    (area, words) = (tab.bounding_box(css("#river")), tab.bounding_box(css(".river p")))
+    expect words.y + words.height <= area.y + area.height - 16.0
+  }
+
+  jump_and_land(tab)
+  for width in widths {
+    tab.resize(width, 740)
+    expect_figures_apart(tab)
+  }
+}
+
 test "no line cuts across her height while the pole is straight between two bends" {
   tab = open_with(bends_twice)
   jump_and_land(tab)
