@@ -123,6 +123,8 @@ and the pole come to rest, that she stays in view, and some pixels of both canva
   short window. The page scrolls to it when a jump begins or is carried on with, and when the phone
   is turned. It doesn't stop you scrolling away, and a replay doesn't scroll.
 - The replay slider is at least 200 px long. On a phone held upright it has a row of its own.
+- In a window of 320 px or more, no label of the chart or its figures is cut or runs into another.
+  A stream's name gives way: it moves along its stream, or is left off. A snap is always named.
 - Height energy is counted from where she stands.
 - The chart and its figures stop changing at her peak, whether or not she has let go, and the
   biggest waste is that of the same moment. If the pole snaps later they run on to the snap, under

@@ -2,7 +2,8 @@
 import browser
 import ./jump { Jump }
 import ./paint {
-  Pen, alarm, dashes, disc, faint_ink, ink, label, line, point, scatter, shape, tag, tag_reach,
+  Pen, alarm, dashes, disc, faint_ink, ink, label, label_width, line, point, scatter, shape, tag,
+  tag_radius, tag_reach,
 }
 import ./plan { Move, Timing }
 import ./pole { section_count }
@@ -24,11 +25,24 @@ pub fn place(size: Vector, time: F64, share: F64) -> Vector {
   )
 }
 
-// Some words on the chart. `size` is that of their font.
-data Label { text: Text, center: Vector, color: Text, size: F64 = 12.0 }
+// A rectangle on the chart, which reaches this far to each side of its center.
+data Area { center: Vector, reach: Vector }
+
+fn Area.meets(self, other: Area) -> Bool {
+  (apart, needed) = (@center - other.center, @reach + other.reach)
+  apart.x.abs() < needed.x and apart.y.abs() < needed.y
+}
+
+// Slides it sideways as little as will put all of it on the chart.
+fn Area.within(self, size: Vector) -> Area {
+  Area { ..self, center: point(max(min(@center.x, size.x - @reach.x), @reach.x), @center.y) }
+}
+
+// Some words, and the area that they need to themselves. `size` is that of their font.
+data Label { text: Text, area: Area, color: Text, size: F64 = 12.0 }
 
 // Where a section snapped, and the tag that says so.
-data Snap { mark: Vector, label: Label }
+data Snap { mark: Area, label: Label }
 
 // All of the chart's words. They're placed before any is painted.
 data Lettering {
@@ -38,27 +52,40 @@ data Lettering {
   snap: Snap? = none,
 }
 
-fn letter_source(size: Vector, draft: Timing) -> Lettering {
-  Lettering { times: time_labels(size), moves: move_labels(size, draft) }
+// `width_of` measures some text in a font of some size.
+fn letter_source(size: Vector, draft: Timing, width_of: fn(Str, F64) -> F64) -> Lettering {
+  Lettering { times: time_labels(size, width_of), moves: move_labels(size, draft, width_of) }
 }
 
-fn letter_jump(size: Vector, jump: Jump, reached: [Crossing], draft: Timing) -> Lettering {
-  var words = letter_source(size, draft)
+// The times and the moves have the margins. In the river a snap comes first, and the streams' names
+// make do with the room that's left.
+fn letter_jump(
+  size: Vector,
+  jump: Jump,
+  reached: [Crossing],
+  draft: Timing,
+  width_of: fn(Str, F64) -> F64,
+) -> Lettering {
+  var words = letter_source(size, draft, width_of)
   words.snap = snap_of(size, jump, reached)
+  var taken = List<Area>()
+  if words.snap is some(snap) { taken.extend([snap.mark, snap.label.area]) }
   for stream in Stream.all {
-    if stream_label(size, reached, stream) is some(name) { words.streams.push(name) }
+    name = stream_label(size, reached, stream, width_of(stream.label, 12.0), taken) else continue
+    taken.push(name.area)
+    words.streams.push(name)
   }
 
   words
 }
 
 fn write(pen: Pen, words: Label) {
-  label(pen, words.text, words.center, words.color, size: words.size)
+  label(pen, words.text, words.area.center, words.color, size: words.size)
 }
 
 // `drift` is a clock in milliseconds, which keeps the specks in the river moving.
 pub fn draw_source(pen: Pen, size: Vector, source: [Crossing], draft: Timing, drift: F64) {
-  words = letter_source(size, draft)
+  words = letter_source(size, draft, (text, font) => label_width(pen, text, font))
   axis(pen, size, words.times)
   flow(pen, size, source, drift)
   cues(pen, size, draft, words.moves)
@@ -74,7 +101,7 @@ pub fn draw_jump(
   drift: F64,
 ) {
   reached = reached_by(course, time)
-  words = letter_jump(size, jump, reached, draft)
+  words = letter_jump(size, jump, reached, draft, (text, font) => label_width(pen, text, font))
   axis(pen, size, words.times)
   flow(pen, size, reached, drift)
   end = F64(jump.reckoning().time)
@@ -109,11 +136,16 @@ fn axis(pen: Pen, size: Vector, times: [Label]) {
   for words in times { write(pen, words) }
 }
 
-fn time_labels(size: Vector) -> List<Label> {
-  ticks.map(time => {
+fn time_labels(size: Vector, width_of: fn(Str, F64) -> F64) -> List<Label> {
+  var labels = List<Label>()
+  for time in ticks {
     text = if time == 0.0 { "Takeoff" } else { "{(time / 1000.0).to_fixed(1)} s" }
-    Label { text, center: place(size, time, 1.0) + point(0.0, 11.0), color: faint_ink, size: 11.0 }
-  })
+    center = place(size, time, 1.0) + point(0.0, 11.0)
+    area = Area { center, reach: point(width_of(text, 11.0) / 2.0 + 2.0, 6.5) }
+    labels.push(Label { text, area: area.within(size), color: faint_ink, size: 11.0 })
+  }
+
+  labels
 }
 
 fn flow(pen: Pen, size: Vector, reached: [Crossing], drift: F64) {
@@ -173,12 +205,21 @@ fn above_section(size: Vector, crossing: Crossing, section: Int) -> Vector {
   place(size, crossing.time, crossing.of(:bend).at(crossing.sections[..section].sum()))
 }
 
-// A stream is named where it's widest, if there's room.
-fn stream_label(size: Vector, reached: [Crossing], stream: Stream) -> Label? {
-  half_name = F64(stream.label.size) * 3.6 + 4.0
-  reach = half_name / size.x * (last_ms - first_ms)
+// A stream is named where it's widest, if there's room that isn't taken.
+fn stream_label(
+  size: Vector,
+  reached: [Crossing],
+  stream: Stream,
+  name_width: F64,
+  taken: [Area],
+) -> Label? {
+  half_name = point(name_width / 2.0 + 4.0, 7.0)
+  reach = half_name.x / size.x * (last_ms - first_ms)
   latest = reached[reached.size - 1].time - reach
-  fitting = reached.filter(crossing => first_ms + reach <= crossing.time <= latest)
+  fitting = reached.filter(crossing => {
+    area = Area { center: midstream(size, crossing, stream), reach: half_name }
+    first_ms + reach <= crossing.time <= latest and not taken.any(other => other.meets(area))
+  })
 
   // Where the width is steady, the latest place wins, so that the name doesn't flicker about.
   widest = fitting.max_by(
@@ -188,10 +229,14 @@ fn stream_label(size: Vector, reached: [Crossing], stream: Stream) -> Label? {
   if room < 10.5 { return none }
   Label {
     text: stream.label,
-    center: place(size, widest.time, widest.of(stream).at(0.5)),
+    area: Area { center: midstream(size, widest, stream), reach: half_name },
     color: if stream == :muscle { ink } else { dark_ink },
     size: room.clamp(10.0, 12.0),
   }
+}
+
+fn midstream(size: Vector, crossing: Crossing, stream: Stream) -> Vector {
+  place(size, crossing.time, crossing.of(stream).at(0.5))
 }
 
 // How much of a stream's width is clear for `reach` milliseconds on each side of a moment.
@@ -212,19 +257,33 @@ fn snap_of(size: Vector, jump: Jump, reached: [Crossing]) -> Snap? {
   share = before.sections[..section].sum() + before.sections[section] / 2.0
   mark = place(size, snapped_at, before.of(:bend).at(share))
   text = "Section {section + 1} snapped"
-  Snap { mark, label: Label { text, center: beside_mark(size, mark, text), color: ink } }
+  area = Area {
+    center: beside_mark(size, mark, text),
+    reach: point(tag_reach(text), tag_radius + 2.0),
+  }
+
+  Snap {
+    mark: Area { center: mark, reach: point(mark_radius, mark_radius) },
+    label: Label { text, area: area.within(size), color: ink },
+  }
 }
+
+const mark_radius = 7.5
 
 fn mark_snap(pen: Pen, snap: Snap) {
-  tag(pen, snap.label.text, snap.label.center)
-  disc(pen, snap.mark, 7.5, ink)
-  disc(pen, snap.mark, 5.0, alarm)
+  tag(pen, snap.label.text, snap.label.area.center)
+  disc(pen, snap.mark.center, mark_radius, ink)
+  disc(pen, snap.mark.center, 5.0, alarm)
 }
 
-// The center of a mark's tag, which is on its right if there's room.
+// The center of a mark's tag. It's on the right if there's room, and otherwise on the left, or else
+// toward the middle of the river. It stays out of the margins, which have labels of their own.
 fn beside_mark(size: Vector, mark: Vector, text: Str) -> Vector {
-  offset = point(tag_reach(text) + 6.0, 0.0)
-  if mark.x + offset.x + tag_reach(text) <= size.x { mark + offset } else { mark - offset }
+  offset = tag_reach(text) + 6.0
+  y = max(min(mark.y, size.y - bottom_margin - 6.0), top_margin + 2.0)
+  if mark.x + offset + tag_reach(text) <= size.x { return point(mark.x + offset, y) }
+  if mark.x - offset - tag_reach(text) >= 0.0 { return point(mark.x - offset, y) }
+  mark + point(0.0, (mark_radius + tag_radius) * if mark.y < size.y / 2.0 { 1.0 } else { -1.0 })
 }
 
 // The moves that are planned for the next jump.
@@ -232,27 +291,24 @@ fn cues(pen: Pen, size: Vector, draft: Timing, names: [Label]) {
   for move in Move.all {
     (name, time) = (names[Int(move)], F64(draft.of(move)))
     top = place(size, time, 0.0)
-    path = [name.center + point(0.0, 8.0), top - point(0.0, 3.0), place(size, time, 1.0)]
+    path = [name.area.center + point(0.0, 8.0), top - point(0.0, 3.0), place(size, time, 1.0)]
     line(pen, path, "rgb(11 12 36 / 0.45)", 3.5)
     line(pen, path, move.color, 1.5)
     write(pen, name)
   }
 }
 
-// A name slides right to clear the one before it.
-fn move_labels(size: Vector, draft: Timing) -> List<Label> {
+// A name slides right to clear the one before it, and left to leave room for those after it.
+fn move_labels(size: Vector, draft: Timing, width_of: fn(Str, F64) -> F64) -> List<Label> {
+  var widths = List<F64>()
+  for move in Move.all { widths.push(width_of(move.label, 12.0) + 8.0) }
   var names = List<Label>(), free_from = 0.0
   for move in Move.all {
-    top = place(size, F64(draft.of(move)), 0.0)
-    width = F64(move.label.size) * 7.4
-    after = F64(Move.all.size - 1 - Int(move)) * 80.0
-    start = max(min(top.x - width / 2.0, size.x - width - after), free_from)
-    free_from = start + width + 8.0
-    names.push(Label {
-      text: move.label,
-      center: point(start + width / 2.0, 8.0),
-      color: move.color,
-    })
+    (top, width) = (place(size, F64(draft.of(move)), 0.0), widths[Int(move)])
+    start = max(min(top.x - width / 2.0, size.x - widths[Int(move)..].sum()), free_from)
+    free_from = start + width
+    area = Area { center: point(start + width / 2.0, 8.0), reach: point(width / 2.0, 7.0) }
+    names.push(Label { text: move.label, area, color: move.color })
   }
 
   names

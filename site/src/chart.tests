@@ -18,7 +18,7 @@ test "a snap's tag is beside its mark and on the chart, at any moment and width"
 
 // A scroll bar can take 15 pixels more.
 type AnyWidth = Int where 263 <= it <= 1600
-type Height = Int where 170 <= it <= 320
+type Height = Int where 150 <= it <= 320
 
 // A letter's width, in hundredths of the font's size. In DejaVu Sans Bold it's up to 68.
 type Font = Int where 45 <= it <= 70
@@ -36,7 +36,7 @@ fn expect_legible(size: Vector, font: Font, words: Lettering) {
   expect words.moves.map(it => it.text) == ["Swing", "Upside down", "Let go"]
   var patches = (words.times + words.moves + words.streams).map(it => Patch {
     name: it.text,
-    center: it.center,
+    center: it.area.center,
     width: width_in(font, it.text, it.size) + 2.0,
     height: it.size,
   })
@@ -44,12 +44,17 @@ fn expect_legible(size: Vector, font: Font, words: Lettering) {
   if words.snap is some(snap) {
     patches.push(Patch {
       name: snap.label.text,
-      center: snap.label.center,
+      center: snap.label.area.center,
       width: 132.0,
       height: 20.0,
     })
 
-    patches.push(Patch { name: "the snap's mark", center: snap.mark, width: 11.0, height: 11.0 })
+    patches.push(Patch {
+      name: "the snap's mark",
+      center: snap.mark.center,
+      width: 11.0,
+      height: 11.0,
+    })
   }
 
   for i, patch in patches {
@@ -69,7 +74,13 @@ fn expect_legible_throughout(size: Vector, font: Font, chosen: Plan, draft: Timi
   course = river.course(jump)
   for step in 0..=11 {
     time = 200.0 * F64(step)
-    words = letter_jump(size, jump, reached_by(course, time), draft)
+    words = letter_jump(
+      size,
+      jump,
+      reached_by(course, time),
+      draft,
+      (text, at) => width_in(font, text, at),
+    )
     expect_legible(size, font, words)
     if jump.outcome is :snapped(section) and time >= F64(jump.parting().time) {
       expect words.snap?.label.text == "Section {section + 1} snapped"
@@ -83,7 +94,7 @@ test "before a jump, no label is cut or runs into another" (
   font: Font,
 ) {
   size = point(F64(width), 192.0)
-  expect_legible(size, font, letter_source(size, draft))
+  expect_legible(size, font, letter_source(size, draft, (text, at) => width_in(font, text, at)))
 }
 
 test "in any jump, no label is cut or runs into another, and a snap is always named" (
@@ -107,7 +118,14 @@ test "on a phone's chart, no label is cut or runs into another, wherever the pol
 
 test "the streams are still named where there's room" {
   (size, jump) = (point(each(278.0, 715.0), 192.0), Jump(first_plan, 400))
-  names = letter_jump(size, jump, river.course(jump), first_plan.timing).streams.map(it => it.text)
+  words = letter_jump(
+    size,
+    jump,
+    river.course(jump),
+    first_plan.timing,
+    (text, at) => width_in(68, text, at),
+  )
+  names = words.streams.map(it => it.text)
   expect ["Speed", "Height", "Bracing her body"].all(name => names.has(name))
 }
 

@@ -72,6 +72,14 @@ pub fn glow(pen: Pen, center: Vector, radius: F64, color: Str, strength: F64) {
   pen.fill_rect(center.x - radius, center.y - radius, 2.0 * radius, 2.0 * radius)
 }
 
+fn set_font(pen: Pen, size: F64) { pen.font = "600 {size}px system-ui, sans-serif" }
+
+// How wide a label is in this device's font.
+pub fn label_width(pen: Pen, text: Str, size: F64) -> F64 {
+  set_font(pen, size)
+  pen.measure_text(text).width
+}
+
 pub fn label(
   pen: Pen,
   text: Str,
@@ -80,14 +88,14 @@ pub fn label(
   align: CanvasTextAlign = :center,
   size: F64 = 12.0,
 ) {
-  pen.font = "600 {size}px system-ui, sans-serif"
+  set_font(pen, size)
   pen.text_align = align
   pen.text_baseline = :middle
   pen.fill_style = color
   pen.fill_text(text, at.x, at.y)
 }
 
-const tag_radius = 10.0
+pub const tag_radius = 10.0
 
 // How far a tag's pill reaches to each side of its center.
 pub fn tag_reach(text: Str) -> F64 { F64(text.size) * 3.3 + tag_radius }
