@@ -122,7 +122,7 @@ and the pole come to rest, that she stays in view, and some pixels of both canva
 - While she jumps, the whole picture is in the window with nothing over it, so it's smaller in a
   short window. The page scrolls to it when a jump begins or is carried on with, and when the phone
   is turned. It doesn't stop you scrolling away, and a replay doesn't scroll.
-- The replay slider is at least 200 px long. On a phone held upright it has a row of its own.
+- The replay slider is at least 200 px long. On a phone held upright it's above the buttons.
 - In a window of 320 px or more, no label of the chart or its figures is cut or runs into another.
   A stream's name gives way: it moves along its stream, or is left off. A snap is always named.
 - Height energy is counted from where she stands.

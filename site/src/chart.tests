@@ -49,6 +49,7 @@ fn expect_legible(size: Vector, font: Font, words: Lettering) {
       height: 20.0,
     })
 
+    // The mark's rim is meant to touch the end of its tag.
     patches.push(Patch {
       name: "the snap's mark",
       center: snap.mark.center,

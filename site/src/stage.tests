@@ -1,4 +1,4 @@
-import test_tabs { BrowserTab, css, role, wait }
+import test_tabs { BrowserTab, css, open_blank_tab, role, wait }
 import ./helpers {
   champion, distance_to_line, even_pole, jump_and_land, open_with, parts_of, text_of,
   thrown_far_back, weak_fourth,
@@ -194,6 +194,9 @@ fn expect_usable_replay(tab: BrowserTab, width: Int) {
   expect not tab.overflows_horizontally(css(".transport"))
   controls = tab.bounding_boxes(css(".transport button, .transport input, #clock"))
   expect controls.size == 7
+
+  // They take two rows at most.
+  expect tab.bounding_box(css(".transport")).height < 110.0
   for i, control in controls {
     expect control.width >= 24.0 and 0.0 <= control.x <= F64(width) - control.width
     expect controls[..i].all(other => not other.overlaps(control))
@@ -209,9 +212,12 @@ test "on a phone held upright, the replay slider is at least 200 pixels long" {
 }
 
 // The clock is at its widest in the run-up, where it has a minus sign.
-test "the replay can be used in a window of any width" {
+test "the replay can be used in a window of any width, with a mouse or a finger" {
   set_time_limit(120s)
-  tab = open_with(first_plan)
+  tab = open_blank_tab()
+  if each(false, true) { tab.add_touch_screen() }
+  tab.set_frame_rate(10)
+  tab.visit("/")
   jump_and_land(tab)
   tab.type("Moment of the jump", "-1000")
   for width in List.filled_by(41, step => 320 + 7 * step) + [640, 960, 961, 1152, 1153, 1920] {
