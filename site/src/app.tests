@@ -1,4 +1,4 @@
-import test_tabs { css, open_tab, wait }
+import test_tabs { css, open_blank_tab, open_tab, wait }
 import ./helpers { champion, jump_and_land, open_with, score, text_of, too_stiff }
 import ./plan { first_plan }
 
@@ -90,6 +90,19 @@ test "the page fits a phone, and a jump brings the stadium into view" {
   tab.click("Jump at 4.00 m")
   wait(500ms)
   expect tab.bounding_box(css("#stage")).y >= -1.0
+}
+
+test "on a touch screen, the page doesn't scroll sideways, with or without a record" {
+  set_time_limit(120s)
+  tab = open_blank_tab()
+  tab.add_touch_screen()
+  tab.set_frame_rate(10)
+  tab.visit("/")
+  if each(false, true) { jump_and_land(tab) }
+  for width in 320..=500 by 6 {
+    tab.resize(width, 700)
+    expect not tab.overflows_horizontally(css("html, .scoreboard"))
+  }
 }
 
 test "the bar can be moved until she misses it" {
