@@ -30,3 +30,8 @@ strong { font-size: 1.35rem; font-variant-numeric: tabular-nums; white-space: no
   strong { font-size: 1.1rem; }
   dd, #attempts { gap: 0.25rem; }
 }
+
+@media (max-width: 22rem) {
+  strong { font-size: 1rem; }
+  .attempt { width: 1.4rem; height: 1.4rem; }
+}
