@@ -79,9 +79,9 @@ is edited by hand.
 
 **Going back to the record's plan and then returning gives exactly the plan that you had.** That's
 proved of the two changes to the plan, and so is the rule that a slider ends the offer only by
-changing the plan. The compiler checks that the function that makes them takes no step of the
-career, so it leaves the attempts, the bar and the record alone. Only tested are the button that
-calls it, and that the page keeps the offer through jumps and meets.
+changing the plan. The compiler checks that `game.change_plan`, which makes them, takes no step of
+the career, so it leaves the attempts, the bar and the record alone. Only tested are the button that
+calls it, its saving of the plan, and that the page keeps the offer through jumps and meets.
 
 **A save that can't be read is never dropped without a notice.** That's only tested, on both saves,
 with text that's cut short or has lost a name, whether it's found on opening or just before a save.
@@ -95,7 +95,8 @@ It's also proved that a heavier pole always has a slower run-up. That she takes 
 and moves at the plan's moments, is only tested.
 
 The rest of the screen is only tested: the controls, the figures, the words, the coach, where she
-and the pole come to rest, that she stays in view, and some pixels of both canvases.
+and the pole come to rest, that she stays in view, the layout in windows from 320 px up, that the
+chart's labels keep apart, and some pixels of both canvases.
 
 ## What was decided
 
@@ -112,7 +113,7 @@ and the pole come to rest, that she stays in view, and some pixels of both canva
   back toward the runway, or beside the mat if she has carried it past the uprights. The run-up, the
   landing and the fall of a snapped pole or a knocked bar are only for the eye.
 - She, the pole and the bar are judged as thick as they're painted, shoes and all. Her ponytail
-  doesn't knock the bar, and nor do the glows or the white spot on the bar count.
+  doesn't knock the bar. The glows and the white spot on the bar don't count either.
 - She comes to rest wholly on the mat, or on the ground and clear of it. If she comes down near an
   edge, she slides on or off. Where she rests has no part in the judging.
 - All of her stays in the picture, and so does her peak's label. If a jump outgrows the usual view,
