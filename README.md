@@ -35,7 +35,8 @@ energy, the force in each shape, reading between two shapes, and that the ledger
 rounding. A test also works the energy out afresh from the corners of the pole that's drawn. Her
 speed is that of a rigid body, so it leaves out her limbs' own motion, and her scripted turning in
 the air. It's proved that her fold changes her shape and her tilt, and leaves her center of mass,
-its speed and her energy as they were. That her whole flight is a parabola is only tested.
+its speed and her energy as they were. That her whole flight is the same as with no fold is only
+tested.
 
 **A section breaks only when it's bent past its own limit.** It's proved that a section that snaps
 is past the limit of the stiffness that was chosen for it, and that in a whole pole no section is

@@ -84,6 +84,41 @@ test "she keeps within her power when part of a move costs more than its share" 
   })
 }
 
+// Her twin leaves the pole with her, and keeps quite still. Both fall freely in every step, but for
+// the millijoule or two of rounding that the ledger may take off their speed.
+fn expect_same_path_as_without_fold(chosen: Plan) {
+  bending = Flex(chosen.pole, chosen.grip_meters())
+  var frame = Frame(bending)
+  while frame.hold == :holding and not frame.has_landed() { frame.advance(bending, chosen.timing) }
+  var twin = copy frame
+  while not frame.has_landed() {
+    (was, speed) = (copy frame.body.center, copy frame.body.velocity)
+    falling = Body { ..frame.body, velocity: speed - Vector { y: 9.81 * 0.002 } }
+    frame.advance(bending, chosen.timing)
+    twin.drift(twin.body.fallen(step_seconds), bending, :friction)
+    expect (frame.body.center, frame.body.velocity) == (twin.body.center, twin.body.velocity)
+
+    thrown = was + speed * 0.002 - Vector { y: 4.905 * 0.002 * 0.002 }
+    expect (frame.body.center - thrown).length() < 1e-9
+    expect 0 <= falling.speed_energy() - frame.body.speed_energy() <= 3
+  }
+}
+
+test "her center of mass falls freely, on just the path that it would take with no fold" (
+  chosen: Plan,
+) {
+  set_time_limit(120s)
+  expect_same_path_as_without_fold(chosen)
+}
+
+test "her fold doesn't change a long, slow flight, in which the rounding adds up to a millimeter" {
+  expect_same_path_as_without_fold(Plan {
+    pole: Pole { sections: [2, 7, 7, 7, 7, 2] },
+    grip: 448,
+    timing: Timing { swing: 219, turn: 831, release: 1213 },
+  })
+}
+
 test "the bends that are checked against the limits are those of the pole's shape" {
   frame = frame_at(smooth, 500)
   joints = Flex(smooth.pole, 4.0).joints(frame.body.chord())

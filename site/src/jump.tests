@@ -72,21 +72,6 @@ test "whatever the plan, she lands, and never outdoes her run and her muscles" (
   }
 }
 
-// The ledger's rounding may trim her speed, but by too little to move her a millimeter.
-test "however she folds, her center of mass follows the parabola on which she left the pole" (
-  chosen: Plan,
-) {
-  set_time_limit(120s)
-  jump = Jump(chosen, 450)
-  start = jump.parting()
-  for frame in jump.frames.filter(later => later.time >= start.time) {
-    seconds = F64(frame.time - start.time) / 1000.0
-    thrown = start.body.center + start.body.velocity * seconds
-    expect frame.body.center.x.is_near(thrown.x, 0.001)
-    expect frame.body.center.y.is_near(thrown.y - 4.905 * seconds * seconds, 0.001)
-  }
-}
-
 type Nudge = Int where -8 <= it <= 8
 
 // Most plans come nowhere near the bar, so these are all close to a good one. The judge's own
