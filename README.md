@@ -138,9 +138,35 @@ chart's labels keep apart, and some pixels of both canvases.
   and the other is kept. A page that's open when the damage is done says so too, and keeps what it
   had. The notice stays until it's dismissed, and comes back at each visit until the next save
   replaces the damaged one. Damage that leaves a valid save, such as a changed digit, isn't noticed.
-- Going back to the record's plan doesn't ask first. "Return to the plan you had" takes its place,
-  and lasts through jumps, moves of the bar and new meets. It ends when it's taken, when the plan is
-  changed in this tab or another, or at a reload.
+- Going back to the record's plan, or using one from the logbook, doesn't ask first. "Return to the
+  plan you had" is then offered, and gives the plan from before the first such press. It lasts
+  through jumps, moves of the bar and new meets. It ends when it's taken, when the plan is changed
+  by a slider or in another tab, or at a reload. The record's plan is offered whenever it isn't on
+  the controls, so both offers may be there at once.
+
+## The logbook
+
+Every attempt gets exactly one entry, which agrees with the scorecard and replays just as it
+happened. Nothing that's done in the logbook changes the attempts, the bar or the record, or shows a
+jump that she never made.
+
+- It keeps the latest 50 jumps, and the one that set the standing record. Equaling the record
+  doesn't move the mark, and a record from before the logbook has no entry.
+- It's part of her saved results, so damage to it gets their notice, and they start afresh with it.
+  An older save opens with an empty logbook, and its meet counts as meet 1.
+- An entry is saved as the jump begins. The tab that's jumping shows it when she lands, and another
+  tab shows it at once, as its scoreboard does.
+- An entry keeps the plan, the bar and the result, and a replay is worked out again from the first
+  two. So a change to the physics or the judging has to deal with the entries that are saved.
+- A clearance's margin is from the edge of the bar to the nearest edge of her or the pole, in any
+  frame that's judged. It's in whole centimeters, rounded down.
+- A replay from the logbook never announces a record or the end of a meet. "Last bent" follows it,
+  and the chart marks its own moves until the plan on the controls is changed.
+- The jump on show is compared with the pinned one, or else with the one just before it. A pin
+  belongs to its tab, and ends at a reload or when its entry goes.
+- A change is the difference of the two figures as they're shown, after rounding. The comparison
+  comes and goes with the verdict, and the other jump's path is in the picture throughout. A jump
+  whose pole snapped has a path there, but no peak.
 
 ## The code
 
