@@ -1,9 +1,11 @@
 // Plans whose jumps end in each of the ways that a jump can, and steps that page tests share.
 import json
 import test_tabs { BrowserTab, css, open_blank_tab }
+import ./outline
 import ./plan { Plan, Timing, first_plan }
 import ./pole { Pole, Stiffness }
 import ./pose { Figure }
+import ./staging { Tableau }
 import ./vector { Vector }
 
 pub const champion = Plan {
@@ -94,6 +96,24 @@ pub fn distance_to_line(point: Vector, from: Vector, to: Vector) -> F64 {
 
 expect distance_to_line(Vector { x: 1.0, y: 2.0 }, Vector {}, Vector { x: 4.0 }) == 2.0
 expect distance_to_line(Vector { x: 7.0, y: 4.0 }, Vector {}, Vector { x: 4.0 }) == 5.0
+
+// The room between the bar's edge and the nearest edge of her, and of the pole, in a picture. This
+// is measured in floats, with none of the judge's code.
+pub fn gaps_as_drawn(shown: Tableau, built: Pole, bar: Vector) -> (F64, F64) {
+  var to_her = 99.0, to_pole = 99.0
+  for stroke in outline.strokes(shown.figure) {
+    to_her = min(to_her, distance_to_line(bar, stroke.from, stroke.to) - stroke.width / 2.0)
+  }
+
+  for strand in shown.pole {
+    for i in 1..strand.points.size {
+      distance = distance_to_line(bar, strand.points[i - 1], strand.points[i])
+      to_pole = min(to_pole, distance - strand.width(built) / 2.0)
+    }
+  }
+
+  (to_her - 0.025, to_pole - 0.025)
+}
 
 // Opens the page with a plan already on the workbench. Few frames keep the tests quick.
 pub fn open_with(chosen: Plan) -> BrowserTab {

@@ -1,11 +1,11 @@
 import random
-import ./helpers { champion, distance_to_line, even_pole, low_arm_on_the_pole, parts_of }
+import ./helpers { champion, even_pole, gaps_as_drawn, low_arm_on_the_pole, parts_of }
 import ./jump { Jump }
 import ./plan { Plan, Timing }
 import ./pole { Pole }
 import ./pose { pose }
 import ./props
-import ./staging { Tableau, tableau }
+import ./staging { tableau }
 
 test "the pole touches a bar that's on it as drawn, and not one that's a hand's width away" {
   jump = Jump(champion, 400)
@@ -91,24 +91,6 @@ test "going over doesn't count if she comes back and goes under" {
   (over, under) = (Jump(champion, 500), Jump(Plan { ..even_pole(3), grip: 400 }, 500))
   expect (over.outcome, under.outcome) == (Outcome.cleared, Outcome.under)
   expect outcome(over.frames + under.frames, none, bar_position(500)) == :under
-}
-
-// The room between the bar's edge and the nearest edge of her, and of the pole, in a picture. This
-// is measured in floats, with none of the judge's code.
-fn gaps_as_drawn(shown: Tableau, built: Pole, bar: Vector) -> (F64, F64) {
-  var to_her = 99.0, to_pole = 99.0
-  for stroke in outline.strokes(shown.figure) {
-    to_her = min(to_her, distance_to_line(bar, stroke.from, stroke.to) - stroke.width / 2.0)
-  }
-
-  for strand in shown.pole {
-    for i in 1..strand.points.size {
-      distance = distance_to_line(bar, strand.points[i - 1], strand.points[i])
-      to_pole = min(to_pole, distance - strand.width(built) / 2.0)
-    }
-  }
-
-  (to_her - 0.025, to_pole - 0.025)
 }
 
 // The judge rounds both coordinates and the reach to a millimeter.
