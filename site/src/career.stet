@@ -1,12 +1,18 @@
 // All that's saved of her results, and the only steps that change it.
 import json { Json }
 import ./jump { Jump }
+import ./logbook { Logbook }
 import ./meet { Meet }
 import ./plan { Plan }
 import ./rulebook { bar_at, is_clean }
 
 // Other files can't write these fields.
-pub type Career { pub readonly meet: Meet = Meet(), pub readonly record_plan: Plan? = none }
+pub type Career {
+  pub readonly meet: Meet = Meet(),
+  pub readonly record_plan: Plan? = none,
+  pub readonly logbook: Logbook = Logbook(),
+}
+
 pub Career is Json
 
 pub fn Career.new() -> Career { Career {} }
@@ -17,10 +23,24 @@ pub fn from_text(text: Str) -> Career? {
   parts = json.parse(text) catch _ { return none }
   if not parts.at("meet").has_value() { return none }
   if found.meet.record > 0 and found.record_plan is none {
-    parts.root().deny_unknown_names(["meet", "record_plan"]) catch _ { return none }
+    parts.root().deny_unknown_names(["meet", "record_plan", "logbook"]) catch _ { return none }
   }
 
+  is_whole = has_whole_logbook(parts.root()) catch _ { false }
+  if not is_whole { return none }
+
   found
+}
+
+// An older save has no logbook. One whose name is damaged is still there, under another.
+fn has_whole_logbook(parts: json.Node) -> Bool {
+  for part in parts.entries() {
+    if not part.value.at("recent").has_value() { continue }
+    if part.name != "logbook" { return false }
+    part.value.deny_unknown_names(["recent", "record"])
+  }
+
+  true
 }
 
 pub type Step = attempt(Plan) | move_bar(Int) | start_again
@@ -63,9 +83,10 @@ pub fn Career.apply(edit self, step: Step) -> Jump? {
 
   match step {
     :attempt(chosen) => {
-      to_beat = @meet.record
-      made = jump.attempt(edit @meet, chosen)
-      if @meet.record > to_beat { @record_plan = chosen }
+      before = copy @meet
+      made = try jump.attempt(edit @meet, chosen)
+      if @meet.record > before.record { @record_plan = chosen }
+      @logbook.add(made, before)
       return made
     }
     :move_bar(height) => @meet.move_bar(height)

@@ -5,8 +5,9 @@ import ./camera { Camera }
 import ./jump { Jump }
 import ./paint { Pen, alarm, disc, glow, gold, ink, line, point, scatter, tag }
 import ./props
+import ./report
 import ./vector { Vector, heading }
-import ./wording { in_centimeters, meters }
+import ./wording { meters }
 
 const confetti_colors = [gold, "#2fd6b5", "#ff9ec7", "#5c9cff", ink]
 
@@ -43,11 +44,7 @@ fn burst(pen: Pen, lens: Camera, at: Vector, age: F64) {
   }
 }
 
-// Her peak is marked only if the pole stays whole.
-pub fn peak_label(jump: Jump) -> Text? {
-  if jump.outcome is :snapped(_) { return none }
-  "Peak {meters(in_centimeters(jump.highest().body.center.y))}"
-}
+pub fn peak_label(jump: Jump) -> Text? { "Peak {meters(try report.peak(jump))}" }
 
 pub fn peak_label_time(jump: Jump) -> F64 { F64(jump.highest().time) + 250.0 }
 

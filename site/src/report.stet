@@ -27,14 +27,19 @@ fn direction_at_touch(jump: Jump) -> Str {
   if is_rising { "up" } else { "down" }
 }
 
+// How high her center of mass went, in centimeters. It's only given if the pole stayed whole.
+pub fn peak(jump: Jump) -> Int? {
+  if jump.outcome is :snapped(_) { none } else { in_centimeters(jump.highest().body.center.y) }
+}
+
 pub fn detail(jump: Jump) -> Text {
   if jump.outcome is :snapped(section) {
     limit = bend_limit(jump.plan.pole.sections[section])
     return "It bent to {degrees(jump.landing().bends[section])}, past its limit of {limit / 10}°."
   }
 
-  peak = jump.highest().body.center
-  "Her center of mass peaked at {meters(in_centimeters(peak.y))}, {depth(in_centimeters(peak.x - bar_x))}."
+  top = jump.highest().body.center
+  "Her center of mass peaked at {meters(in_centimeters(top.y))}, {depth(in_centimeters(top.x - bar_x))}."
 }
 
 fn depth(past_bar: Int) -> Text {
