@@ -35,21 +35,24 @@
   --primary-foreground: var(--night);
 }
 
-main {
+main { max-width: 110rem; margin: auto; }
+
+/* The picture, the chart and the controls have the first screen, and the logbook comes after. */
+.ground {
   display: grid;
   grid-template:
     "header header" auto
     "arena aside" minmax(min-content, 1fr)
     "energy aside" auto / minmax(0, 1fr) 22rem;
   gap: 0.7rem;
-  max-width: 110rem;
   min-height: 100dvh;
-  margin: auto;
   padding: 0.6rem 1rem 1rem;
 }
 
-main > header { grid-area: header; display: flex; flex-wrap: wrap; align-items: center; gap: 0.4rem 1.5rem; }
-main > header > button { margin: 0 auto 0 -1rem; }
+.desk { padding: 0 1rem 1rem; }
+
+.ground > header { grid-area: header; display: flex; flex-wrap: wrap; align-items: center; gap: 0.4rem 1.5rem; }
+.ground > header > button { margin: 0 auto 0 -1rem; }
 dialog { width: min(40rem, 100% - 1.2rem); max-width: none; }
 h1 { margin: 0; font-size: 1.6rem; font-style: italic; font-weight: 800; letter-spacing: -0.02em; }
 h1 em { color: var(--gold); }
@@ -71,7 +74,8 @@ aside > footer { display: grid; margin-top: auto; }
 @media (max-width: 60rem) {
   /* That's room for the main button, which floats here, and for a row of the replay's controls. */
   :root { --below-picture: 7.2rem; }
-  main { grid-template: "header" "arena" "energy" "aside" / minmax(0, 1fr); align-content: start; padding: 0.6rem 0.6rem 4.5rem; }
+  .ground { grid-template: "header" "arena" "energy" "aside" / minmax(0, 1fr); min-height: 0; padding: 0.6rem 0.6rem 0.7rem; }
+  .desk { padding: 0 0.6rem 4.5rem; }
   .picture { height: min(84vw, 26rem); }
   .go { position: fixed; z-index: 1; inset: auto 0.6rem 0.6rem; box-shadow: 0 0.3rem 0.8rem 0.7rem var(--night); }
   .go[aria-disabled="true"] { opacity: 1; filter: brightness(0.6); }

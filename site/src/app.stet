@@ -1,6 +1,7 @@
 import icons { Icon }
 import widgets/shortcuts
 import ./energy { EnergyChart }
+import ./entries { Entries }
 import ./game
 import ./help { Help, Shortcut }
 import ./notice { Notice }
@@ -39,25 +40,29 @@ view Page() {
   >
     <Notice/>
     <main>
-      <header>
-        <h1>"A Pole for the " <em>"Record"</em></h1>
-        <button class="icon ghost" aria-label="How it works" on.click={@shows_help = true}>
-          <Icon name={icons.circle_question_mark}/>
-        </button>
-        <Scoreboard/>
-      </header>
-      <section class="arena panel" aria-label="The jump">
-        <div class="picture"><Stage/></div>
-        <Transport/>
-        <Verdict/>
-      </section>
-      <EnergyChart/>
-      <aside class="panel">
-        <PoleBuilder/>
-        <JumpPlanner/>
-        <Scorecard/>
-        <footer><MainButton/></footer>
-      </aside>
+      <div class="ground">
+        <header>
+          <h1>"A Pole for the " <em>"Record"</em></h1>
+          <button class="icon ghost" aria-label="How it works" on.click={@shows_help = true}>
+            <Icon name={icons.circle_question_mark}/>
+          </button>
+          <a class="wide-only" href="#logbook">"Logbook ↓"</a>
+          <Scoreboard/>
+        </header>
+        <section class="arena panel" aria-label="The jump">
+          <div class="picture"><Stage/></div>
+          <Transport/>
+          <Verdict/>
+        </section>
+        <EnergyChart/>
+        <aside class="panel">
+          <PoleBuilder/>
+          <JumpPlanner/>
+          <Scorecard/>
+          <footer><MainButton/></footer>
+        </aside>
+      </div>
+      <div class="desk"><Entries/></div>
     </main>
     if @shows_help { <Help on.close={@shows_help = false}/> }
   </div>

@@ -33,6 +33,7 @@ pub var is_new_record = false
 pub live standing = @known.meet
 pub live draft = @workbench.value
 pub live record_plan = @known.record_plan
+pub live book = @known.logbook
 
 pub fn change_plan(change: Revision) {
   // It leaves the attempts, the bar and the record alone.

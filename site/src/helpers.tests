@@ -1,6 +1,7 @@
 // Plans whose jumps end in each of the ways that a jump can, and steps that page tests share.
 import json
 import test_tabs { BrowserTab, css, open_blank_tab }
+import ./career { Career }
 import ./outline
 import ./plan { Plan, Timing, first_plan }
 import ./pole { Pole, Stiffness }
@@ -151,4 +152,26 @@ pub fn expect_controls(tab: BrowserTab, chosen: Plan) {
 pub fn jump_and_land(tab: BrowserTab) {
   tab.click(css(".go"))
   tab.click("Skip to the landing")
+}
+
+// She has cleared 4.00 m, 4.20 m and 4.40 m with the opening plan, and missed 4.60 m once.
+pub fn open_after_four_jumps() -> BrowserTab {
+  tab = open_with(first_plan)
+  for _ in 0..4 { jump_and_land(tab) }
+  tab
+}
+
+// The first cell of each entry in the logbook.
+pub fn listed(tab: BrowserTab) -> Text { text_of(tab, ".entry > :first-child") }
+
+// She has cleared 4.00 m with the opening plan, and then snapped this many poles.
+pub fn career_after_snapping(poles: Int) -> Career {
+  var made = Career()
+  _ = made.apply(:attempt(first_plan))
+  for _ in 0..poles {
+    _ = made.apply(:start_again)
+    _ = made.apply(:attempt(bends_twice))
+  }
+
+  made
 }

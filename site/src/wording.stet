@@ -6,6 +6,11 @@ pub fn meters(centimeters: Int) -> Text {
 
 expect meters(405) == "4.05 m"
 
+// A gap that has been rounded down to whole centimeters.
+pub fn gap(centimeters: Int) -> Text {
+  if centimeters == 0 { "under 1 cm" } else { "{centimeters} cm" }
+}
+
 pub fn seconds(milliseconds: Int) -> Text {
   "{(F64(milliseconds) / 1000.0).round_to(2).to_fixed(2)} s"
 }

@@ -1,0 +1,5 @@
+section { --background: var(--panel); min-width: 0; padding: 0.7rem 1rem 1rem; }
+h2 { margin-bottom: 0.4rem; }
+h3 { margin: 0.5rem 0 0.1rem; color: var(--gold); font-size: 0.8rem; }
+.made { color: var(--good); }
+.missed { color: var(--alarm); }

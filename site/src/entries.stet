@@ -1,0 +1,107 @@
+// The logbook's page: a row for each entry, under the heading of its meet.
+import fields
+import extra/data_table { Query, column }
+import ./game
+import ./logbook { Attempt, Entry, recent_limit }
+import ./wording { gap, meters }
+
+// An entry as it's written. `heading` is there on the newest of each meet.
+data Line {
+  number: Int,
+  heading: Text?,
+  is_record: Bool,
+  is_clean: Bool,
+  name: Text,
+  bar: Text,
+  attempt: Text,
+  verdict: Text,
+  peak: Text,
+  margin: Text,
+}
+
+Line is fields.Fields
+
+table ordinal(attempt: Attempt) -> Str {
+  1 => "First"
+  2 => "Second"
+  3 => "Third"
+}
+
+// Its first jumps may have gone, or be from before the logbook.
+fn meet_heading(entries: [Entry], meet: Int) -> Text? {
+  earliest = try entries.last_where(entry => entry.meet == meet)
+  "Meet {meet} began {if earliest.opens_meet { "with" } else { "before" }} jump {earliest.number}"
+}
+
+fn lines(entries: [Entry], record: Entry?) -> List<Line> {
+  List.filled_by(entries.size, i => {
+    entry = entries[i]
+    is_newest = i == 0 or entries[i - 1].meet != entry.meet
+    Line {
+      number: entry.number,
+      heading: if is_newest { meet_heading(entries, entry.meet) } else { none },
+      is_record: entry == record,
+      is_clean: entry.score is :cleared(_, _),
+      name: "Jump {entry.number}",
+      bar: meters(entry.bar),
+      attempt: ordinal(entry.attempt),
+      verdict: entry.verdict,
+      peak: if entry.score is :cleared(peak, _) | :missed(peak) { meters(peak) } else { "" },
+      margin: if entry.score is :cleared(_, margin) { gap(margin) } else { "" },
+    }
+  })
+}
+
+pub view Entries() {
+  live columns = [
+    column("name", "Jump", sortable: false),
+    column("bar", "Bar", sortable: false),
+    column("attempt", "Attempt", sortable: false),
+    column("verdict", "Verdict", sortable: false, cell_class: "wrap"),
+    column("peak", "Peak", sortable: false),
+    column("margin", "Cleared by", sortable: false),
+  ]
+
+  live rows = data_table.table(
+    lines(game.book.entries(), game.book.record),
+    line => line.name,
+    @columns,
+    Query { page_size: recent_limit + 1 },
+  )
+
+  <section id="logbook" class="panel" aria-label="Logbook">
+    <h2>"Logbook"</h2>
+    <data_table.Table
+      table={@rows}
+      label="Her jumps"
+      empty="Each jump that she makes is entered here."
+      class="in-pane"
+    >
+      view row(index, row) {
+        if row.record.heading is some(words) {
+          <tr class="meet"><td colspan={@columns.size}><h3>{words}</h3></td></tr>
+        }
+        <data_table.TableRow table={@rows} index={index} row={row} cell={Cell} class="entry"/>
+      }
+    </data_table.Table>
+  </section>
+}
+
+view Cell(line: Line, field: Text) {
+  match field {
+    "name" => {
+      <b>{line.name}</b>
+      if line.is_record { " " <span class="badge primary">"Record"</span> }
+    }
+    "bar" => "{line.bar}"
+    "attempt" => "{line.attempt}"
+    "verdict" => {
+      <b class={if line.is_clean { "made" } else { "missed" }}>
+        if line.is_clean { "O" } else { "X" }
+      </b>
+      " {line.verdict}"
+    }
+    "peak" => "{line.peak}"
+    else => "{line.margin}"
+  }
+}

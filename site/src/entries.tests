@@ -1,0 +1,91 @@
+import json
+import test_tabs { BrowserTab, css, wait }
+import ./helpers {
+  bends_twice, career_after_snapping, jump_and_land, listed, open_after_four_jumps, open_with,
+  score, set_controls, text_of,
+}
+import ./plan { first_plan }
+
+with test_tabs
+
+// The six written cells of each entry.
+fn written(tab: BrowserTab) -> List<Text> {
+  tab.texts(css(".entry > :nth-child(-n + 6)")).chunks(6).map(cells => cells.join(", "))
+}
+
+test "the logbook lists her jumps with the newest first, and is the same after a reload" {
+  set_time_limit(120s)
+  tab = open_after_four_jumps()
+  for _ in 0..2 {
+    expect written(tab) == [
+      "Jump 4, 4.60 m, First, X She hit the bar on the way up, 4.98 m, ",
+      "Jump 3 Record, 4.40 m, First, O She's over 4.40 m, 4.98 m, under 1 cm",
+      "Jump 2, 4.20 m, First, O She's over 4.20 m, 4.98 m, 14 cm",
+      "Jump 1, 4.00 m, First, O She's over 4.00 m, 4.98 m, 17 cm",
+    ]
+
+    tab.reload()
+  }
+}
+
+test "a jump isn't entered until she lands, and then takes the record's mark" {
+  set_time_limit(120s)
+  tab = open_after_four_jumps()
+  tab.type("Swing", "170")
+  tab.click("Jump at 4.60 m")
+  tab.type("Moment of the jump", "1500")
+  expect listed(tab) == "Jump 4 | Jump 3 Record | Jump 2 | Jump 1"
+  tab.click("Skip to the landing")
+  expect listed(tab) == "Jump 5 Record | Jump 4 | Jump 3 | Jump 2 | Jump 1"
+  expect written(tab)[0].starts_with("Jump 5 Record, 4.60 m, Second, O She's over 4.60 m, 4.82 m, ")
+}
+
+test "each meet has a heading, and a snapped pole has no peak" {
+  set_time_limit(120s)
+  tab = open_with(bends_twice)
+  for _ in 0..3 { jump_and_land(tab) }
+  tab.click("Start a new meet")
+  jump_and_land(tab)
+  expect text_of(tab, ".meet, .entry > :first-child")
+    == "Meet 2 began with jump 4 | Jump 4 | Meet 1 began with jump 1 | Jump 3 | Jump 2 | Jump 1"
+  expect written(tab)[1] == "Jump 3, 4.00 m, Third, X Section 4 snapped, , "
+}
+
+fn names(first: Int, last: Int) -> Text {
+  List.filled_by(first - last + 1, i => "Jump {first - i}").join(" | ")
+}
+
+test "it holds the latest 50 jumps, and the record's until that's beaten" {
+  set_time_limit(120s)
+  tab = open_with(bends_twice)
+  tab.store(:local, "career", json.encode(career_after_snapping(59)))
+  jump_and_land(tab)
+  expect listed(tab) == names(61, 12) + " | Jump 1 Record"
+  expect text_of(tab, ".meet").ends_with("Meet 4 began before jump 12 | Meet 1 began with jump 1")
+  tab.click("Start a new meet")
+  for _ in 0..4 { tab.click("Raise the bar") }
+  set_controls(tab, first_plan)
+  jump_and_land(tab)
+  expect listed(tab) == "Jump 62 Record | " + names(61, 13)
+}
+
+test "an older save gets an empty logbook, which outlasts a reload in midair and is shared" {
+  set_time_limit(120s)
+  tab = open_with(first_plan)
+  cleared = `[{"height":400,"misses":0},{"height":420,"misses":0}]`
+  meet = `{"bar":440,"misses":0,"clearances":` + cleared + `,"record":420}`
+  tab.store(:local, "career", `{"meet":` + meet + `,"record_plan":` + json.encode(first_plan) + `}`)
+  tab.reload()
+  expect score(tab) == "4.40 m, 3 of 3 left, 4.20 m" and tab.count(css("#unreadable")) == 0
+  expect listed(tab) == "" and tab.is_visible("Each jump that she makes is entered here.")
+
+  tab.click("Jump at 4.40 m")
+  wait(3s)
+  tab.reload()
+  expect written(tab) == ["Jump 1 Record, 4.40 m, First, O She's over 4.40 m, 4.98 m, under 1 cm"]
+  expect text_of(tab, ".meet") == "Meet 1 began before jump 1"
+
+  second = open_with(first_plan)
+  jump_and_land(second)
+  expect [tab, second].all(either => listed(either) == "Jump 2 | Jump 1 Record")
+}
