@@ -23,8 +23,13 @@ claim never uses game.start_again except [carry_on]
 claim never uses scorebook.enter except [game.vault, game.start_again, game.move_bar]
 
 // A jump is only shown once it has been counted.
-claim before playback.begin(shown) {
+claim before playback.begin(shown, _) {
   any scorebook.enter(_) returned entered { identical(entered.1, some(shown)) }
+}
+
+// A replay is only of an entry that's in the saved logbook.
+claim before playback.replay(entry) {
+  any scorebook.look_up(_) returned found { identical(found, some(entry)) }
 }
 
 var shows_help = false

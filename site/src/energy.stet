@@ -37,7 +37,7 @@ fn keep_flowing(canvas: HTMLCanvasElement) {
     pen = paint.fresh_pen(canvas) else return
     size = paint.size_of(canvas)
     if playback.shown is some(jump) {
-      chart.draw_jump(pen, size, jump.value, @course, playback.time, game.draft.timing, drift)
+      chart.draw_jump(pen, size, jump.value, @course, playback.time, game.marked_moves, drift)
     } else {
       chart.draw_source(pen, size, river.source(@moment.ledger), game.draft.timing, drift)
     }

@@ -271,3 +271,22 @@ test "a move's line on the chart follows its slider" {
     expect (pixel.r > 180 and pixel.a > 180) == is_marked
   }
 }
+
+test "a replay's chart marks its own moves, until a slider is moved" {
+  set_time_limit(120s)
+  tab = open_with(first_plan)
+  jump_and_land(tab)
+  tab.type("Let go", "1300")
+  tab.click("Watch jump 1")
+  tab.click("Pause")
+  expect [950.0, 1300.0].map(time => has_move_at(tab, time)) == [true, false]
+  tab.type("Let go", "1400")
+  expect [950.0, 1400.0].map(time => has_move_at(tab, time)) == [false, true]
+}
+
+// A move that's named has a line that reaches above the river.
+fn has_move_at(tab: BrowserTab, time: F64) -> Bool {
+  wait(200ms)
+  area = tab.bounding_box(css("#river"))
+  tab.color_at(css("#river"), area.width * (time + 160.0) / 2360.0, 21.0).a > 100
+}

@@ -3,3 +3,5 @@ h2 { margin-bottom: 0.4rem; }
 h3 { margin: 0.5rem 0 0.1rem; color: var(--gold); font-size: 0.8rem; }
 .made { color: var(--good); }
 .missed { color: var(--alarm); }
+.on-show { --row-background: var(--raised); }
+.actions { display: flex; flex-wrap: wrap; gap: 0.3rem; }

@@ -3,6 +3,7 @@ import fields
 import extra/data_table { Query, column }
 import ./game
 import ./logbook { Attempt, Entry, recent_limit }
+import ./playback
 import ./wording { gap, meters }
 
 // An entry as it's written. `heading` is there on the newest of each meet.
@@ -60,6 +61,7 @@ pub view Entries() {
     column("verdict", "Verdict", sortable: false, cell_class: "wrap"),
     column("peak", "Peak", sortable: false),
     column("margin", "Cleared by", sortable: false),
+    data_table.actions_column("Actions", width: 300),
   ]
 
   live rows = data_table.table(
@@ -81,7 +83,14 @@ pub view Entries() {
         if row.record.heading is some(words) {
           <tr class="meet"><td colspan={@columns.size}><h3>{words}</h3></td></tr>
         }
-        <data_table.TableRow table={@rows} index={index} row={row} cell={Cell} class="entry"/>
+        <data_table.TableRow
+          table={@rows}
+          index={index}
+          row={row}
+          cell={Cell}
+          class="entry"
+          class.on-show={playback.entry?.number == row.record.number}
+        />
       }
     </data_table.Table>
   </section>
@@ -102,6 +111,20 @@ view Cell(line: Line, field: Text) {
       " {line.verdict}"
     }
     "peak" => "{line.peak}"
-    else => "{line.margin}"
+    "margin" => "{line.margin}"
+    else => <Actions number={line.number}/>
   }
+}
+
+view Actions(number: Int) {
+  <div class="actions">
+    <button
+      class="small"
+      aria-label="Watch jump {number}"
+      disabled={playback.is_live}
+      on.click={game.watch(number)}
+    >
+      "Watch"
+    </button>
+  </div>
 }

@@ -1,8 +1,8 @@
 import json
 import test_tabs { BrowserTab, css, wait }
 import ./helpers {
-  bends_twice, career_after_snapping, jump_and_land, listed, open_after_four_jumps, open_with,
-  score, set_controls, text_of,
+  bends_twice, career_after_snapping, champion, expect_controls, jump_and_land, listed,
+  open_after_four_jumps, open_with, score, set_controls, text_of,
 }
 import ./plan { first_plan }
 
@@ -35,7 +35,9 @@ test "a jump isn't entered until she lands, and then takes the record's mark" {
   tab.click("Jump at 4.60 m")
   tab.type("Moment of the jump", "1500")
   expect listed(tab) == "Jump 4 | Jump 3 Record | Jump 2 | Jump 1"
+  expect tab.count(css("#logbook button:enabled")) == 0
   tab.click("Skip to the landing")
+  expect tab.count(css("#logbook button:disabled")) == 0 and tab.is_enabled("Watch jump 5")
   expect listed(tab) == "Jump 5 Record | Jump 4 | Jump 3 | Jump 2 | Jump 1"
   expect written(tab)[0].starts_with("Jump 5 Record, 4.60 m, Second, O She's over 4.60 m, 4.82 m, ")
 }
@@ -62,6 +64,9 @@ test "it holds the latest 50 jumps, and the record's until that's beaten" {
   jump_and_land(tab)
   expect listed(tab) == names(61, 12) + " | Jump 1 Record"
   expect text_of(tab, ".meet").ends_with("Meet 4 began before jump 12 | Meet 1 began with jump 1")
+  tab.click("Watch jump 1")
+  tab.click("Skip to the landing")
+  expect text_of(tab, ".verdict h2") == "She's over 4.00 m"
   tab.click("Start a new meet")
   for _ in 0..4 { tab.click("Raise the bar") }
   set_controls(tab, first_plan)
@@ -88,4 +93,26 @@ test "an older save gets an empty logbook, which outlasts a reload in midair and
   second = open_with(first_plan)
   jump_and_land(second)
   expect [tab, second].all(either => listed(either) == "Jump 2 | Jump 1 Record")
+}
+
+test "a replay leaves the meet and the controls alone, and the main button jumps in the middle of it" {
+  set_time_limit(120s)
+  tab = open_after_four_jumps()
+  set_controls(tab, champion)
+  saved = tab.stored(:local, "career")
+  tab.click("Watch jump 1")
+  tab.click("Skip to the landing")
+  expect text_of(tab, ".verdict h2") == "She's over 4.00 m" and text_of(tab, ".margin b") == "17 cm"
+  expect tab.texts(css(".figures dd"))[3] == "2,313 J"
+  expect score(tab) == "4.60 m, 2 of 3 left, 4.40 m" and tab.stored(:local, "career") == saved
+  expect_controls(tab, champion)
+
+  tab.click("Watch jump 1")
+  wait(4s)
+  expect tab.is_visible("Pause") and tab.is_enabled("Grip")
+  tab.click("Jump at 4.60 m")
+  expect tab.name_of(css("#stage")) == "Jump 5" and tab.is_visible("Jumping…")
+  tab.click("Skip to the landing")
+  expect written(tab)[0] == "Jump 5 Record, 4.60 m, Second, O She's over 4.60 m, 5.33 m, 8 cm"
+  expect text_of(tab, ".verdict h2") == "4.60 m is a new record!"
 }

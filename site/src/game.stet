@@ -54,7 +54,26 @@ pub fn vault() {
   @career_before = before
   made = attempt else return
   @is_new_record = scorebook.latest.meet.record > before.meet.record
-  playback.begin(made)
+  playback.begin(made, scorebook.latest.logbook.recent[0])
+}
+
+// The plan that was on the controls when a replay was last called up.
+var draft_when_watched = first_plan
+
+// The moves to mark on the chart. A replay has its own there, until the plan is changed.
+pub live marked_moves = if playback.is_replay
+    and playback.entry is some(entry)
+    and @draft == @draft_when_watched {
+  entry.plan.timing
+} else {
+  @draft.timing
+}
+
+pub fn watch(number: Int) {
+  if playback.is_live { return }
+  entry = scorebook.look_up(number) else return
+  @draft_when_watched = @draft
+  playback.replay(entry)
 }
 
 pub fn move_bar(height: Int) { _ = scorebook.enter(:move_bar(height)) }

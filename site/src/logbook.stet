@@ -58,6 +58,10 @@ pub fn Logbook.entries(self) -> List<Entry> {
   }
 }
 
+pub fn Logbook.find(self, number: Int) -> Entry? {
+  @entries().first_where(entry => entry.number == number)
+}
+
 // `before` is the meet as it stood when she jumped.
 pub fn Logbook.add(edit self, made: Jump, before: Meet) {
   require before.misses < attempts_allowed

@@ -1,5 +1,6 @@
 // The jump that's on show, and how far through it we are.
 import ./jump { Jump }
+import ./logbook { Entry }
 import ./staging { end_time, run_up_ms }
 import ./vector { blend, ease }
 
@@ -10,6 +11,10 @@ pub table Speed | label: Str | rate: F64 {
 }
 
 pub var shown: Frozen<Jump>? = none
+
+// The entry of the jump that's on show, and whether it was called up from the logbook.
+pub var entry: Entry? = none
+pub var is_replay = false
 
 // Milliseconds after takeoff, so it's negative in the run-up.
 pub var time = 0.0
@@ -23,12 +28,18 @@ pub var is_live = false
 // This counts the jumps that have been shown, so that a picture can tell when it's out of date.
 pub var showings = 0
 
-pub fn begin(jump: Jump) {
+pub fn begin(jump: Jump, logged: Entry) { show(jump, logged, false) }
+
+pub fn replay(logged: Entry) { show(logged.replay(), logged, true) }
+
+fn show(jump: Jump, logged: Entry, is_replay: Bool) {
   @shown = Frozen.of(jump)
+  @entry = logged
+  @is_replay = is_replay
   @showings += 1
   @time = -run_up_ms
   @is_playing = true
-  @is_live = true
+  @is_live = not is_replay
 }
 
 pub fn seek(to: F64) {

@@ -5,7 +5,7 @@ import ./cast
 import ./flourish
 import ./framing
 import ./jump { Jump }
-import ./paint { Pen, dashes, faint_ink, gold, label, line, point }
+import ./paint { Pen, dashes, faint_ink, gold, label, line, point, tag, tag_radius, tag_reach }
 import ./pit { bar_x, box }
 import ./plan { Plan }
 import ./pole { Pole }
@@ -32,6 +32,11 @@ pub fn draw_jump(pen: Pen, size: Vector, jump: Jump, time: F64, covered: F64) {
   trail(pen, lens, jump, time)
   players(pen, lens, shown, jump.plan.pole, jump.bar)
   flourish.draw(pen, lens, jump, time)
+}
+
+// It's on the grass, where neither the verdict nor a jump comes.
+pub fn draw_caption(pen: Pen, size: Vector, words: Str) {
+  tag(pen, words, point(tag_reach(words) + 6.0, size.y - tag_radius - 3.0))
 }
 
 // The crowd rises as she falls clear.

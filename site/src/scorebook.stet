@@ -2,6 +2,7 @@
 import storage
 import ./career { Career, Step }
 import ./jump { Jump }
+import ./logbook { Entry }
 import ./notice
 
 live saved = storage.slot("career", Career(), from_text: career.from_text)
@@ -15,6 +16,8 @@ task watch_for_damage {
 }
 
 pub live latest = @saved.value
+
+pub fn look_up(number: Int) -> Entry? { @latest.logbook.find(number) }
 
 // Returns the career as it was, and the jump if there was one. The step is applied again if another
 // tab saves meanwhile.

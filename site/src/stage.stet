@@ -10,6 +10,10 @@ import ./staging { end_time, run_up_ms }
 import ./vector { Vector }
 import ./wording
 
+live caption = playback.entry.map(
+  entry => "Jump {entry.number}{if playback.is_replay { ", a replay from the logbook" } else { "" }}"
+)
+
 // All that the picture depends on. It's painted again only when this has changed.
 data Subject {
   showing: Int,
@@ -46,6 +50,7 @@ fn keep_painted(canvas: HTMLCanvasElement) {
       painted = some(wanted)
       if playback.shown is some(jump) {
         scene.draw_jump(pen, size, jump.value, playback.time, wanted.covered)
+        if @caption is some(words) { scene.draw_caption(pen, size, words) }
       } else {
         scene.draw_preview(pen, size, game.draft, game.standing.bar)
       }
@@ -56,9 +61,11 @@ fn keep_painted(canvas: HTMLCanvasElement) {
 }
 
 pub view Stage() {
-  // On a phone, the controls are a long way below the stadium, and turning it moves everything.
+  // The logbook is a long way below the stadium. So are a phone's controls, and turning it moves
+  // everything.
   task stay_in_sight {
-    run while playback.is_live and playback.is_playing
+    run while (playback.is_live or playback.is_replay) and playback.is_playing
+    restart on playback.showings
 
     upright = window.match_media("(orientation: portrait)")
     loop {
@@ -70,7 +77,7 @@ pub view Stage() {
   <canvas
     id="stage"
     role="img"
-    aria-label="The vaulter, her pole and the bar, from the side"
+    aria-label={@caption else "The vaulter, her pole and the bar, from the side"}
     on.mount={await keep_painted(element)}
   ></canvas>
 }

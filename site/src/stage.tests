@@ -1,7 +1,7 @@
 import test_tabs { BrowserTab, css, open_blank_tab, role, wait }
 import ./helpers {
-  champion, distance_to_line, even_pole, jump_and_land, open_with, parts_of, text_of,
-  thrown_far_back, weak_fourth,
+  champion, distance_to_line, even_pole, jump_and_land, open_after_four_jumps, open_with, parts_of,
+  text_of, thrown_far_back, weak_fourth,
 }
 import ./camera { Camera }
 import ./flourish
@@ -300,4 +300,39 @@ test "the notice that the browser can't save doesn't cover the picture" {
   tab.click("Jump at 4.00 m")
   expect tab.has_text(role(:alert), "couldn't be saved")
   expect_picture_in_sight(tab, 667, 375)
+}
+
+test "a replay has its own bar, and the picture is captioned" {
+  set_time_limit(120s)
+  tab = open_after_four_jumps()
+  expect tab.name_of(css("#stage")) == "Jump 4"
+
+  // The caption is a dark pill on the grass, which is longer in a replay.
+  grass = picture_size(tab).y - 5.0
+  wait(200ms)
+  expect [25.0, 200.0].map(x => tab.color_at(css("#stage"), x, grass).g < 0x20) == [true, false]
+  tab.click("Watch jump 1")
+  tab.click("Skip to the landing")
+  expect tab.name_of(css("#stage")) == "Jump 1, a replay from the logbook"
+  expect color_at(tab, Vector { x: 0.6, y: 4.0 }) == paint.ink
+  expect color_at(tab, Vector { x: 0.6, y: 4.6 }) != paint.ink
+  expect [25.0, 200.0].all(x => tab.color_at(css("#stage"), x, grass).g < 0x20)
+}
+
+test "Watch brings the whole picture into sight, even in the middle of another replay" {
+  set_time_limit(120s)
+  tab = open_after_four_jumps()
+  tab.store(:local, "plan", "damaged, so that a notice is up")
+  for (width, height) in [(320, 700), (844, 390), (667, 375), (1024, 500), (1366, 768)] {
+    tab.resize(width, height)
+    for _ in 0..2 {
+      tab.focus("Watch jump 1")
+      tab.scroll_by(css("html"), 0.0, 5000.0)
+      expect tab.bounding_box(css("#stage")).y < 0.0
+      tab.press("enter")
+      expect_picture_in_sight(tab, width, height)
+      wait(100ms)
+      expect_picture_in_sight(tab, width, height)
+    }
+  }
 }

@@ -6,7 +6,7 @@ import ./meet { Meet }
 import ./plan { first_plan }
 import ./playback
 import ./report
-import ./wording { meters }
+import ./wording { gap, meters }
 
 // It's out of the way while a jump is played or scrubbed.
 live landed = if playback.shown is some(jump) {
@@ -36,9 +36,14 @@ pub view Verdict() {
 
 view Account(jump: Jump) {
   <article class={if jump.outcome == :cleared { "made" } else { "missed" }}>
-    <h2>{report.headline(jump, game.is_new_record)}</h2>
+    <h2>{report.headline(jump, game.is_new_record and not playback.is_replay)}</h2>
+    if playback.entry is some(entry) and entry.score is :cleared(_, margin) {
+      <p class="margin">
+        "The nearest that she or the pole came to the bar was " <b>{gap(margin)}</b> "."
+      </p>
+    }
     <p>"{report.detail(jump)} {report.biggest_waste(jump)}"</p>
-    <MeetEnding/>
+    if not playback.is_replay { <MeetEnding/> }
     if jump.outcome != :cleared { <Coach miss={jump} key={playback.showings}/> }
   </article>
 }

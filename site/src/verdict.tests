@@ -1,5 +1,5 @@
 import test_tabs { css, wait }
-import ./helpers { jump_and_land, open_with, text_of, too_stiff }
+import ./helpers { jump_and_land, open_with, set_controls, text_of, too_stiff }
 import ./plan { first_plan }
 
 with test_tabs
@@ -59,4 +59,39 @@ test "advice that's still being thought out doesn't land on the next jump" {
   jump_and_land(tab)
   wait(200ms)
   expect tab.is_visible("Ask the coach") and tab.count(css(".advice")) == 0
+}
+
+test "a clearance's verdict gives its margin, and a miss has none" {
+  set_time_limit(120s)
+  tab = open_with(first_plan)
+  for margin in ["17 cm", "14 cm", "under 1 cm"] {
+    jump_and_land(tab)
+    expect text_of(tab, ".margin")
+      == "The nearest that she or the pole came to the bar was {margin}."
+  }
+
+  jump_and_land(tab)
+  expect text_of(tab, ".margin") == ""
+}
+
+test "a replay announces no record and no end of a meet, and the coach advises on its own jump" {
+  set_time_limit(120s)
+  tab = open_with(first_plan)
+  jump_and_land(tab)
+  tab.click("Watch jump 1")
+  tab.click("Skip to the landing")
+  expect text_of(tab, ".verdict h2") == "She's over 4.00 m"
+
+  for _ in 0..5 { jump_and_land(tab) }
+  expect tab.count(css(".ending")) == 1
+  tab.click("Watch jump 6")
+  tab.click("Skip to the landing")
+  expect text_of(tab, ".verdict h2") == "She hit the bar on the way up"
+  expect tab.count(css(".ending")) == 0
+
+  tab.click("Start a new meet")
+  set_controls(tab, too_stiff)
+  tab.click("Ask the coach")
+  wait(200ms)
+  expect text_of(tab, ".advice") == "Coach: Swing sooner, at 0.13 s. That would have cleared it."
 }
