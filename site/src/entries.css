@@ -5,3 +5,4 @@ h3 { margin: 0.5rem 0 0.1rem; color: var(--gold); font-size: 0.8rem; }
 .missed { color: var(--alarm); }
 .on-show { --row-background: var(--raised); }
 .actions { display: flex; flex-wrap: wrap; gap: 0.3rem; }
+button[aria-current="true"] { color: var(--good); }

@@ -1,5 +1,6 @@
 // The logbook's page: a row for each entry, under the heading of its meet.
 import fields
+import icons { Icon }
 import extra/data_table { Query, column }
 import ./game
 import ./logbook { Attempt, Entry, recent_limit }
@@ -112,19 +113,31 @@ view Cell(line: Line, field: Text) {
     }
     "peak" => "{line.peak}"
     "margin" => "{line.margin}"
-    else => <Actions number={line.number}/>
+    else => if game.book.find(line.number) is some(entry) { <Actions entry={entry}/> }
   }
 }
 
-view Actions(number: Int) {
+view Actions(entry: Entry) {
   <div class="actions">
     <button
       class="small"
-      aria-label="Watch jump {number}"
+      aria-label="Watch jump {entry.number}"
       disabled={playback.is_live}
-      on.click={game.watch(number)}
+      on.click={game.watch(entry.number)}
     >
       "Watch"
+    </button>
+
+    // The controls are out of sight from here, so a tick says that they have this plan.
+    <button
+      class="small"
+      aria-label="Use this plan, from jump {entry.number}"
+      aria-current={entry.plan == game.draft}
+      disabled={playback.is_live}
+      on.click={game.change_plan(:go_back(entry.plan))}
+    >
+      <Icon name={if entry.plan == game.draft { icons.check } else { icons.sliders_vertical }}/>
+      "Use this plan"
     </button>
   </div>
 }

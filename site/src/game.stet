@@ -7,7 +7,7 @@ import ./playback
 import ./revision { Revision }
 import ./scorebook
 
-// The plan that going back to the record's replaced, for as long as it can be returned to.
+// The plan that going back to an earlier one replaced, for as long as it can be returned to.
 pub var set_aside: Plan? = none
 
 // Returning would overwrite a change that was made in another tab, so that ends the offer too.

@@ -9,8 +9,8 @@ pub type Revision =
   | go_back(Plan)
   | come_back
 
-// Going back to the record's plan sets the draft aside, until it's returned to or a setting
-// changes. This is given what was set aside, and returns what's set aside now.
+// Going back to the record's plan or an entry's sets the draft aside, until it's returned to or a
+// setting changes. This is given what was set aside, and returns what's set aside now.
 pub fn Revision.apply(self, edit draft: Plan, set_aside: Plan?) -> Plan? {
   claim match self {
     :go_back(best) => draft == best and result == some(set_aside else old draft)
@@ -36,13 +36,18 @@ pub fn Revision.apply(self, edit draft: Plan, set_aside: Plan?) -> Plan? {
   if draft == before { set_aside } else { none }
 }
 
-spec fn after_going_back_and_returning(had: Plan, best: Plan) -> Plan {
-  var draft = had
-  set_aside = Revision.go_back(best).apply(edit draft, none)
+spec fn after_going_back_and_returning(had: Plan, earlier: [Plan]) -> Plan {
+  var draft = had, set_aside: Plan? = none
+  for chosen in earlier {
+    invariant (set_aside else draft) == had
+
+    set_aside = Revision.go_back(chosen).apply(edit draft, set_aside)
+  }
+
   _ = Revision.come_back.apply(edit draft, set_aside)
   draft
 }
 
-pub proof fn going_back_loses_nothing(had: Plan, best: Plan) {
-  claim after_going_back_and_returning(had, best) == had
+pub proof fn going_back_loses_nothing(had: Plan, earlier: [Plan]) {
+  claim after_going_back_and_returning(had, earlier) == had
 }

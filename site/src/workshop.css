@@ -55,4 +55,5 @@ label b { width: 3.3rem; color: var(--ink); text-align: end; }
   .hint { display: none; }
 }
 
-.link { justify-self: start; font-size: 0.8rem; }
+.offers { display: grid; justify-items: start; gap: 0.2rem; }
+.link { font-size: 0.8rem; }

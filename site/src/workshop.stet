@@ -118,27 +118,38 @@ pub view JumpPlanner() {
         <b>{seconds(game.draft.timing.of(move))}</b>
       </label>
     }
-    <PlanOffer/>
+    <PlanOffers/>
   </fieldset>
 }
 
-live offer: Revision? = if game.set_aside is not none {
-  :come_back
-} else if game.record_plan is some(best) and best != game.draft {
+live to_record: Revision? = if game.record_plan is some(best) and best != game.draft {
   :go_back(best)
 } else {
   none
 }
 
-// Like the main button, it's one button for both, and neither a double click nor a held key counts
-// twice.
-view PlanOffer() {
-  change = @offer else return
+// Like the main button, the first is one button for both, so that it keeps the focus. There's a
+// second only when a plan from the logbook is in use.
+view PlanOffers() {
+  first = if game.set_aside is not none { :come_back } else { @to_record else return }
 
+  <div class="offers">
+    <PlanOffer id="offer" change={first}/>
+    if first == :come_back and @to_record is some(second) { <PlanOffer change={second}/> }
+  </div>
+}
+
+// Neither a double click nor a held key counts twice.
+view PlanOffer(change: Revision, ...button) {
   <button
     class="link"
     on.keydown.enter={if event.repeat { event.prevent_default() }}
-    on.click={if event.click_count <= 1 { game.change_plan(change) }}
+    on.click={
+      if event.click_count > 1 { return }
+      game.change_plan(change)
+      Window.focus("offer")
+    }
+    ...
   >
     if change == :come_back {
       "Return to the plan you had"

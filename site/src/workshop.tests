@@ -2,7 +2,8 @@ import json
 import random
 import test_tabs { BrowserTab, css }
 import ./helpers {
-  champion, expect_controls, jump_and_land, open_with, score, set_controls, text_of, weak_fourth,
+  bends_twice, champion, expect_controls, jump_and_land, listed, open_with, score, set_controls,
+  text_of, weak_fourth,
 }
 import ./plan { Plan, first_plan }
 
@@ -148,6 +149,48 @@ test "a double click or a held key only goes back, and the button keeps the focu
 
   expect_controls(tab, first_plan)
   expect tab.is_focused(come_back)
+}
+
+// She has jumped with the opening plan and the snapping one, and the champion's is on the controls.
+fn open_two_entries() -> BrowserTab {
+  tab = open_with(first_plan)
+  for next in [bends_twice, champion] {
+    jump_and_land(tab)
+    set_controls(tab, next)
+  }
+
+  tab
+}
+
+test "after using the plans of two entries, returning gives the plan from before the first" {
+  set_time_limit(120s)
+  tab = open_two_entries()
+  for (button, chosen, ticks) in [
+    ("Use this plan, from jump 2", bends_twice, 1),
+    ("Use this plan, from jump 1", first_plan, 1),
+    (come_back, champion, 0),
+  ] {
+    tab.click(button)
+    expect_controls(tab, chosen)
+    expect tab.count(css(".entry [aria-current=true]")) == ticks
+    expect score(tab) == "4.20 m, 2 of 3 left, 4.00 m" and listed(tab) == "Jump 2 | Jump 1 Record"
+  }
+}
+
+test "an entry's plan and the record's can be taken in either order, and both returned from" {
+  set_time_limit(120s)
+  tab = open_two_entries()
+  tab.click(go_back)
+  tab.click("Use this plan, from jump 2")
+  expect offers(tab) == "{come_back} | {go_back}"
+  tab.double_click(go_back)
+  expect_controls(tab, first_plan)
+  expect offers(tab) == come_back
+  tab.click("Use this plan, from jump 2")
+  tab.press_in(go_back, "enter")
+  expect tab.is_focused(come_back)
+  tab.press("enter")
+  expect_controls(tab, champion)
 }
 
 type Control = take_offer | stiffness | grip | cue | main_button | raise | reload
