@@ -62,6 +62,12 @@ pub fn Logbook.find(self, number: Int) -> Entry? {
   @entries().first_where(entry => entry.number == number)
 }
 
+// The entry to compare the jump of this number with.
+pub fn Logbook.rival(self, number: Int, pinned: Entry?) -> Entry? {
+  if pinned is some(chosen) and chosen.number != number and @entries().has(chosen) { return chosen }
+  @find(number - 1)
+}
+
 // `before` is the meet as it stood when she jumped.
 pub fn Logbook.add(edit self, made: Jump, before: Meet) {
   require before.misses < attempts_allowed

@@ -1,6 +1,6 @@
 import random
 import ./career { Career, Step }
-import ./helpers { bends_twice, champion, too_stiff }
+import ./helpers { bends_twice, career_after_snapping, champion, too_stiff }
 import ./plan { first_plan }
 
 fn after_jumps(plans: [Plan]) -> Career {
@@ -42,6 +42,16 @@ test "the record's jump outlasts the latest 50, until the record is beaten" {
 
   for step in [Step.start_again, :move_bar(420), :attempt(first_plan)] { _ = made.apply(step) }
   expect numbers(made.logbook) == down_from(62, 13) and made.logbook.record?.number == 62
+}
+
+test "a jump's rival is the pinned one, or else the one just before it, if that's kept" {
+  set_time_limit(120s)
+  (earlier, book) = (career_after_snapping(3).logbook, career_after_snapping(60).logbook)
+  expect [61, 13, 12, 1].map(number => book.rival(number, none)?.number else 0) == [60, 12, 0, 0]
+  expect [61, 12, 1, 30].map(number => book.rival(number, book.find(30))?.number else 0)
+    == [30, 30, 30, 29]
+  expect book.rival(61, book.find(1))?.number == 1
+  expect earlier.find(2) is not none and book.rival(61, earlier.find(2))?.number == 60
 }
 
 // What a judge would write of an attempt, on a sheet that's never thrown away.

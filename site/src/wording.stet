@@ -19,7 +19,9 @@ expect seconds(1290) == "1.29 s"
 
 pub fn degrees(tenths: Int) -> Text { "{tenths / 10}.{tenths % 10}°" }
 
-pub fn joules(millijoules: Int) -> Text { "{((millijoules + 500) / 1000).with_commas()} J" }
+pub fn whole_joules(millijoules: Int) -> Int { (millijoules + 500) / 1000 }
+
+pub fn joules(millijoules: Int) -> Text { "{whole_joules(millijoules).with_commas()} J" }
 
 expect joules(2_082_667) == "2,083 J"
 
