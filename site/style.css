@@ -12,6 +12,7 @@
   --gold: #ffd166;
   --good: #5fe3b0;
   --alarm: #ff5a6e;
+  --rival: #ff8ae2;
   --font-size: 14px;
 
   /* While she jumps, the picture is in the window with this much to spare below it. */
@@ -49,7 +50,7 @@ main { max-width: 110rem; margin: auto; }
   padding: 0.6rem 1rem 1rem;
 }
 
-.desk { padding: 0 1rem 1rem; }
+.desk { display: grid; grid-template: "entries changes" / minmax(0, 1fr) 22rem; align-items: start; gap: 0.7rem; padding: 0 1rem 1rem; }
 
 .ground > header { grid-area: header; display: flex; flex-wrap: wrap; align-items: center; gap: 0.4rem 1.5rem; }
 .ground > header > button { margin: 0 auto 0 -1rem; }
@@ -75,7 +76,7 @@ aside > footer { display: grid; margin-top: auto; }
   /* That's room for the main button, which floats here, and for a row of the replay's controls. */
   :root { --below-picture: 7.2rem; }
   .ground { grid-template: "header" "arena" "energy" "aside" / minmax(0, 1fr); min-height: 0; padding: 0.6rem 0.6rem 0.7rem; }
-  .desk { padding: 0 0.6rem 4.5rem; }
+  .desk { grid-template: "changes" "entries" / minmax(0, 1fr); padding: 0 0.6rem 4.5rem; }
   .picture { height: min(84vw, 26rem); }
   .go { position: fixed; z-index: 1; inset: auto 0.6rem 0.6rem; box-shadow: 0 0.3rem 0.8rem 0.7rem var(--night); }
   .go[aria-disabled="true"] { opacity: 1; filter: brightness(0.6); }

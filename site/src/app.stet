@@ -1,5 +1,6 @@
 import icons { Icon }
 import widgets/shortcuts
+import ./changes { Changes }
 import ./energy { EnergyChart }
 import ./entries { Entries }
 import ./game
@@ -67,7 +68,7 @@ view Page() {
           <footer><MainButton/></footer>
         </aside>
       </div>
-      <div class="desk"><Entries/></div>
+      <div class="desk"><Changes/><Entries/></div>
     </main>
     if @shows_help { <Help on.close={@shows_help = false}/> }
   </div>

@@ -118,6 +118,8 @@ view Cell(line: Line, field: Text) {
 }
 
 view Actions(entry: Entry) {
+  live pin_label = if entry == game.pinned { "Unpin" } else { "Pin" }
+
   <div class="actions">
     <button
       class="small"
@@ -138,6 +140,15 @@ view Actions(entry: Entry) {
     >
       <Icon name={if entry.plan == game.draft { icons.check } else { icons.sliders_vertical }}/>
       "Use this plan"
+    </button>
+    <button
+      class="small pin"
+      class.pinned={entry == game.pinned}
+      aria-label="{@pin_label} jump {entry.number}"
+      disabled={playback.is_live}
+      on.click={game.pin_or_unpin(entry)}
+    >
+      {@pin_label}
     </button>
   </div>
 }

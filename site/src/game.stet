@@ -1,6 +1,7 @@
 // What the page remembers: the plan that's being worked on, and the meet.
 import storage
 import ./career { Career }
+import ./logbook { Entry }
 import ./notice
 import ./plan { Plan, first_plan }
 import ./playback
@@ -75,6 +76,28 @@ pub fn watch(number: Int) {
   @draft_when_watched = @draft
   playback.replay(entry)
 }
+
+// The entry to compare with, in place of the jump before.
+pub var pinned: Entry? = none
+
+pub fn pin_or_unpin(entry: Entry) {
+  @pinned = if @pinned == entry { none } else { entry }
+}
+
+task end_pin {
+  run while @pinned is some(entry) and not @book.entries().has(entry)
+
+  @pinned = none
+}
+
+// The jump that the one on show is compared with.
+pub live rival_entry = if playback.entry is some(shown) {
+  @book.rival(shown.number, @pinned)
+} else {
+  none
+}
+
+pub live rival = @rival_entry.map(entry => Frozen.of(entry.replay()))
 
 pub fn move_bar(height: Int) { _ = scorebook.enter(:move_bar(height)) }
 

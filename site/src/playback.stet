@@ -25,6 +25,8 @@ pub var speed = Speed.slow
 // away.
 pub var is_live = false
 
+pub live has_landed = @shown is some(jump) and @time >= F64(jump.value.landing().time)
+
 // This counts the jumps that have been shown, so that a picture can tell when it's out of date.
 pub var showings = 0
 

@@ -9,16 +9,10 @@ import ./report
 import ./wording { gap, meters }
 
 // It's out of the way while a jump is played or scrubbed.
-live landed = if playback.shown is some(jump) {
-  playback.time >= F64(jump.value.landing().time)
-} else {
-  false
-}
-
 pub view Verdict() {
   <div class="verdict" role="status">
     if playback.shown is some(jump) {
-      if @landed { <Account jump={jump.value}/> }
+      if playback.has_landed { <Account jump={jump.value}/> }
     } else {
       <article>
         <h2>"Can you beat {meters(report.mark_to_beat)}?"</h2>

@@ -26,3 +26,13 @@ pub fn joules(millijoules: Int) -> Text { "{whole_joules(millijoules).with_comma
 expect joules(2_082_667) == "2,083 J"
 
 pub fn in_centimeters(length: F64) -> Int { (length * 100.0).round().to_int_clamped() }
+
+fn signed(change: Int, size: Str) -> Text {
+  if change == 0 { "the same" } else if change > 0 { "+{size}" } else { "−{size}" }
+}
+
+pub fn change_in_meters(centimeters: Int) -> Text { signed(centimeters, meters(centimeters.abs())) }
+
+pub fn change_in_joules(whole: Int) -> Text { signed(whole, joules(whole.abs() * 1000)) }
+
+expect change_in_meters(-116) == "−1.16 m" and change_in_joules(1581) == "+1,581 J"
