@@ -15,8 +15,8 @@ pub view Changes() {
           <em>"jump {other.number}"</em>
           if other == game.pinned { " (pinned)" }
         </h2>
-        <Settings other={rival.value} jump={jump.value}/>
-        <Results other={rival.value} jump={jump.value}/>
+        <Settings other={rival.jump.value} jump={jump.value}/>
+        <Results other={rival.jump.value} jump={jump.value}/>
       } else {
         <h2>"Jump {entry.number} is compared with nothing"</h2>
         <p>"The logbook has no jump just before it. Pin another to compare it with."</p>

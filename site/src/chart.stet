@@ -1,5 +1,6 @@
 // Draws the river of energy.
 import browser
+import ./area { Area }
 import ./jump { Jump }
 import ./paint {
   Pen, alarm, dashes, disc, faint_ink, ink, label, label_width, line, point, scatter, shape, tag,
@@ -23,19 +24,6 @@ pub fn place(size: Vector, time: F64, share: F64) -> Vector {
     size.x * (time - first_ms) / (last_ms - first_ms),
     blend(top_margin, size.y - bottom_margin, share),
   )
-}
-
-// A rectangle on the chart, which reaches this far to each side of its center.
-data Area { center: Vector, reach: Vector }
-
-fn Area.meets(self, other: Area) -> Bool {
-  (apart, needed) = (@center - other.center, @reach + other.reach)
-  apart.x.abs() < needed.x and apart.y.abs() < needed.y
-}
-
-// Slides it sideways as little as will put all of it on the chart.
-fn Area.within(self, size: Vector) -> Area {
-  Area { ..self, center: point(max(min(@center.x, size.x - @reach.x), @reach.x), @center.y) }
 }
 
 // Some words, and the area that they need to themselves. `size` is that of their font.

@@ -62,7 +62,7 @@ pub view Entries() {
     column("verdict", "Verdict", sortable: false, cell_class: "wrap"),
     column("peak", "Peak", sortable: false),
     column("margin", "Cleared by", sortable: false),
-    data_table.actions_column("Actions", width: 300),
+    data_table.actions_column("Actions", width: 280),
   ]
 
   live rows = data_table.table(

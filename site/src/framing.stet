@@ -40,9 +40,12 @@ fn of_whole_jump(size: Vector, jump: Jump, covered: F64) -> Camera {
   lens.showing(ending + at_risk.map(sight => Sight { ..sight, covered }))
 }
 
-// At its longest the verdict reaches 280 pixels down, and a label stands 30 above its place.
+// At its longest the verdict reaches this many pixels down.
+pub const verdict_depth = 280.0
+
+// A label stands 30 pixels above its place.
 fn is_level_with_verdict(lens: Camera, place: Vector) -> Bool {
-  lens.project(place).y - 30.0 < 280.0
+  lens.project(place).y - 30.0 < verdict_depth
 }
 
 // What's spare is enough for her hair.

@@ -6,6 +6,7 @@ import ./notice
 import ./plan { Plan, first_plan }
 import ./playback
 import ./revision { Revision }
+import ./rival { Rival }
 import ./scorebook
 
 // The plan that going back to an earlier one replaced, for as long as it can be returned to.
@@ -97,7 +98,8 @@ pub live rival_entry = if playback.entry is some(shown) {
   none
 }
 
-pub live rival = @rival_entry.map(entry => Frozen.of(entry.replay()))
+pub live rival =
+  @rival_entry.map(entry => Rival { number: entry.number, jump: Frozen.of(entry.replay()) })
 
 pub fn move_bar(height: Int) { _ = scorebook.enter(:move_bar(height)) }
 

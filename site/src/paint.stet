@@ -9,6 +9,7 @@ pub const ink = "#f3f0ff"
 pub const faint_ink = "#a9a6cf"
 pub const gold = "#ffd166"
 pub const alarm = "#ff5a6e"
+pub const rival_ink = "#ff8ae2"
 
 pub fn point(x: F64, y: F64) -> Vector { Vector { x, y } }
 
@@ -101,10 +102,10 @@ pub const tag_radius = 10.0
 pub fn tag_reach(text: Str) -> F64 { F64(text.size) * 3.3 + tag_radius }
 
 // A label on a dark pill, which can be read over anything.
-pub fn tag(pen: Pen, text: Str, center: Vector) {
+pub fn tag(pen: Pen, text: Str, center: Vector, color: Str = ink) {
   half = point(tag_reach(text) - tag_radius, 0.0)
   line(pen, [center - half, center + half], "rgb(11 12 36 / 0.85)", 2.0 * tag_radius)
-  label(pen, text, center, ink)
+  label(pen, text, center, color)
 }
 
 // A number from 0 to 1 that looks random, and is always the same for the same seed.

@@ -2,6 +2,7 @@
 import browser
 import icons { Icon }
 import ./game
+import ./logbook { Entry }
 import ./paint
 import ./plan { Plan }
 import ./playback { Speed }
@@ -17,6 +18,7 @@ live caption = playback.entry.map(
 // All that the picture depends on. It's painted again only when this has changed.
 data Subject {
   showing: Int,
+  rival: Entry?,
   time: F64,
   draft: Plan,
   bar: Int,
@@ -38,6 +40,7 @@ fn keep_painted(canvas: HTMLCanvasElement) {
     size = paint.size_of(canvas)
     wanted = Subject {
       showing: playback.showings,
+      rival: game.rival_entry,
       time: playback.time,
       draft: game.draft,
       bar: game.standing.bar,
@@ -49,7 +52,7 @@ fn keep_painted(canvas: HTMLCanvasElement) {
     if painted != some(wanted) and paint.fresh_pen(canvas) is some(pen) {
       painted = some(wanted)
       if playback.shown is some(jump) {
-        scene.draw_jump(pen, size, jump.value, playback.time, wanted.covered)
+        scene.draw_jump(pen, size, jump.value, playback.time, wanted.covered, game.rival)
         if @caption is some(words) { scene.draw_caption(pen, size, words) }
       } else {
         scene.draw_preview(pen, size, game.draft, game.standing.bar)

@@ -1,7 +1,7 @@
 import test_tabs { BrowserTab, css, open_blank_tab, role, wait }
 import ./helpers {
   champion, distance_to_line, even_pole, jump_and_land, open_after_four_jumps, open_with, parts_of,
-  text_of, thrown_far_back, weak_fourth,
+  set_controls, text_of, thrown_far_back, weak_fourth,
 }
 import ./camera { Camera }
 import ./flourish
@@ -335,4 +335,28 @@ test "Watch brings the whole picture into sight, even in the middle of another r
       expect_picture_in_sight(tab, width, height)
     }
   }
+}
+
+test "the picture has the other jump's path and peak, and follows the pin" {
+  set_time_limit(120s)
+  tab = open_with(champion)
+  jump_and_land(tab)
+  (high, low) = (Jump(champion, 400), Jump(weak_fourth, 400))
+  marks = [high.highest().body.center, high.at(2000.0).body.center, low.at(700.0).body.center]
+  expect not marks.any(mark => has_rival_at(tab, mark))
+
+  for chosen in [weak_fourth, first_plan] {
+    set_controls(tab, chosen)
+    jump_and_land(tab)
+  }
+
+  expect marks.map(mark => has_rival_at(tab, mark)) == [false, false, true]
+  tab.click("Pin jump 1")
+  expect marks.map(mark => has_rival_at(tab, mark)) == [true, true, false]
+}
+
+// The path is two pixels wide, so this looks at a few.
+fn has_rival_at(tab: BrowserTab, place: Vector) -> Bool {
+  nudges = [Vector {}, Vector { x: 0.012 }, Vector { x: -0.012 }, Vector { y: 0.012 }]
+  nudges.any(nudge => color_at(tab, place + nudge) == paint.rival_ink)
 }

@@ -1,0 +1,100 @@
+// Draws the jump that hers is compared with: its path, its peak and a label. The camera pays it no
+// heed, so the path may run out of the picture, though the label stays in.
+import browser
+import ./area { Area }
+import ./camera { Camera }
+import ./flourish { above_peak }
+import ./framing { verdict_depth }
+import ./jump { Jump }
+import ./paint { Pen, disc, line, point, rival_ink, tag, tag_radius, tag_reach }
+import ./pit { bar_x }
+import ./report
+import ./scene { caption_height }
+import ./vector { Vector }
+import ./wording { meters }
+
+pub data Rival { number: Int, jump: Frozen<Jump> }
+
+pub fn Rival.label(self) -> Text {
+  peak = report.peak(@jump.value) else return "Jump {@number}: snapped"
+  "Jump {@number}: {meters(peak)}"
+}
+
+fn Rival.top(self, lens: Camera) -> Vector { lens.project(@jump.value.highest().body.center) }
+
+// Her own path is white and dashed, and shows over this where the two agree.
+pub fn Rival.draw_path(self, pen: Pen, lens: Camera) {
+  path = @jump.value.frames.filter(frame => frame.time % 20 == 0).map(frame => frame.body.center)
+  line(pen, lens.all(path), rival_ink, 2.0)
+  if report.peak(@jump.value) is not none { disc(pen, @top(lens), 6.0, rival_ink) }
+}
+
+pub fn Rival.draw_label(self, pen: Pen, lens: Camera, offset: Vector) {
+  center = tag_area(@label(), @top(lens) + offset).within(lens.size).center
+  line(pen, [@top(lens), center], rival_ink, 1.0)
+  tag(pen, @label(), center, color: rival_ink)
+}
+
+// How far each jump's label is from its peak, in pixels.
+pub data Offsets { hers: Vector, other: Vector }
+
+// Her label keeps its usual place, unless it would hide the other peak. The verdict will lie over
+// `covered` pixels at the picture's left.
+pub fn Rival.label_offsets(self, lens: Camera, jump: Jump, covered: F64) -> Offsets {
+  (her_top, other_top) = (lens.project(jump.highest().body.center), @top(lens))
+  other_spot = Area { center: other_top, reach: point(7.0, 7.0) }
+
+  // The other peak, the uprights with the bar, and the bar's label.
+  var taken: List<Area> = [
+    other_spot,
+    Area {
+      center: lens.at(bar_x, 0.0),
+      reach: point(0.4, F64(jump.bar) / 100.0 + 0.5) * lens.scale,
+    },
+    Area {
+      center: scene.bar_label_end(lens, jump.bar) - point(30.0, 0.0),
+      reach: point(32.0, 9.0),
+    },
+  ]
+
+  if covered > 0.0 {
+    taken.push(Area { center: Vector {}, reach: point(covered, verdict_depth) })
+  }
+
+  var hers = above_peak
+  if flourish.peak_label(jump) is some(text) {
+    taken.push(Area { center: her_top, reach: point(5.0, 5.0) })
+    if tag_area(text, her_top + hers).meets(other_spot) {
+      beside = her_top + point(tag_reach(text) + 14.0, 0.0)
+      hers = room_for(text, beside, lens.size, taken) - her_top
+    }
+
+    taken.push(tag_area(text, her_top + hers))
+  }
+
+  Offsets { hers, other: room_for(@label(), other_top + above_peak, lens.size, taken) - other_top }
+}
+
+fn tag_area(text: Str, center: Vector) -> Area {
+  Area { center, reach: point(tag_reach(text) + 1.0, tag_radius + 1.0) }
+}
+
+// The center of a label, as near to this place as there's room.
+fn room_for(text: Str, place: Vector, size: Vector, taken: [Area]) -> Vector {
+  wanted = tag_area(text, place).within(size).center
+  var places = List<Area>()
+  for row in -8..=8 {
+    for column in -16..=16 {
+      shift = point(24.0 * F64(column), 12.0 * F64(row))
+      places.push(tag_area(text, wanted + shift).within(size))
+    }
+  }
+
+  // The caption has the bottom of the picture.
+  places.retain(it => it.reach.y <= it.center.y <= size.y - caption_height - it.reach.y)
+  best = places.min_by(it => {
+    (taken.count(other => other.meets(it)), (it.center - wanted).length().to_int_clamped())
+  })
+
+  best?.center else wanted
+}
