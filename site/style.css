@@ -68,6 +68,9 @@ aside > footer { display: grid; margin-top: auto; }
 
 @media (min-width: 60.01rem) {
   aside > footer { position: sticky; bottom: 0; margin-bottom: -0.6rem; padding-bottom: 0.6rem; background: var(--panel); }
+
+  /* A second offer of a plan takes its room from the gaps. */
+  aside:has(.offers > :nth-child(2)) { gap: 0.15rem; }
 }
 
 .go { min-height: 3rem; font-size: 1.1rem; font-weight: 700; }

@@ -1,5 +1,5 @@
 import test_tabs { css, open_blank_tab, open_tab, wait }
-import ./helpers { champion, jump_and_land, open_with, score, text_of, too_stiff }
+import ./helpers { champion, jump_and_land, open_with, score, set_controls, text_of, too_stiff }
 import ./plan { first_plan }
 
 with test_tabs
@@ -163,4 +163,22 @@ test "pausing, scrubbing and replaying a jump don't take another attempt" {
   tab.click("Play")
   wait(500ms)
   expect text_of(tab, "#clock").starts_with("-") and score(tab) == scored
+}
+
+test "at 1366 by 768 the picture, the chart and the controls fit together, with both offers" {
+  set_time_limit(120s)
+  tab = open_with(too_stiff)
+  tab.resize(1366, 768)
+  jump_and_land(tab)
+  set_controls(tab, champion)
+  for _ in 0..6 { jump_and_land(tab) }
+  tab.click("Use this plan, from jump 1")
+  tab.scroll_by(css("html"), 0.0, -5000.0)
+  expect tab.count(css(".offers button")) == 2 and tab.count(css(".scorecard li")) == 6
+  for area in tab.bounding_boxes(css("#stage, .energy, aside")) {
+    expect area.y >= 0.0 and area.y + area.height <= 768.0
+  }
+
+  tab.click("Logbook ↓")
+  expect tab.bounding_box(css("#logbook h2")).y < 700.0
 }

@@ -1,5 +1,5 @@
 import json
-import test_tabs { BrowserTab, css }
+import test_tabs { BoundingBox, BrowserTab, css, open_blank_tab }
 import ./helpers {
   bends_twice, career_after_snapping, champion, jump_and_land, open_after_four_jumps, open_with,
   set_controls, text_of,
@@ -113,4 +113,39 @@ test "a pin doesn't come back with the same jump in a fresh logbook" {
   tab.store(:local, "career", none)
   jump_and_land(tab)
   expect tab.is_visible("Pin jump 1")
+}
+
+// Nothing in the comparison or the logbook is cut, off the side, or on top of anything else.
+fn expect_legible(tab: BrowserTab, width: Int) {
+  boxes = "html, .desk :is(section, div, h2, h3, p, dt, dd, button), .entry > :not(:last-child)"
+  expect (width, tab.overflows_horizontally(css(boxes))) == (width, false)
+  words = ".desk :is(h2, h3, p, dt, dd, button), .entry > :not(:last-child)"
+  parts = tab.bounding_boxes(css(words))
+    .map(it => BoundingBox { ..it, width: it.width - 0.1, height: it.height - 0.1 })
+  expect parts.size > 70
+  for i, part in parts {
+    expect (width, 0.0 <= part.x <= F64(width) - part.width) == (width, true)
+    expect (width, parts[..i].any(other => other.overlaps(part))) == (width, false)
+  }
+}
+
+test "from 320 pixels up, with a mouse or a finger, the comparison and the logbook can be read" {
+  set_time_limit(5m)
+  tab = open_blank_tab()
+  if each(false, true) { tab.add_touch_screen() }
+  tab.set_frame_rate(10)
+  tab.visit("/")
+  tab.resize(320, 700)
+  for _ in 0..4 { jump_and_land(tab) }
+  tab.click("Pin jump 1")
+  for chosen in [bends_twice, champion] {
+    set_controls(tab, chosen)
+    jump_and_land(tab)
+    expect_legible(tab, 320)
+  }
+
+  for width in List.filled_by(36, step => 320 + 30 * step) + [844, 960, 961, 1920] {
+    tab.resize(width, 390)
+    expect_legible(tab, width)
+  }
 }
