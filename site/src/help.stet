@@ -1,6 +1,7 @@
 import widgets/dialog
 import widgets/shortcuts
 import ./ledger { muscle_limit }
+import ./logbook { recent_limit }
 import ./wording { joules }
 
 pub type Shortcut = jump | play | skip | help
@@ -53,6 +54,26 @@ pub view Help(on.close) {
         "A jump counts if she goes over on a whole pole, and nothing but her ponytail touches the bar. "
         "There's no luck in it, and 5.25 m can be done."
       </p>
+      <h3>"The logbook"</h3>
+      <p>
+        "It's below the chart and the controls, and keeps her latest {recent_limit} jumps and the one that set your record. "
+        "A clearance shows the nearest that she or the pole came to the bar, which her peak can't tell you."
+      </p>
+      <ul>
+        <li>
+          <b>"Watch. "</b>
+          "This replays the jump. It takes no attempt, and leaves your plan as it is."
+        </li>
+        <li>
+          <b>"Use this plan. "</b>
+          "This puts the jump's settings on the controls, where you can return to the plan you had."
+        </li>
+        <li>
+          <b>"Pin. "</b>
+          "The jump on show is compared with the one before it, or with one that you pin. "
+          "The other's path is the pink line. Each change is this jump's figure minus the other's."
+        </li>
+      </ul>
       <shortcuts.Sheet commands={commands}/>
       <button class="primary" on.click={on.close()}>"Back to the runway"</button>
     </div>

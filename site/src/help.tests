@@ -18,6 +18,14 @@ test "the help says that the chart leaves her fold out" {
   expect tab.has_text(role(:dialog), "The chart counts her as one body, and leaves the fold out.")
 }
 
+test "the help explains the logbook and each of its buttons" {
+  tab = open_with(too_stiff)
+  tab.click("How it works")
+  for words in ["keeps her latest 50 jumps", "Watch. ", "Use this plan. ", "Pin. "] {
+    expect tab.has_text(role(:dialog), words)
+  }
+}
+
 test "the keys do what the help says, even from a slider" {
   tab = open_with(too_stiff)
   tab.press_in("Grip", "j")
