@@ -1,4 +1,5 @@
 import json
+import random
 import test_tabs { BrowserTab, css, wait }
 import ./helpers {
   bends_twice, career_after_snapping, champion, expect_controls, jump_and_land, listed,
@@ -115,4 +116,71 @@ test "a replay leaves the meet and the controls alone, and the main button jumps
   tab.click("Skip to the landing")
   expect written(tab)[0] == "Jump 5 Record, 4.60 m, Second, O She's over 4.60 m, 5.33 m, 8 cm"
   expect text_of(tab, ".verdict h2") == "4.60 m is a new record!"
+}
+
+test "each of an entry's buttons works by keyboard, and keeps the focus" {
+  set_time_limit(120s)
+  tab = open_with(champion)
+  jump_and_land(tab)
+  set_controls(tab, first_plan)
+  tab.press_in("Watch jump 1", "enter")
+  tab.press("p")
+  expect tab.name_of(css("#stage")) == "Jump 1, a replay from the logbook"
+    and tab.is_visible("Play")
+  for _ in 0..2 {
+    tab.press("tab")
+    tab.press("space")
+  }
+
+  expect_controls(tab, champion)
+  expect tab.is_focused("Unpin jump 1")
+}
+
+// The scorecard of the meet in hand, worked out from the rows under the first heading.
+fn scorecard_from_logbook(tab: BrowserTab) -> Text {
+  var marks = Map<Text, Text>()
+  rows = written(tab)[..written(tab).size - tab.count(css(".meet ~ .meet ~ .entry"))]
+  for row in reverse rows {
+    cells = row.split_text(", ").list()
+    edit so_far = marks.get_or_insert(cells[1], "")
+    expect cells[2] == ["First", "Second", "Third"][so_far.size]
+    so_far.add(cells[3].first_bytes(1))
+  }
+
+  marks.map((bar, made) => "{bar} {made}").join(" | ")
+}
+
+test "whatever is pressed in two tabs, each attempt has one entry and the logbook takes no step" {
+  set_time_limit(5m)
+  tabs = [open_with(bends_twice), open_with(bends_twice)]
+  jump_and_land(tabs[0])
+  set_controls(tabs[0], first_plan)
+  jump_and_land(tabs[0])
+  var dice = random.new(each(1, 2)), jumps = 2
+  for _ in 0..45 {
+    tab = tabs[dice.below(2)]
+    if dice.below(3) > 0 {
+      (saved, before) = (tab.stored(:local, "career"), score(tab))
+      number = 1 + dice.below(jumps)
+      tab.click(css(".entry button[aria-label$='jump {number}']:nth-child({1 + dice.below(3)})"))
+      expect tab.stored(:local, "career") == saved and score(tab) == before
+      continue
+    }
+
+    // Both tabs may be in midair at once.
+    if tab.is_visible("Start a new meet") { tab.click("Start a new meet") }
+    for either in tabs[..1 + dice.below(2)] {
+      if either.is_visible("Start a new meet") { continue }
+      either.click(css(".go"))
+      jumps += 1
+    }
+
+    for either in tabs { either.press("s") }
+    for either in tabs {
+      expect listed(either).replace(" Record", "") == names(jumps, 1)
+      expect scorecard_from_logbook(either) == text_of(either, ".scorecard li")
+    }
+  }
+
+  expect tabs[0].count(css(".meet")) > 1
 }
