@@ -74,10 +74,34 @@ spec fn gives_no_attempt_back(was: Meet, now: Meet, step: Step, made: Jump?) -> 
     and (was.misses == 0 or now.bar == was.bar)
 }
 
+// An attempt gets one new entry, which says what the scorecard does and gives the same jump again.
+// No other step writes in the logbook.
+spec fn is_entered(was: Career, now: Career, made: Jump?) -> Bool {
+  jump = made else return now.logbook == was.logbook
+  entry = now.logbook.recent.first() else return false
+  entry.number == was.logbook.count() + 1
+    and entry.bar == was.meet.bar
+    and entry.attempt == was.meet.misses + 1
+    and (entry.score is :cleared(_, _)) == (now.meet.misses == 0)
+    and identical(entry.replay(), jump)
+}
+
+// No entry is rewritten, and none goes until 50 have come after it. The record's stays until it's
+// beaten, when the jump that beat it takes its place.
+spec fn loses_no_entry(was: Career, now: Career) -> Bool {
+  is_beaten = now.meet.record > was.meet.record
+  now.logbook.record == (if is_beaten { now.logbook.recent.first() } else { was.logbook.record })
+    and every entry in was.logbook.recent {
+      entry.number <= now.logbook.count() - 50 or now.logbook.recent.has(entry)
+    }
+}
+
 // Returns the jump, if the step was one.
 pub fn Career.apply(edit self, step: Step) -> Jump? {
   claim earns_its_record(old self, self, step, result)
   claim gives_no_attempt_back(old @meet, @meet, step, result)
+  claim is_entered(old self, self, result)
+  claim loses_no_entry(old self, self)
   claim (result is not none) == (step is :attempt(_) and old @meet.misses < 3)
   claim if result is some(made) and made.outcome == :cleared { @meet.record >= old @meet.bar }
 

@@ -85,6 +85,7 @@ fn simulate_flight(flex: Flex, plan: Plan) -> List<Frame> {
 pub fn attempt(edit meet: Meet, plan: Plan) -> Jump? {
   claim (result is none) == (old meet.misses == 3)
   claim if result is some(jump) { jump.bar == old meet.bar and jump.plan == plan }
+  claim if result is some(jump) { identical(jump, Jump(plan, old meet.bar)) }
   claim if result is some(jump) and jump.outcome != :cleared { meet.misses == old meet.misses + 1 }
   claim meet.record == old meet.record
     or (result is some(jump)

@@ -41,6 +41,10 @@ pub type Logbook {
   // The latest 50 jumps are all there, each of them once.
   claim @recent.is_empty() or @recent.size == min(@recent[0].number, recent_limit)
   claim every i, entry in @recent { entry.number == @recent[0].number - i }
+  // The record's jump is one of those, or is older than all of them.
+  claim if @record is some(best) {
+    @recent.has(best) or 1 <= best.number <= (@recent.first()?.number else 0) - recent_limit
+  }
 
 pub Logbook is Json
 
@@ -51,6 +55,12 @@ pub fn Logbook.count(self) -> Int { @recent.first()?.number else 0 }
 
 // All that are kept, with the newest first.
 pub fn Logbook.entries(self) -> List<Entry> {
+  claim every entry: Entry {
+    result.has(entry) == (@recent.has(entry) or @record == entry)
+  }
+
+  claim every i in 1..result.size { result[i - 1].number > result[i].number }
+
   if @record is some(best) and best.number <= @count() - recent_limit {
     @recent + [best]
   } else {
@@ -59,11 +69,17 @@ pub fn Logbook.entries(self) -> List<Entry> {
 }
 
 pub fn Logbook.find(self, number: Int) -> Entry? {
+  claim if result is some(found) { found.number == number and @entries().has(found) }
+  claim (result is none) == every entry in @entries() { entry.number != number }
+
   @entries().first_where(entry => entry.number == number)
 }
 
 // The entry to compare the jump of this number with.
 pub fn Logbook.rival(self, number: Int, pinned: Entry?) -> Entry? {
+  // It's never a jump that isn't in the logbook, and never the same jump.
+  claim if result is some(other) { @entries().has(other) and other.number != number }
+
   if pinned is some(chosen) and chosen.number != number and @entries().has(chosen) { return chosen }
   @find(number - 1)
 }

@@ -38,6 +38,29 @@ pub spec fn is_touched(frame: Frame, flex: Flex, bar: Vector) -> Bool {
     or (frame.hold is not :snapped(_) and pole_touches(frame.strands(flex), flex.pole, bar))
 }
 
+// A line this wide is less than `gap` centimeters from the bar, from edge to edge.
+pub spec fn is_within(gap: Int, from: Vector, to: Vector, width: F64, bar: Vector) -> Bool {
+  reach = millimeters((width + 0.05) / 2.0) + 10 * gap
+  has_point_within(seen_from(bar, from), seen_from(bar, to), reach)
+}
+
+pub spec fn she_is_within(gap: Int, figure: Figure, bar: Vector) -> Bool {
+  any stroke in outline.strokes(figure) {
+    is_within(gap, stroke.from, stroke.to, stroke.width, bar)
+  }
+}
+
+pub spec fn path_is_within(gap: Int, points: [Vector], width: F64, bar: Vector) -> Bool {
+  any i in 1..points.size { is_within(gap, points[i - 1], points[i], width, bar) }
+}
+
+// She or the pole is less than `gap` centimeters from the bar.
+pub spec fn is_near(gap: Int, frame: Frame, flex: Flex, bar: Vector) -> Bool {
+  she_is_within(gap, frame.figure(flex), bar) or any strand in frame.strands(flex) {
+    path_is_within(gap, strand.points, strand.width(flex.pole), bar)
+  }
+}
+
 // If nothing touches the bar, all of her passes it on the same side as her hips. Her center of mass
 // may not, since it's outside her when she's folded.
 spec fn hips(frame: Frame) -> Vector { frame.body.figure().hips() }

@@ -90,3 +90,28 @@ proof fn one_side_is_enough(x: Int, y: Int, limit: Int) {
   require 0 <= limit <= x.abs()
   claim x * x + y * y >= limit * limit
 }
+
+pub proof fn nor_within_less(from: Offset, to: Offset, less: Int, reach: Int) {
+  require 0 <= less <= reach, not has_point_within(from, to, reach)
+  claim not has_point_within(from, to, less)
+
+  prove every done: Int {
+    every left: Int { not is_near_at(from, to, done, left, less) }
+  } by {
+    near_is_within_more(from, to, done, left, less, reach)
+  }
+}
+
+proof fn near_is_within_more(
+  from: Offset,
+  to: Offset,
+  done: Int,
+  left: Int,
+  less: Int,
+  reach: Int,
+) {
+  require 0 <= less <= reach
+  claim if is_near_at(from, to, done, left, less) { is_near_at(from, to, done, left, reach) }
+
+  mul_monotonic(less * less, reach * reach, (done + left) * (done + left))
+}
