@@ -15,8 +15,9 @@ It's a web page written in Stet, whose pages are experimental. It has only been 
 
 Set the stiffness of the six sections, the grip, and the moments when she swings, turns upside down
 and lets go. Then jump. Drag along the chart to go back over any moment, and after a miss, ask the
-coach. The opening plan clears 4.40 m, and 5.25 m can be done. The ? button explains the rest. Your
-plan, the meet and your record are kept in the browser.
+coach. The opening plan clears 4.40 m, and 5.25 m can be done. Below the chart is her logbook, where
+you can watch a jump again, use its plan, and see what changed from one jump to another. The ?
+button explains the rest. Your plan, the meet, your record and the logbook are kept in the browser.
 
 ## The rules, and what's proved
 
@@ -78,11 +79,32 @@ step, and that a reload or a second tab gives no attempt back. That can't hold i
 refuses or loses a save, as it may when two tabs save within a few milliseconds, or if what's saved
 is edited by hand.
 
-**Going back to the record's plan and then returning gives exactly the plan that you had.** That's
-proved of the two changes to the plan, and so is the rule that a slider ends the offer only by
-changing the plan. The compiler checks that `game.change_plan`, which makes them, takes no step of
-the career, so it leaves the attempts, the bar and the record alone. Only tested are the button that
-calls it, its saving of the plan, and that the page keeps the offer through jumps and meets.
+**Every attempt gets exactly one entry, which agrees with the scorecard and replays just as it
+happened.** It's proved that an attempt adds an entry with the next number, its bar and which of the
+three it was, that this has an O just when the meet counts a clearance, and that its replay is the
+same jump in every frame. No other step changes the logbook. It's proved that the latest 50 entries
+are all there, once each and unaltered, and that the record's is the jump that last raised it. Only
+tested are an entry's verdict, peak and meet, that it reads back from a save, and the table that
+shows it.
+
+**Nothing in the logbook changes the attempts, the bar or the record, or shows a jump that she never
+made.** The compiler checks that only jumping, starting a meet and moving the bar take a step of the
+career. That the logbook's buttons don't move the bar is only tested. It's proved that
+`playback.replay` is only given an entry that was looked up in the saved logbook, and that the entry
+that's chosen to compare with is a different one from the logbook. That the picture and the
+comparison then show those jumps is only tested.
+
+**A clearance's margin is the nearest that she or the pole came to the bar.** It's proved that in no
+frame is either nearer than the centimeters that are measured, and that in some frame one of them is
+nearer than a centimeter more, unless the measure is 10 m. That's by the outlines and the rounding
+that a touch is judged by. Putting it in the entry and the verdict is only tested.
+
+**Going back to the record's plan or using an entry's, any number of times, and then returning gives
+exactly the plan that you had.** That's proved of the changes to the plan, and so is the rule that a
+slider ends the offer only by changing the plan. The compiler checks that `game.change_plan`, which
+makes them, takes no step of the career, so it leaves the attempts, the bar and the record alone.
+Only tested are the buttons that call it, its saving of the plan, and that the page keeps the offer
+through jumps and meets.
 
 **A save that can't be read is never dropped without a notice.** That's only tested, on both saves,
 with text that's cut short or has lost a name, whether it's found on opening or just before a save.
@@ -95,9 +117,10 @@ tested.
 It's also proved that a heavier pole always has a slower run-up. That she takes off at that speed,
 and moves at the plan's moments, is only tested.
 
-The rest of the screen is only tested: the controls, the figures, the words, the coach, where she
-and the pole come to rest, that she stays in view, the layout in windows from 320 px up, that the
-chart's labels keep apart, and some pixels of both canvases.
+The rest of the screen is only tested: the controls, the figures, the words, the coach, the
+comparison and its subtraction, that the logbook waits for her to land, where she and the pole come
+to rest, that she stays in view, the layout in windows from 320 px up, that the labels of the chart
+and of the two peaks keep apart, and some pixels of both canvases.
 
 ## What was decided
 
@@ -122,8 +145,9 @@ chart's labels keep apart, and some pixels of both canvases.
   her landing. It also keeps her and the label out from under the verdict, even if that crowds the
   bar's own label off the right edge.
 - While she jumps, the whole picture is in the window with nothing over it, so it's smaller in a
-  short window. The page scrolls to it when a jump begins or is carried on with, and when the phone
-  is turned. It doesn't stop you scrolling away, and a replay doesn't scroll.
+  short window. The page scrolls to it when a jump or a replay from the logbook begins or is carried
+  on with, and when the phone is turned. It doesn't stop you scrolling away, and playing the latest
+  jump again doesn't scroll.
 - The replay slider is at least 200 px long. On a phone held upright it's above the buttons.
 - In a window of 320 px or more, no label of the chart or its figures is cut or runs into another.
   A stream's name gives way: it moves along its stream, or is left off. A snap is always named.
@@ -146,9 +170,8 @@ chart's labels keep apart, and some pixels of both canvases.
 
 ## The logbook
 
-Every attempt gets exactly one entry, which agrees with the scorecard and replays just as it
-happened. Nothing that's done in the logbook changes the attempts, the bar or the record, or shows a
-jump that she never made.
+The logbook and the comparison are below the first screen, so that the picture, the chart and the
+controls keep their room.
 
 - It keeps the latest 50 jumps, and the one that set the standing record. Equaling the record
   doesn't move the mark, and a record from before the logbook has no entry.
@@ -166,7 +189,10 @@ jump that she never made.
   belongs to its tab, and ends at a reload or when its entry goes.
 - A change is the difference of the two figures as they're shown, after rounding. The comparison
   comes and goes with the verdict, and the other jump's path is in the picture throughout. A jump
-  whose pole snapped has a path there, but no peak.
+  whose pole snapped has a path there, but no peak. Her peak's label moves aside if it would hide
+  the other's peak.
+- Watch leaves the focus on its button, and the keys P and S work the replay from there. "Use this
+  plan" doesn't scroll, and has a tick on each entry whose plan is on the controls.
 
 ## The code
 
@@ -174,15 +200,16 @@ It's all in site/src. The files in the first three rows have no vars or views.
 
 | Part | Files |
 |-|-|
-| The rules | `pole`, `ledger`, `frame`, `rulebook`, `contact`, `judge`, `jump`, `meet`, `career`, `plan`, `revision` |
+| The rules | `pole`, `ledger`, `frame`, `rulebook`, `contact`, `judge`, `jump`, `meet`, `career`, `logbook`, `margin`, `plan`, `revision` |
 | The physics | `flex`, `body`, `pose`, `outline`, `technique`, `pit`, `vector` |
-| What's shown, as plain values | `river`, `staging`, `props`, `camera`, `report`, `coach`, `wording` |
-| Drawing | `scene`, `framing`, `stadium`, `cast`, `flourish`, `chart`, `paint` |
+| What's shown, as plain values | `river`, `staging`, `props`, `camera`, `report`, `coach`, `comparison`, `area`, `wording` |
+| Drawing | `scene`, `framing`, `stadium`, `cast`, `flourish`, `rival`, `chart`, `paint` |
 | State | `game`, `scorebook`, `playback` |
-| Views | `app`, `stage`, `energy`, `workshop`, `scoreboard`, `verdict`, `notice`, `help` |
+| Views | `app`, `stage`, `energy`, `workshop`, `scoreboard`, `verdict`, `entries`, `changes`, `notice`, `help` |
 
-The page uses Stet's look, icons, dialog and shortcuts. It leaves extra/data_table, since the
-scorecard is a row of chips and the energy figures are a legend, with nothing to sort or filter. It
-leaves widgets/range_slider, which has two thumbs where the timing needs three, and toasts, since a
-verdict has to stay while the plan is changed. The notice of an unreadable save is the look's alert,
-since a toast that stayed would float over the main button, or over the jump on a phone.
+The page uses Stet's look, icons, dialog and shortcuts, and extra/data_table for the logbook. The
+scorecard is a row of chips, and the energy figures and the comparison are lists of names and
+values, so those aren't tables. It leaves widgets/range_slider, which has two thumbs where the
+timing needs three, and toasts, since a verdict has to stay while the plan is changed. The notice of
+an unreadable save is the look's alert, since a toast that stayed would float over the main button,
+or over the jump on a phone.

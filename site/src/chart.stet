@@ -274,7 +274,7 @@ fn beside_mark(size: Vector, mark: Vector, text: Str) -> Vector {
   mark + point(0.0, (mark_radius + tag_radius) * if mark.y < size.y / 2.0 { 1.0 } else { -1.0 })
 }
 
-// The moves that are planned for the next jump.
+// The moves that are planned for the next jump, or a replay's own.
 fn cues(pen: Pen, size: Vector, draft: Timing, names: [Label]) {
   for move in Move.all {
     (name, time) = (names[Int(move)], F64(draft.of(move)))
