@@ -125,8 +125,8 @@ and of the two peaks keep apart, and some pixels of both canvases.
 ## What was decided
 
 - Three attempts means three at each height in one meet, as in athletics. Three misses end the meet,
-  and a new one gives three more and keeps the record. A height may be passed over until she has
-  missed it.
+  and a new one gives three more and keeps the record. − and + move the bar until she has missed it,
+  and after that she can only pass.
 - The model is a plausible one, and is tuned to be fun. She's a 60 kg rigid body that changes shape
   as she hangs from the pole. The pole's weight slows her run, but it has no inertia in the jump.
 - In the air, only her path is simulated. Her fold over the bar is scripted, and the bar is judged
@@ -168,6 +168,21 @@ and of the two peaks keep apart, and some pixels of both canvases.
   by a slider or in another tab, or at a reload. The record's plan is offered whenever it isn't on
   the controls, so both offers may be there at once.
 
+## Passing a height
+
+After one or two misses, once she has landed, she may pass to the height that a clearance would have
+brought, unless that's above 6.00 m. It's a fresh height, with three attempts.
+
+- A pass isn't a jump or a clearance. It leaves the record, her best in the meet, the logbook and
+  the jump on show as they were. The scorecard keeps the height, as in "4.60 m X–".
+- After a pass, − stops 5 cm above the height that she passed. Going back to it would give her more
+  than three attempts there, and so could a clearance below it.
+- The button is beside the main one, and is there only while she can pass. It doesn't ask first, and
+  hands the focus to the main button.
+- A pass goes to the height that its button names, or does nothing if another tab has changed that.
+  Another tab counts a miss as the jump begins, so it offers the pass from then.
+- Passes are part of her saved results, and an older save has none.
+
 ## The logbook
 
 The logbook and the comparison are below the first screen, so that the picture, the chart and the
@@ -190,7 +205,8 @@ controls keep their room.
 - A change is the difference of the two figures as they're shown, after rounding. The comparison
   comes and goes with the verdict, and the other jump's path is in the picture throughout. A jump
   whose pole snapped has a path there, but no peak. Her peak's label moves aside if it would hide
-  the other's peak.
+  the other's peak. When one label is over the other, the higher peak's is on top.
+- No line of the logbook or the verdict breaks between a figure and its unit.
 - Watch leaves the focus on its button, and the keys P and S work the replay from there. "Use this
   plan" doesn't scroll, and has a tick on each entry whose plan is on the controls.
 
