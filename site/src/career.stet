@@ -26,6 +26,13 @@ pub fn from_text(text: Str) -> Career? {
     parts.root().deny_unknown_names(["meet", "record_plan", "logbook"]) catch _ { return none }
   }
 
+  // An older meet has no passes, and no other name in their place.
+  if not parts.at("meet").at("passes").has_value() {
+    parts.at("meet").deny_unknown_names(["bar", "misses", "clearances", "record"]) catch _ {
+      return none
+    }
+  }
+
   is_whole = has_whole_logbook(parts.root()) catch _ { false }
   if not is_whole { return none }
 
@@ -43,7 +50,7 @@ fn has_whole_logbook(parts: json.Node) -> Bool {
   true
 }
 
-pub type Step = attempt(Plan) | move_bar(Int) | start_again
+pub type Step = attempt(Plan) | move_bar(Int) | pass_to(Int) | start_again
 
 // The record and its plan change only by an attempt that's a clean clearance of a higher bar.
 spec fn earns_its_record(was: Career, now: Career, step: Step, made: Jump?) -> Bool {
@@ -114,6 +121,7 @@ pub fn Career.apply(edit self, step: Step) -> Jump? {
       return made
     }
     :move_bar(height) => @meet.move_bar(height)
+    :pass_to(height) => @meet.pass_to(height)
     :start_again => @meet.start_again()
   }
 

@@ -27,6 +27,7 @@ test "an older save has an empty logbook, and equaling its record doesn't earn t
 test "a save is refused if any one of its names is damaged, in the logbook too" {
   var made = Career()
   for chosen in [first_plan, bends_twice, too_stiff] { _ = made.apply(:attempt(chosen)) }
+  if each(false, true) { _ = made.apply(:pass_to(440)) }
   parts = json.encode(made).split('"').list().map(part => Text(part))
   for i in 1..parts.size by 2 {
     // A verdict is the only text with a space in it, and isn't a name.

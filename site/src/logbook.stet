@@ -88,7 +88,7 @@ pub fn Logbook.rival(self, number: Int, pinned: Entry?) -> Entry? {
 pub fn Logbook.add(edit self, made: Jump, before: Meet) {
   require before.misses < attempts_allowed
 
-  opens_meet = before.misses == 0 and before.clearances.is_empty()
+  opens_meet = not before.has_begun()
   entry = Entry {
     number: @count() + 1,
     meet: if @recent.first() is some(last) {

@@ -54,6 +54,15 @@ test "a jump's rival is the pinned one, or else the one just before it, if that'
   expect earlier.find(2) is not none and book.rival(61, earlier.find(2))?.number == 60
 }
 
+test "a pass has no entry, and the jump after it is in the same meet, even with nothing cleared" {
+  var made = after_jumps([too_stiff])
+  book = copy made.logbook
+  expect made.apply(:pass_to(420)) is none and made.logbook == book
+  _ = made.apply(:attempt(too_stiff))
+  expect made.logbook.entries().map(it => (it.meet, it.opens_meet, it.bar, Int(it.attempt)))
+    == [(1, false, 420, 1), (1, true, 400, 1)]
+}
+
 // What a judge would write of an attempt, on a sheet that's never thrown away.
 data Line { meet: Int, bar: Int, attempt: Int, is_clean: Bool, plan: Plan }
 
@@ -62,9 +71,10 @@ test "whatever the steps, the logbook is the end of a judge's sheet, and each en
   var dice = random.new(each(1, 2, 3)), made = Career()
   var sheet = List<Line>(), meet = 1, record = 0, record_number = 0
   while sheet.size < 130 {
-    step = match dice.below(8) {
+    step = match dice.below(9) {
       0 => Step.move_bar(made.meet.bar + 5 * (dice.below(9) - 4))
       1 | 2 => Step.start_again
+      3 => Step.pass_to(made.meet.pass_height() else made.meet.bar)
       else =>
         Step.attempt([first_plan, first_plan, champion, too_stiff, bends_twice][dice.below(5)])
     }

@@ -16,10 +16,15 @@ fn next_bar(cleared: Int) -> Int {
 pub data Clearance { key height: Int, misses: Int }
 Clearance is Json
 
+// A height that she left after missing it once or twice.
+pub data Pass { key height: Int, misses: Int }
+Pass is Json
+
 pub type Meet {
   pub readonly bar: Int,
   pub readonly misses: Int,
   pub readonly clearances: List<Clearance>,
+  pub readonly passes: List<Pass> = [],
 
   // The best height of any meet so far, or 0 before the first clearance.
   pub readonly record: Int,
@@ -31,14 +36,27 @@ pub type Meet {
   // The bar never comes back to a height that's been cleared, where she'd get three more.
   claim every cleared in @clearances { cleared.height < @bar and cleared.height <= @record }
   claim every i in 1..@clearances.size { @clearances[i - 1].height < @clearances[i].height }
+  // Nor does it come back to one that she has passed.
+  claim every passed in @passes {
+    0 < passed.misses < attempts_allowed and passed.height < @bar
+  }
+  claim every i in 1..@passes.size { @passes[i - 1].height < @passes[i].height }
+  // allow(slow-guard): the bar only goes up, so a meet has some 50 heights at most.
+  claim every passed in @passes {
+    every cleared in @clearances { cleared.height != passed.height }
+  }
 
 pub Meet is Json
 
 pub fn Meet.new() -> Meet {
-  Meet { bar: opening_bar, misses: 0, clearances: [], record: 0 }
+  Meet { bar: opening_bar, misses: 0, clearances: [], passes: [], record: 0 }
 }
 
 pub fn Meet.is_over(self) -> Bool { @misses == attempts_allowed }
+
+pub fn Meet.has_begun(self) -> Bool {
+  @misses > 0 or not @clearances.is_empty() or not @passes.is_empty()
+}
 
 pub fn Meet.best(self) -> Int? { @clearances.last()?.height }
 
@@ -70,11 +88,26 @@ pub fn Meet.score(edit self, is_clean: Bool) -> Bool {
   true
 }
 
-// A height can be passed over until she has missed it. Then it stays for all three attempts.
+// The height that she may pass to, if she may pass.
+pub fn Meet.pass_height(self) -> Int? {
+  height = next_bar(@bar)
+  if 0 < @misses < attempts_allowed and height <= highest_bar { height } else { none }
+}
+
+// It's given the height that was offered, since another tab may have moved on from there.
+pub fn Meet.pass_to(edit self, height: Int) {
+  if @pass_height() != height { return }
+  @passes.push(Pass { height: @bar, misses: @misses })
+  @bar = height
+  @misses = 0
+}
+
+// The bar can be moved until she has missed it, and stays above every height that she has left.
 pub fn Meet.can_move_bar(self, height: Int) -> Bool {
   @misses == 0
     and lowest_bar <= height <= highest_bar
     and @clearances.all(cleared => cleared.height < height)
+    and @passes.all(passed => passed.height < height)
 }
 
 pub fn Meet.move_bar(edit self, height: Int) {
@@ -94,4 +127,5 @@ pub fn Meet.start_again(edit self) {
   @bar = max(@best() else min(@bar, opening_bar), lowest_bar)
   @misses = 0
   @clearances = []
+  @passes = []
 }
