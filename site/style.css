@@ -64,7 +64,7 @@ h2 { margin: 0; font-size: 0.95rem; }
 .picture { position: relative; min-height: min(20rem, var(--tallest-picture)); max-height: var(--tallest-picture); }
 
 aside { grid-area: aside; display: flex; flex-direction: column; gap: clamp(0.5rem, 1.6vh, 1.4rem); padding: 0.9rem 1rem 1rem; }
-aside > footer { display: grid; margin-top: auto; }
+aside > footer { display: flex; gap: 0.5rem; margin-top: auto; }
 
 @media (min-width: 60.01rem) {
   aside > footer { position: sticky; bottom: 0; margin-bottom: -0.6rem; padding-bottom: 0.6rem; background: var(--panel); }
@@ -73,7 +73,8 @@ aside > footer { display: grid; margin-top: auto; }
   aside:has(.offers > :nth-child(2)) { gap: 0.15rem; }
 }
 
-.go { min-height: 3rem; font-size: 1.1rem; font-weight: 700; }
+.go { flex: 1; min-height: 3rem; font-size: 1.1rem; font-weight: 700; }
+.pass { min-height: 3rem; padding-inline: 0.6rem; border: 1px solid var(--edge); }
 
 @media (max-width: 60rem) {
   /* That's room for the main button, which floats here, and for a row of the replay's controls. */
@@ -81,6 +82,6 @@ aside > footer { display: grid; margin-top: auto; }
   .ground { grid-template: "header" "arena" "energy" "aside" / minmax(0, 1fr); min-height: 0; padding: 0.6rem 0.6rem 0.7rem; }
   .desk { grid-template: "changes" "entries" / minmax(0, 1fr); padding: 0 0.6rem 4.5rem; }
   .picture { height: min(84vw, 26rem); }
-  .go { position: fixed; z-index: 1; inset: auto 0.6rem 0.6rem; box-shadow: 0 0.3rem 0.8rem 0.7rem var(--night); }
+  aside > footer { position: fixed; z-index: 1; inset: auto 0.6rem 0.6rem; border-radius: var(--radius); background: var(--night); box-shadow: 0 0.3rem 0.8rem 0.7rem var(--night); }
   .go[aria-disabled="true"] { opacity: 1; filter: brightness(0.6); }
 }

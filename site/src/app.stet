@@ -21,7 +21,7 @@ claim never uses Storage.set except [scorebook.enter, game.change_plan]
 // Only the main button and its key take an attempt or start a meet.
 claim never uses game.vault except [carry_on]
 claim never uses game.start_again except [carry_on]
-claim never uses scorebook.enter except [game.vault, game.start_again, game.move_bar]
+claim never uses scorebook.enter except [game.vault, game.start_again, game.move_bar, game.pass_to]
 
 // A jump is only shown once it has been counted.
 claim before playback.begin(shown, _) {
@@ -65,7 +65,10 @@ view Page() {
           <PoleBuilder/>
           <JumpPlanner/>
           <Scorecard/>
-          <footer><MainButton/></footer>
+          <footer>
+            <MainButton/>
+            if game.pass_height is some(height) { <PassButton height={height}/> }
+          </footer>
         </aside>
       </div>
       <div class="desk"><Changes/><Entries/></div>
@@ -78,6 +81,7 @@ view Page() {
 // changes when it's pressed, so neither a double click nor a held key may count twice.
 view MainButton() {
   <button
+    id="go"
     class="go primary"
     aria-disabled={playback.is_live and playback.is_playing}
     on.keydown.enter={if event.repeat { event.prevent_default() }}
@@ -90,6 +94,19 @@ view MainButton() {
     } else {
       "Jump at {meters(game.standing.bar)}"
     }
+  </button>
+}
+
+// It goes when it's pressed, so it hands the focus on.
+view PassButton(height: Int) {
+  <button
+    class="pass"
+    on.click={
+      game.pass_to(height)
+      Window.focus("go")
+    }
+  >
+    "Pass to {meters(height)}"
   </button>
 }
 

@@ -103,4 +103,9 @@ pub live rival =
 
 pub fn move_bar(height: Int) { _ = scorebook.enter(:move_bar(height)) }
 
+// In midair the page still has the meet as it was before the jump, which may have had a miss.
+pub live pass_height = if playback.is_live { none } else { @standing.pass_height() }
+
+pub fn pass_to(height: Int) { _ = scorebook.enter(:pass_to(height)) }
+
 pub fn start_again() { _ = scorebook.enter(:start_again) }

@@ -60,6 +60,19 @@ pub fn Meet.has_begun(self) -> Bool {
 
 pub fn Meet.best(self) -> Int? { @clearances.last()?.height }
 
+pub type Ending = cleared | passed | open
+
+// A height on the scorecard. It's open if she has only missed it, and hasn't left it.
+pub data Line { key height: Int, misses: Int, ending: Ending }
+
+// Each height that she has jumped at in this meet, in the order that she came to them.
+pub fn Meet.scorecard(self) -> List<Line> {
+  var lines = @clearances.map(it => Line { height: it.height, misses: it.misses, ending: :cleared })
+    + @passes.map(it => Line { height: it.height, misses: it.misses, ending: :passed })
+  if @misses > 0 { lines.push(Line { height: @bar, misses: @misses, ending: :open }) }
+  lines.sorted_by(line => line.height)
+}
+
 // Counts an attempt at the bar. Returns false if she has none left.
 pub fn Meet.score(edit self, is_clean: Bool) -> Bool {
   claim result == (old @misses < 3)

@@ -23,6 +23,7 @@ strong { font-size: 1.35rem; font-variant-numeric: tabular-nums; white-space: no
 .scorecard:empty { display: none; }
 .scorecard li { padding: 0.1rem 0.5rem; border-radius: 1rem; background: var(--raised); font-size: 0.75rem; }
 .scorecard b { color: var(--good); letter-spacing: 0.08em; }
+.scorecard .passed b { color: var(--faint); }
 .scorecard .open b { color: var(--alarm); }
 
 @media (max-width: 30rem) {

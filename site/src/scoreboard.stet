@@ -1,6 +1,6 @@
 import icons { Icon }
 import ./game
-import ./meet { attempts_allowed }
+import ./meet { Ending, attempts_allowed }
 import ./playback
 import ./wording { meters }
 
@@ -56,14 +56,19 @@ view Attempts(misses: Int) {
   </span>
 }
 
+table last_mark(ending: Ending) -> Str {
+  :cleared => "O"
+  :passed  => "–"
+  :open    => ""
+}
+
 // The heights of this meet, marked as on a judge's sheet.
 pub view Scorecard() {
   <ol class="scorecard" aria-label="This meet">
-    for cleared in game.standing.clearances {
-      <li>"{meters(cleared.height)} " <b>"{"X".repeat(cleared.misses)}O"</b></li>
-    }
-    if game.standing.misses > 0 {
-      <li class="open">"{meters(game.standing.bar)} " <b>{"X".repeat(game.standing.misses)}</b></li>
+    for line in game.standing.scorecard() {
+      <li class={line.ending.name}>
+        "{meters(line.height)} " <b>"{"X".repeat(line.misses)}{last_mark(line.ending)}"</b>
+      </li>
     }
   </ol>
 }
