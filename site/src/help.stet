@@ -2,7 +2,8 @@ import widgets/dialog
 import widgets/shortcuts
 import ./ledger { muscle_limit }
 import ./logbook { recent_limit }
-import ./wording { joules }
+import ./meet { highest_bar }
+import ./wording { joules, meters }
 
 pub type Shortcut = jump | play | skip | help
 
@@ -53,6 +54,11 @@ pub view Help(on.close) {
         "She has three attempts at each height, and you can move the bar until she has missed it. "
         "A jump counts if she goes over on a whole pole, and nothing but her ponytail touches the bar. "
         "There's no luck in it, and 5.25 m can be done."
+      </p>
+      <p>
+        "After one or two misses she can pass to the height that a clearance would have brought, up to {meters(highest_bar)}. "
+        "She has three attempts there, and you can move the bar again, though not back to the height that she passed. "
+        "The scorecard marks that height with a dash, and it doesn't count as cleared."
       </p>
       <h3>"The logbook"</h3>
       <p>

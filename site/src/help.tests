@@ -26,6 +26,12 @@ test "the help explains the logbook and each of its buttons" {
   }
 }
 
+test "the help explains passing" {
+  tab = open_with(too_stiff)
+  tab.click("How it works")
+  expect tab.has_text(role(:dialog), "After one or two misses she can pass")
+}
+
 test "the keys do what the help says, even from a slider" {
   tab = open_with(too_stiff)
   tab.press_in("Grip", "j")
