@@ -3,6 +3,7 @@ import random
 import test_tabs { BrowserTab, css }
 import ./helpers { jump_and_land, open_with, text_of, too_stiff }
 import ./plan { first_plan }
+import ./wording { meters }
 
 with test_tabs
 
@@ -21,7 +22,7 @@ test "a career that an earlier version saved carries on where it was" {
   expect text_of(tab, "#record") == "4.40 m" and saved_in(tab).record_plan == first_plan
 }
 
-type Control = jump | jump_and_reload | raise | lower | weaken_pole | mend_pole | replay
+type Control = jump | jump_and_reload | pass | raise | lower | weaken_pole | mend_pole | replay
 
 // With its third section weakened, the opening plan snaps. Each session needs Chromium, so there
 // are two long ones and not hundreds of short ones.
@@ -30,6 +31,9 @@ test "whatever is pressed in either of two tabs, what's saved agrees with a plai
   tabs = [open_with(first_plan), open_with(first_plan)]
   var dice = random.new(each(1, 2)), meets = 1
   var bar = 400, misses = 0, best = 0, record = 0, is_weak = false
+
+  // The marks under each height of this meet, and the last height that she cleared or passed.
+  var sheet = Map<Int, Text>(), left = 0, passes = 0
   while meets < 3 {
     tab = tabs[dice.below(2)]
     control = Control.all[dice.below(Control.all.size)]
@@ -39,11 +43,26 @@ test "whatever is pressed in either of two tabs, what's saved agrees with a plai
         if control == :jump_and_reload { tab.reload() } else { tab.press("s") }
         if misses == 3 {
           (bar, misses, best) = (if best > 0 { best } else { min(bar, 400) }, 0, 0)
+          (sheet, left) = (Map(), 0)
           meets += 1
         } else if not is_weak and Jump(first_plan, bar).outcome == :cleared {
+          sheet.get_or_insert(bar, "").add("O")
+          left = bar
           (bar, misses, best, record) = (bar + 20, 0, bar, max(record, bar))
         } else {
+          sheet.get_or_insert(bar, "").add("X")
           misses += 1
+        }
+      }
+      :pass => {
+        height = bar + if bar < 480 { 20 } else { 5 }
+        may_pass = misses is 1 | 2 and height <= 600
+        expect tab.count(css(".pass")) == if may_pass { 1 } else { 0 }
+        if may_pass {
+          tab.click("Pass to {meters(height)}")
+          sheet.get_or_insert(bar, "").add("–")
+          (left, bar, misses) = (bar, height, 0)
+          passes += 1
         }
       }
       :raise | :lower => {
@@ -53,7 +72,7 @@ test "whatever is pressed in either of two tabs, what's saved agrees with a plai
           ("Lower the bar", bar - 5)
         }
 
-        may_move = misses == 0 and height > best and height >= 350
+        may_move = misses == 0 and height > left and height >= 350
         expect tab.is_disabled(label) != may_move
         if may_move {
           tab.click(label)
@@ -73,7 +92,9 @@ test "whatever is pressed in either of two tabs, what's saved agrees with a plai
     meet = saved_in(tab).meet
     expect (meet.bar, meet.misses, meet.record) == (bar, misses, record)
     expect tabs.all(either => either.name_of(css("#attempts")) == "{3 - misses} of 3 left")
+    written = sheet.map((height, marks) => "{meters(height)} {marks}")
+    expect tabs.all(either => either.texts(css(".scorecard li")) == written)
   }
 
-  expect record > 0
+  expect record > 0 and passes > 0
 }
