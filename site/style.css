@@ -64,6 +64,7 @@ h2 { margin: 0; font-size: 0.95rem; }
 .picture { position: relative; min-height: min(20rem, var(--tallest-picture)); max-height: var(--tallest-picture); }
 
 aside { grid-area: aside; display: flex; flex-direction: column; gap: clamp(0.5rem, 1.6vh, 1.4rem); padding: 0.9rem 1rem 1rem; }
+.sheet { display: contents; }
 aside > footer { display: flex; gap: 0.5rem; margin-top: auto; }
 
 @media (min-width: 60.01rem) {
@@ -71,6 +72,16 @@ aside > footer { display: flex; gap: 0.5rem; margin-top: auto; }
 
   /* A second offer of a plan takes its room from the gaps. */
   aside:has(.offers > :nth-child(2)) { gap: 0.15rem; }
+
+  /* A scorecard of over two rows has the room that's left, and then scrolls from its latest height. */
+  .sheet:has(li:nth-child(7)) { display: flex; flex: 1 1 0px; flex-direction: column-reverse; min-height: 2.8rem; overflow-y: auto; }
+  .sheet .scorecard { margin-bottom: auto; }
+}
+
+/* In a laptop's window, its second row takes room from the gaps, and its third from the hints. */
+@media (min-width: 60.01rem) and (max-height: 56rem) {
+  aside:has(li:nth-child(4)) { gap: 0.5rem; }
+  aside:has(li:nth-child(7)) .hint { display: none; }
 }
 
 .go { flex: 1; min-height: 3rem; font-size: 1.1rem; font-weight: 700; }

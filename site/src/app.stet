@@ -64,7 +64,7 @@ view Page() {
         <aside class="panel">
           <PoleBuilder/>
           <JumpPlanner/>
-          <Scorecard/>
+          <div class="sheet"><Scorecard/></div>
           <footer>
             <MainButton/>
             if game.pass_height is some(height) { <PassButton height={height}/> }

@@ -1,7 +1,9 @@
-import test_tabs { BrowserTab, css, wait }
+import json
+import test_tabs { BrowserTab, becomes_true, css, open_blank_tab, wait }
+import ./career { Career }
 import ./helpers {
-  champion, jump_and_land, listed, open_after_four_jumps, open_with, score, set_controls, text_of,
-  too_stiff,
+  bends_twice, champion, jump_and_land, listed, open_after_four_jumps, open_with, score,
+  set_controls, text_of, too_stiff,
 }
 import ./plan { first_plan }
 
@@ -165,4 +167,67 @@ test "a tab that's behind doesn't pass to a height that its button didn't name" 
   tab.store(:local, "career", `{"meet":` + later + `}`, is_heard: false)
   tab.click("Pass to 4.20 m")
   expect card(tab) == "4.00 m X– | 4.20 m X" and offer(tab) == "Pass to 4.40 m"
+}
+
+test "from 320 pixels up, with a mouse or a finger, both buttons are whole and in the window" {
+  set_time_limit(120s)
+  tab = open_blank_tab()
+  if each(false, true) { tab.add_touch_screen() }
+  tab.set_frame_rate(10)
+  tab.visit("/")
+  for _ in 0..4 { jump_and_land(tab) }
+  for (width, height) in [(320, 700), (390, 844), (844, 390), (960, 600), (961, 600), (1366, 768)] {
+    tab.resize(width, height)
+    (go, pass) = (tab.bounding_box(css(".go")), tab.bounding_box("Pass to 4.80 m"))
+    expect 0.0 < go.x and go.x + go.width < pass.x and pass.x + pass.width < F64(width)
+    expect [go, pass].all(it => it.height == 48.0 and 0.0 < it.y < F64(height) - it.height)
+    expect not tab.overflows_horizontally(css("html, .go, .pass"))
+  }
+}
+
+// She has cleared 3.50 m, and missed each height since twice, 5 cm at a time. Those are the widest
+// marks and the most heights that there can be.
+fn careers_by_height() -> List<Career> {
+  var made = Career(), careers = List<Career>()
+  for step in [career.Step.move_bar(350), :attempt(first_plan)] { _ = made.apply(step) }
+  for bar in 355..=600 by 5 {
+    _ = made.apply(:pass_to(made.meet.pass_height() else 0))
+    _ = made.apply(:move_bar(bar))
+    for _ in 0..2 { _ = made.apply(:attempt(bends_twice)) }
+    careers.push(made)
+  }
+
+  careers
+}
+
+test "at 1366 by 768 everything fits however long the scorecard is, and its end is in sight" {
+  set_time_limit(5m)
+  tab = open_with(too_stiff)
+  tab.resize(1366, 768)
+  careers = careers_by_height()
+  tab.store(:local, "career", json.encode(careers[0]))
+  offers = each(1, 2)
+  if offers == 2 { tab.click("Use this plan, from jump 2") }
+  tab.scroll_by(css("html"), 0.0, -5000.0)
+  for heights in [4, 6, 7, 15, 30, 51] {
+    tab.store(:local, "career", json.encode(careers[heights - 2]))
+    chips = tab.bounding_boxes(css(".scorecard li"))
+    expect chips.size == heights and tab.count(css(".offers button")) == offers
+    for area in tab.bounding_boxes(css("#stage, .energy, aside")) {
+      expect (heights, area.y >= 0.0 and area.y + area.height <= 768.0) == (heights, true)
+    }
+
+    (above, below) = (tab.bounding_box(css(".offers")), tab.bounding_box(css(".go")))
+    for chip in chips[max(heights - 15, 0)..] {
+      expect above.y + above.height <= chip.y and chip.y + chip.height <= below.y
+    }
+  }
+
+  // The first heights can be reached by keyboard. It scrolls by whole pixels.
+  tab.focus(css(".go"))
+  tab.press("shift+tab")
+  tab.press("home")
+  expect becomes_true(2s, () => {
+    tab.bounding_box(css(".scorecard li:first-child")).y > tab.bounding_box(css(".sheet")).y - 1.0
+  })
 }
