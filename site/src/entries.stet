@@ -5,6 +5,7 @@ import extra/data_table { Query, column }
 import ./game
 import ./logbook { Attempt, Entry, recent_limit }
 import ./playback
+import ./prose { Prose }
 import ./wording { gap, meters }
 
 // An entry as it's written. `heading` is there on the newest of each meet.
@@ -103,16 +104,16 @@ view Cell(line: Line, field: Text) {
       <b>{line.name}</b>
       if line.is_record { " " <span class="badge primary">"Record"</span> }
     }
-    "bar" => "{line.bar}"
+    "bar" => <Prose words={line.bar}/>
     "attempt" => "{line.attempt}"
     "verdict" => {
       <b class={if line.is_clean { "made" } else { "missed" }}>
         if line.is_clean { "O" } else { "X" }
       </b>
-      " {line.verdict}"
+      <Prose words=" {line.verdict}"/>
     }
-    "peak" => "{line.peak}"
-    "margin" => "{line.margin}"
+    "peak" => <Prose words={line.peak}/>
+    "margin" => <Prose words={line.margin}/>
     else => if game.book.find(line.number) is some(entry) { <Actions entry={entry}/> }
   }
 }

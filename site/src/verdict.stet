@@ -5,6 +5,7 @@ import ./jump { Jump }
 import ./meet { Meet }
 import ./plan { first_plan }
 import ./playback
+import ./prose { Prose }
 import ./report
 import ./wording { gap, meters }
 
@@ -15,7 +16,7 @@ pub view Verdict() {
       if playback.has_landed { <Account jump={jump.value}/> }
     } else {
       <article>
-        <h2>"Can you beat {meters(report.mark_to_beat)}?"</h2>
+        <h2><Prose words="Can you beat {meters(report.mark_to_beat)}?"/></h2>
         <p>
           "Yelena Isinbayeva vaulted that in 2009. Build a pole, time the moves, and see how high the bend can throw your athlete."
         </p>
@@ -30,13 +31,14 @@ pub view Verdict() {
 
 view Account(jump: Jump) {
   <article class={if jump.outcome == :cleared { "made" } else { "missed" }}>
-    <h2>{report.headline(jump, game.is_new_record and not playback.is_replay)}</h2>
+    <h2><Prose words={report.headline(jump, game.is_new_record and not playback.is_replay)}/></h2>
     if playback.entry is some(entry) and entry.score is :cleared(_, margin) {
       <p class="margin">
-        "The nearest that she or the pole came to the bar was " <b>{gap(margin)}</b> "."
+        "The nearest that she or the pole came to the bar was "
+        <b><Prose words={gap(margin)}/></b> "."
       </p>
     }
-    <p>"{report.detail(jump)} {report.biggest_waste(jump)}"</p>
+    <p><Prose words="{report.detail(jump)} {report.biggest_waste(jump)}"/></p>
     if not playback.is_replay { <MeetEnding/> }
     if jump.outcome != :cleared { <Coach miss={jump} key={playback.showings}/> }
   </article>
@@ -58,7 +60,7 @@ view Coach(miss: Jump) {
   }
 
   if @advice is some(words) {
-    <p class="advice"><b>"Coach: "</b>{words}</p>
+    <p class="advice"><b>"Coach: "</b><Prose words={words}/></p>
   } else {
     <button class="small" aria-busy={think.running} on.click={think()}>"Ask the coach"</button>
   }
@@ -69,7 +71,7 @@ view MeetEnding() {
     <p class="ending">
       "That's three misses, so the meet is over. "
       if game.standing.best() is some(best) {
-        "Her best in it was {meters(best)}."
+        <Prose words="Her best in it was {meters(best)}."/>
       } else {
         "She cleared no height."
       }

@@ -36,3 +36,33 @@ pub fn change_in_meters(centimeters: Int) -> Text { signed(centimeters, meters(c
 pub fn change_in_joules(whole: Int) -> Text { signed(whole, joules(whole.abs() * 1000)) }
 
 expect change_in_meters(-116) == "−1.16 m" and change_in_joules(1581) == "+1,581 J"
+
+pub data Piece { text: Text, is_quantity: Bool }
+
+const units: List<Text> = ["m", "cm", "s", "J"]
+
+// Cuts a sentence into its quantities, such as "4.60 m", and what's between them.
+pub fn pieces(sentence: Str) -> List<Piece> {
+  words = sentence.split(' ').list()
+  var found = List<Piece>(), start = 0, at = 0
+  for i in 1..words.size {
+    (figure, next) = (words[i - 1], words[i])
+    unit = units.first_where(it => next.strip_prefix(it) is some("" | "." | "," | "?" | "!"))
+    if unit is some(name) and figure.bytes.any(c => c.is_digit()) {
+      found.push(Piece { text: sentence[start..at], is_quantity: false })
+      found.push(Piece { text: "{figure} {name}", is_quantity: true })
+      start = at + figure.size + 1 + name.size
+    }
+
+    at += figure.size + 1
+  }
+
+  found + [Piece { text: sentence[start..], is_quantity: false }]
+}
+
+test "each quantity is a piece of its own, and the pieces make up the sentence" {
+  sentence = "4.60 m, at 0.13 s. It's 37.1° and 2,083 J for 3 sections, 2 more, or under 1 cm?"
+  expect pieces(sentence).filter(it => it.is_quantity).map(it => it.text)
+    == ["4.60 m", "0.13 s", "2,083 J", "1 cm"]
+  expect pieces(sentence).map(it => it.text).join("") == sentence
+}

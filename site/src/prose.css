@@ -1,0 +1,1 @@
+.quantity { white-space: nowrap; }
