@@ -3,6 +3,7 @@
 import browser
 import ./area { Area }
 import ./camera { Camera }
+import ./comparison
 import ./flourish { above_peak }
 import ./framing { verdict_depth }
 import ./jump { Jump }
@@ -38,7 +39,8 @@ pub fn Rival.draw_label(self, pen: Pen, lens: Camera, offset: Vector) {
 // How far each jump's label is from its peak, in pixels.
 pub data Offsets { hers: Vector, other: Vector }
 
-// Her label keeps its usual place, unless it would hide the other peak. The verdict will lie over
+// Where one label is over the other, the higher peak's is on top. Hers keeps its usual place,
+// unless it would hide the other peak or leave no room for its label. The verdict will lie over
 // `covered` pixels at the picture's left.
 pub fn Rival.label_offsets(self, lens: Camera, jump: Jump, covered: F64) -> Offsets {
   (her_top, other_top) = (lens.project(jump.highest().body.center), @top(lens))
@@ -61,22 +63,45 @@ pub fn Rival.label_offsets(self, lens: Camera, jump: Jump, covered: F64) -> Offs
     taken.push(Area { center: Vector {}, reach: point(covered, verdict_depth) })
   }
 
-  var hers = above_peak
-  if flourish.peak_label(jump) is some(text) {
-    taken.push(Area { center: her_top, reach: point(5.0, 5.0) })
-    if tag_area(text, her_top + hers).meets(other_spot) {
-      beside = her_top + point(tag_reach(text) + 14.0, 0.0)
-      hers = room_for(text, beside, lens.size, taken) - her_top
-    }
-
-    taken.push(tag_area(text, her_top + hers))
+  usual = other_top + above_peak
+  text = flourish.peak_label(jump) else {
+    other = room_for(@label(), usual, lens.size, taken)
+    return Offsets { hers: above_peak, other: other - other_top }
   }
 
-  Offsets { hers, other: room_for(@label(), other_top + above_peak, lens.size, taken) - other_top }
+  taken.push(Area { center: her_top, reach: point(5.0, 5.0) })
+  aside = point(tag_reach(text) + 14.0, 0.0)
+  var hers = her_top + above_peak
+  if tag_area(text, hers).meets(other_spot) {
+    hers = room_for(text, her_top + aside, lens.size, taken)
+  }
+
+  lead = comparison.peak_change(@jump.value, jump) else 0
+  var next_tries: List<Vector> = [aside, aside * -1.0, above_peak * 3.0, above_peak * -3.0]
+  loop {
+    with_hers = taken + [with_wrong_side(tag_area(text, hers), lead, lens.size)]
+    other = room_for(@label(), usual, lens.size, with_hers)
+    is_crowded = with_hers.any(it => it.meets(tag_area(@label(), other)))
+    if not is_crowded or next_tries.is_empty() {
+      return Offsets { hers: hers - her_top, other: other - other_top }
+    }
+
+    hers = room_for(text, her_top + next_tries.remove(0), lens.size, taken)
+  }
 }
 
 fn tag_area(text: Str, center: Vector) -> Area {
   Area { center, reach: point(tag_reach(text) + 1.0, tag_radius + 1.0) }
+}
+
+// A label, with all that's over it if its peak is the higher, or under it if that's the lower. Then
+// it's a little wider too, so that what's outside it is plainly to one side.
+fn with_wrong_side(label: Area, lead: Int, size: Vector) -> Area {
+  if lead == 0 { return label }
+  Area {
+    center: label.center + point(0.0, if lead > 0 { -size.y } else { size.y }),
+    reach: label.reach + point(6.0, size.y),
+  }
 }
 
 // The center of a label, as near to this place as there's room.

@@ -1,5 +1,5 @@
 import ./framing
-import ./helpers { bends_twice, champion, even_plans, thrown_far_back }
+import ./helpers { bends_twice, champion, even_plans, even_pole, thrown_far_back }
 import ./plan { Plan, first_plan }
 import ./staging { end_time }
 
@@ -35,6 +35,13 @@ fn expect_legible(size: Vector, jump: Jump, other: Rival) {
   expect 46.0 <= hers.x <= size.x - 46.0 and hers.y >= 10.0
   expect hers.x - 46.0 >= covered or hers.y - 10.0 >= 280.0
   expect are_apart(hers, at, half + 46.0, 20.0) and are_apart(hers, other_top, 52.0, 16.0)
+
+  // If one is over the other, the higher peak's is on top.
+  (some(her_peak), some(other_peak)) =
+    (report.peak(jump), report.peak(other.jump.value)) else return
+  if her_peak != other_peak and (hers.x - at.x).abs() < half + 46.0 {
+    expect (hers.y < at.y) == (her_peak > other_peak)
+  }
 }
 
 type Width = Int where 285 <= it <= 1400
@@ -63,4 +70,25 @@ test "the label finds room when both jumps are good ones" {
       for other in others { expect_legible(size, jump, other) }
     }
   }
+}
+
+// In a short picture there's no room above her label, and in a narrow one there's none beside it.
+test "the labels are in order when the peaks are close, whichever is hers" {
+  set_time_limit(120s)
+  size = point(each(285.0, 301.0, 371.0, 549.0), each(120.0, 200.0, 255.0, 320.0))
+  plans = [champion, first_plan] + [400, 404, 414, 420].map(grip => Plan { ..first_plan, grip })
+  others = plans.map(jump_12)
+  for hers in plans {
+    for bar in [350, 460, 520, 600] {
+      jump = Jump(hers, bar)
+      for other in others { expect_legible(size, jump, other) }
+    }
+  }
+}
+
+test "in the smallest picture, her label makes way for that of a peak that's near the ground" {
+  early = first_plan.timing.moved(:release, 100)
+  hers = Plan { ..even_pole(4), grip: 436, timing: early }
+  other = Plan { ..even_pole(12), grip: 450, timing: early }
+  expect_legible(point(285.0, 120.0), Jump(hers, each(400, 480)), jump_12(other))
 }

@@ -10,6 +10,7 @@ import ./jump { Jump }
 import ./outline
 import ./plan { Plan, first_plan }
 import ./props
+import ./rival { Rival }
 import ./staging
 
 with test_tabs
@@ -359,4 +360,28 @@ test "the picture has the other jump's path and peak, and follows the pin" {
 fn has_rival_at(tab: BrowserTab, place: Vector) -> Bool {
   nudges = [Vector {}, Vector { x: 0.012 }, Vector { x: -0.012 }, Vector { y: 0.012 }]
   nudges.any(nudge => color_at(tab, place + nudge) == paint.rival_ink)
+}
+
+test "at 320 by 700, the label of her 5.33 m is above that of the 4.98 m before it" {
+  set_time_limit(120s)
+  tab = open_with(first_plan)
+  tab.resize(320, 700)
+  for _ in 0..3 { jump_and_land(tab) }
+  set_controls(tab, champion)
+  jump_and_land(tab)
+  wait(200ms)
+
+  jump = Jump(champion, 460)
+  other = Rival { number: 3, jump: Frozen.of(Jump(first_plan, 440)) }
+  lens = framing.of_jump(picture_size(tab), jump, staging.end_time(jump))
+  offsets = other.label_offsets(lens, jump, 0.0)
+  hers = lens.project(jump.highest().body.center) + offsets.hers
+  below = lens.project(other.jump.value.highest().body.center) + offsets.other
+  expect hers.y < below.y
+
+  // Her letters are white, and the other's are pink.
+  expect [hers, below].map(center => {
+    row = List.filled_by(30, i => tab.color_at(css("#stage"), center.x + F64(i - 15), center.y))
+    (row.any(it => it.g > 0xc0), row.any(it => it.r > 0xc0 and it.g < 0x90))
+  }) == [(true, false), (false, true)]
 }
