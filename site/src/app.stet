@@ -18,9 +18,10 @@ import ./workshop { JumpPlanner, PoleBuilder }
 // but the plan and the steps of a career, so no control can go around the rules in career.stet.
 claim never uses Storage.set except [scorebook.enter, game.change_plan]
 
-// Only the main button and its key take an attempt or start a meet.
+// Only the main button and its key take an attempt or start a meet, and only its neighbor passes.
 claim never uses game.vault except [carry_on]
 claim never uses game.start_again except [carry_on]
+claim never uses game.pass_to except [pass]
 claim never uses scorebook.enter except [game.vault, game.start_again, game.move_bar, game.pass_to]
 
 // A jump is only shown once it has been counted.
@@ -67,7 +68,9 @@ view Page() {
           <div class="sheet"><Scorecard/></div>
           <footer>
             <MainButton/>
-            if game.pass_height is some(height) { <PassButton height={height}/> }
+            if game.pass_height is some(height) {
+              <button class="pass" on.click={pass(height)}>"Pass to {meters(height)}"</button>
+            }
           </footer>
         </aside>
       </div>
@@ -97,19 +100,6 @@ view MainButton() {
   </button>
 }
 
-// It goes when it's pressed, so it hands the focus on.
-view PassButton(height: Int) {
-  <button
-    class="pass"
-    on.click={
-      game.pass_to(height)
-      Window.focus("go")
-    }
-  >
-    "Pass to {meters(height)}"
-  </button>
-}
-
 fn obey(key: Shortcut) {
   match key {
     :jump => carry_on()
@@ -127,4 +117,10 @@ fn carry_on() {
   } else {
     game.vault()
   }
+}
+
+// Its button goes, so it hands the focus on.
+fn pass(height: Int) {
+  game.pass_to(height)
+  Window.focus("go")
 }

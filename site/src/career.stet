@@ -2,7 +2,7 @@
 import json { Json }
 import ./jump { Jump }
 import ./logbook { Logbook }
-import ./meet { Meet }
+import ./meet { Ending, Line, Meet }
 import ./plan { Plan }
 import ./rulebook { bar_at, is_clean }
 
@@ -64,7 +64,8 @@ spec fn earns_its_record(was: Career, now: Career, step: Step, made: Jump?) -> B
   }
 }
 
-// Her misses stay, and so does the bar, until she clears it or the meet has ended with the third.
+// Her misses stay, and so does the bar, until she clears it, passes to a higher one, or the meet
+// has ended with the third.
 spec fn gives_no_attempt_back(was: Meet, now: Meet, step: Step, made: Jump?) -> Bool {
   if made is some(jump) {
     is_made = is_clean(jump.frames, jump.flex, bar_at(was.bar))
@@ -76,9 +77,37 @@ spec fn gives_no_attempt_back(was: Meet, now: Meet, step: Step, made: Jump?) -> 
   }
 
   if step == :start_again and was.misses == 3 { return now.misses == 0 and now.clearances == [] }
+  if step is :pass_to(height) and was.pass_height() == height {
+    return now.bar == height and now.bar > was.bar and now.misses == 0 and now.best() == was.best()
+  }
+
   now.misses == was.misses
     and now.clearances == was.clearances
     and (was.misses == 0 or now.bar == was.bar)
+}
+
+// An attempt or a pass adds its mark under the bar's height, and nothing else on the scorecard
+// changes until a new meet begins with an empty one.
+spec fn keeps_the_scorecard(
+  was: Meet,
+  earlier: [Line],
+  card: [Line],
+  step: Step,
+  made: Jump?,
+) -> Bool {
+  if step == :start_again and was.misses == 3 { return card.is_empty() }
+  is_pass = step is :pass_to(height) and was.pass_height() == height
+  (misses, ending) = match made {
+    some(jump) if jump.outcome == :cleared => (was.misses, Ending.cleared)
+    some(_) => (was.misses + 1, Ending.open)
+    none => (was.misses, Ending.passed)
+  }
+
+  every line: Line {
+    is_marked = line.height == was.bar and (is_pass or made is not none)
+    card.has(line)
+      == if is_marked { line.misses == misses and line.ending == ending } else { earlier.has(line) }
+  }
 }
 
 // An attempt gets one new entry, which says what the scorecard does and gives the same jump again.
@@ -107,6 +136,7 @@ spec fn loses_no_entry(was: Career, now: Career) -> Bool {
 pub fn Career.apply(edit self, step: Step) -> Jump? {
   claim earns_its_record(old self, self, step, result)
   claim gives_no_attempt_back(old @meet, @meet, step, result)
+  claim keeps_the_scorecard(old @meet, old @meet.scorecard(), @meet.scorecard(), step, result)
   claim is_entered(old self, self, result)
   claim loses_no_entry(old self, self)
   claim (result is not none) == (step is :attempt(_) and old @meet.misses < 3)

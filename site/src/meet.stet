@@ -67,9 +67,26 @@ pub data Line { key height: Int, misses: Int, ending: Ending }
 
 // Each height that she has jumped at in this meet, in the order that she came to them.
 pub fn Meet.scorecard(self) -> List<Line> {
+  claim every line: Line {
+    result.has(line) == match line.ending {
+      :cleared => @clearances.has(Clearance { height: line.height, misses: line.misses })
+      :passed => @passes.has(Pass { height: line.height, misses: line.misses })
+      :open => line.height == @bar and line.misses == @misses and @misses > 0
+    }
+  }
+
+  // No height is there twice, or has more than three attempts.
+  claim every i in 1..result.size { result[i - 1].height < result[i].height }
+  claim every line in result {
+    1 <= line.misses + (if line.ending == :cleared { 1 } else { 0 }) <= 3
+  }
+
   var lines = @clearances.map(it => Line { height: it.height, misses: it.misses, ending: :cleared })
     + @passes.map(it => Line { height: it.height, misses: it.misses, ending: :passed })
-  if @misses > 0 { lines.push(Line { height: @bar, misses: @misses, ending: :open }) }
+  if @misses > 0 {
+    lines.push(Line { height: @bar, misses: @misses, ending: :open })
+  }
+
   lines.sorted_by(line => line.height)
 }
 
@@ -86,7 +103,11 @@ pub fn Meet.score(edit self, is_clean: Bool) -> Bool {
       and @bar > old @bar
       and @misses == 0
       and @clearances == old @clearances + [Clearance { height: old @bar, misses: old @misses }]
+      and @passes == old @passes
   }
+
+  // A pass is to the height that a clearance brings.
+  claim if is_clean and (old self).pass_height() is some(offered) { @bar == offered }
 
   if @is_over() { return false }
   if is_clean {
@@ -103,12 +124,24 @@ pub fn Meet.score(edit self, is_clean: Bool) -> Bool {
 
 // The height that she may pass to, if she may pass.
 pub fn Meet.pass_height(self) -> Int? {
+  claim (result is not none) == (@misses is 1 | 2 and @bar <= 595)
+  claim if result is some(offered) { @bar < offered <= 600 }
+
   height = next_bar(@bar)
   if 0 < @misses < attempts_allowed and height <= highest_bar { height } else { none }
 }
 
 // It's given the height that was offered, since another tab may have moved on from there.
 pub fn Meet.pass_to(edit self, height: Int) {
+  claim @record == old @record and @clearances == old @clearances
+  claim if (old self).pass_height() == height {
+    @bar == height
+      and @misses == 0
+      and @passes == old @passes + [Pass { height: old @bar, misses: old @misses }]
+  } else {
+    identical(self, old self)
+  }
+
   if @pass_height() != height { return }
   @passes.push(Pass { height: @bar, misses: @misses })
   @bar = height
@@ -126,6 +159,7 @@ pub fn Meet.can_move_bar(self, height: Int) -> Bool {
 pub fn Meet.move_bar(edit self, height: Int) {
   claim if old @misses > 0 { identical(self, old self) }
   claim @record == old @record and @misses == old @misses and @clearances == old @clearances
+  claim @passes == old @passes
   claim @bar == if (old self).can_move_bar(height) { height } else { old @bar }
 
   if @can_move_bar(height) { @bar = height }

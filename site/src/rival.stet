@@ -79,7 +79,7 @@ pub fn Rival.label_offsets(self, lens: Camera, jump: Jump, covered: F64) -> Offs
   lead = comparison.peak_change(@jump.value, jump) else 0
   var next_tries: List<Vector> = [aside, aside * -1.0, above_peak * 3.0, above_peak * -3.0]
   loop {
-    with_hers = taken + [with_wrong_side(tag_area(text, hers), lead, lens.size)]
+    with_hers = copy taken + [with_wrong_side(tag_area(text, hers), lead, lens.size)]
     other = room_for(@label(), usual, lens.size, with_hers)
     is_crowded = with_hers.any(it => it.meets(tag_area(@label(), other)))
     if not is_crowded or next_tries.is_empty() {
