@@ -15,9 +15,10 @@ It's a web page written in Stet, whose pages are experimental. It has only been 
 
 Set the stiffness of the six sections, the grip, and the moments when she swings, turns upside down
 and lets go. Then jump. Drag along the chart to go back over any moment, and after a miss, ask the
-coach. The opening plan clears 4.40 m, and 5.25 m can be done. Below the chart is her logbook, where
-you can watch a jump again, use its plan, and see what changed from one jump to another. The ?
-button explains the rest. Your plan, the meet, your record and the logbook are kept in the browser.
+coach or pass to the next height. The opening plan clears 4.40 m, and 5.25 m can be done. Below the
+chart is her logbook, where you can watch a jump again, use its plan, and see what changed from one
+jump to another. The ? button explains the rest. Your plan, the meet, your record and the logbook
+are kept in the browser.
 
 ## The rules, and what's proved
 
@@ -46,8 +47,20 @@ out how far each section bends is only tested, against the textbook's elastica a
 drawn.
 
 **Each height allows exactly three attempts.** It's proved that she may jump if and only if she has
-fewer than three misses at this height, that each miss counts, that the bar can't be moved after a
-miss, and that it never comes back to a height that she has cleared in the same meet.
+fewer than three misses at this height, that each miss counts, that after a miss she leaves the
+height only by clearing it, passing it or ending the meet, and that the bar never comes back to a
+height that she has cleared or passed in the same meet.
+
+**A pass is not a jump.** It's proved that she can pass just when she has one or two misses and the
+height that a clearance would bring is 6.00 m or less, that it goes to that height with three
+attempts, and that it leaves the record, its plan, her best in the meet and the logbook as they
+were. Only tested are the button, that it isn't there in midair, that the jump on show stays, and
+that a pass reads back from a save.
+
+**The scorecard shows every attempt of this meet, under its own height.** It's proved that an
+attempt or a pass adds its mark to the line for the bar's height, and that nothing else on the card
+changes until a new meet empties it. Its heights are proved to go up, each once and with no more
+than three attempts. Writing those lines as X, O and – is only tested.
 
 **Only a clean clearance raises the record.** It's proved that an attempt changes the record only by
 raising it to that jump's bar, and only if the pole stayed whole, neither she nor the pole touched
@@ -67,11 +80,12 @@ that moment. Only tested are the sizes of her parts, painting them and the pole 
 that a pole that's still falling when she lands misses the bar.
 
 **Only an attempt changes the saved record, and no control gives an attempt back.** A career changes
-by three kinds of step: an attempt, moving the bar, and starting a new meet. It's proved that only a
-clean attempt changes the record or its plan, and that her misses stay until she clears the bar or
-starts a new meet after the third. The compiler checks that no handler, action or task saves except
-by `scorebook.enter`, which takes one step, or by the function that saves the plan, and that only
-the main button's function calls the ones that jump or start a meet. It's proved that
+by four kinds of step: an attempt, moving the bar, a pass, and starting a new meet. It's proved that
+only a clean attempt changes the record or its plan, and that her misses stay until she clears the
+bar, passes to a higher one, or starts a new meet after the third. The compiler checks that no
+handler, action or task saves except by `scorebook.enter`, which takes one step, or by the function
+that saves the plan, that only the main button's function calls the ones that jump or start a meet,
+and that only the pass button's calls the one that passes. It's proved that
 `playback.begin` is only given a jump that was entered. No claim stops `playback` from showing one
 in some other way. These last claims rest on Stet's experimental model of a page. The one line in
 which `enter` hands its step to storage is only tested. So is the fact that one press takes one
@@ -88,8 +102,8 @@ tested are an entry's verdict, peak and meet, that it reads back from a save, an
 shows it.
 
 **Nothing in the logbook changes the attempts, the bar or the record, or shows a jump that she never
-made.** The compiler checks that only jumping, starting a meet and moving the bar take a step of the
-career. That the logbook's buttons don't move the bar is only tested. It's proved that
+made.** The compiler checks that only jumping, passing, starting a meet and moving the bar take a
+step of the career. That the logbook's buttons don't move the bar is only tested. It's proved that
 `playback.replay` is only given an entry that was looked up in the saved logbook, and that the entry
 that's chosen to compare with is a different one from the logbook. That the picture and the
 comparison then show those jumps is only tested.
@@ -120,7 +134,8 @@ and moves at the plan's moments, is only tested.
 The rest of the screen is only tested: the controls, the figures, the words, the coach, the
 comparison and its subtraction, that the logbook waits for her to land, where she and the pole come
 to rest, that she stays in view, the layout in windows from 320 px up, that the labels of the chart
-and of the two peaks keep apart, and some pixels of both canvases.
+and of the two peaks keep apart, that the higher peak's is on top, that figures keep their units,
+and some pixels of both canvases.
 
 ## What was decided
 
@@ -182,6 +197,9 @@ brought, unless that's above 6.00 m. It's a fresh height, with three attempts.
 - A pass goes to the height that its button names, or does nothing if another tab has changed that.
   Another tab counts a miss as the jump begins, so it offers the pass from then.
 - Passes are part of her saved results, and an older save has none.
+- In a wide window, a long scorecard doesn't push the chart down. From its seventh height it takes
+  the room that's left below the controls, and on a laptop that of their two hints. Then it scrolls,
+  with its latest heights in view. At 1366 by 768 at least 15 are in sight.
 
 ## The logbook
 
@@ -205,7 +223,8 @@ controls keep their room.
 - A change is the difference of the two figures as they're shown, after rounding. The comparison
   comes and goes with the verdict, and the other jump's path is in the picture throughout. A jump
   whose pole snapped has a path there, but no peak. Her peak's label moves aside if it would hide
-  the other's peak. When one label is over the other, the higher peak's is on top.
+  the other's peak, or leave no room for its label. When one label is over the other, the higher
+  peak's is on top.
 - No line of the logbook or the verdict breaks between a figure and its unit.
 - Watch leaves the focus on its button, and the keys P and S work the replay from there. "Use this
   plan" doesn't scroll, and has a tick on each entry whose plan is on the controls.
@@ -221,7 +240,7 @@ It's all in site/src. The files in the first three rows have no vars or views.
 | What's shown, as plain values | `river`, `staging`, `props`, `camera`, `report`, `coach`, `comparison`, `area`, `wording` |
 | Drawing | `scene`, `framing`, `stadium`, `cast`, `flourish`, `rival`, `chart`, `paint` |
 | State | `game`, `scorebook`, `playback` |
-| Views | `app`, `stage`, `energy`, `workshop`, `scoreboard`, `verdict`, `entries`, `changes`, `notice`, `help` |
+| Views | `app`, `stage`, `energy`, `workshop`, `scoreboard`, `verdict`, `entries`, `changes`, `prose`, `notice`, `help` |
 
 The page uses Stet's look, icons, dialog and shortcuts, and extra/data_table for the logbook. The
 scorecard is a row of chips, and the energy figures and the comparison are lists of names and
