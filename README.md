@@ -22,120 +22,109 @@ are kept in the browser.
 
 ## The rules, and what's proved
 
-**She never gains more energy than her run and her muscles supply.** It's proved that in every frame
-of every jump, the energy of her speed, her height and the pole's bend is no more than her energy at
-takeoff and 900 J of muscle work, in whole millijoules, and that no step adds more than 1,600 W
-would. That holds because the equations of motion only propose each step, and a ledger checks it and
-refuses one that would make energy. It's proved that the ledger balances, and that the chart's nine
-amounts add up to that supply.
+"Proved" means for every plan and every bar. The proofs are about the rules, and have three limits
+in common:
 
-It's proved that while she holds the pole, the bend that's booked is what the pole's table of shapes
-gives for the distance from the box to her hands in that frame, and that afterward it's nothing.
-Each shape in that table is proved to hold the work of pressing the pole that far. That the pole is
-straight at takeoff is checked at run time, in every jump. Only tested are the formulas for her own
-energy, the force in each shape, reading between two shapes, and that the ledger trims only
-rounding. A test also works the energy out afresh from the corners of the pole that's drawn. Her
-speed is that of a rigid body, so it leaves out her limbs' own motion, and her scripted turning in
-the air. It's proved that her fold changes her shape and her tilt, and leaves her center of mass,
-its speed and her energy as they were. That her whole flight is the same as with no fold is only
-tested.
+- **What you see is only tested.** That's the buttons, the words, the tables, the chart, the
+  painting and the layout. So are the coach, the comparison, where she and the pole come to rest,
+  and that a result waits for her to land.
+- **Saving is only tested.** That includes the rule that a reload or a second tab gives no attempt
+  back. An attempt, its entry and its record can all be lost if the browser refuses or loses a save,
+  if a save is damaged, or if two tabs save within a few milliseconds. A save that's edited by hand
+  is believed if it's still valid.
+- **A jump is a series of frames,** 2 ms apart, from her takeoff to her landing. Nothing between
+  them is judged or shown.
 
-**A section breaks only when it's bent past its own limit.** It's proved that a section that snaps
-is past the limit of the stiffness that was chosen for it, and that in a whole pole no section is
-past its limit. Those bends are proved to come from the same table and the same distance. Working
-out how far each section bends is only tested, against the textbook's elastica and the shape that's
-drawn.
+### The jump
 
-**Each height allows exactly three attempts.** It's proved that she may jump if and only if she has
-fewer than three misses at this height, that each miss counts, that after a miss she leaves the
-height only by clearing it, passing it or ending the meet, and that the bar never comes back to a
-height that she has cleared or passed in the same meet.
+**She never gains more energy than her run and her muscles supply.** It's proved that in every
+frame, the energy of her speed, her height and the pole's bend is no more than her energy at takeoff
+and 900 J of muscle work, which comes at no more than 1,600 W. That holds because a ledger checks
+each step of the motion, and refuses one that would make energy. It's also proved that the chart's
+nine amounts add up to that supply, and that the energy of the bend follows from how far she has
+pressed the pole.
 
-**A pass is not a jump.** It's proved that she can pass just when she has one or two misses and the
-height that a clearance would bring is 6.00 m or less, that it goes to that height with three
-attempts, and that it leaves the record, its plan, her best in the meet and the logbook as they
-were. Only tested are the button, that it isn't there in midair, that the jump on show stays, and
-that a pass reads back from a save.
+The physics itself is only tested: the formulas for her energy and the pole's force, and that the
+ledger trims no more than rounding. That the pole is straight at takeoff is checked in every jump.
 
-**The scorecard shows every attempt of this meet, under its own height.** It's proved that an
-attempt or a pass adds its mark to the line for the bar's height, and that nothing else on the card
-changes until a new meet empties it. Its heights are proved to go up, each once and with no more
-than three attempts. Writing those lines as X, O and – is only tested.
-
-**Only a clean clearance raises the record.** It's proved that an attempt changes the record only by
-raising it to that jump's bar, and only if the pole stayed whole, neither she nor the pole touched
-the bar in any frame, held or not, her hips were above the bar each time that they got past the
-uprights, and they ended beyond them. Such a jump always counts. `rulebook` says all that without
-the judge's code. There a touch means that any point of a line in her outline or the pole's is near
-enough for it to overlap the bar. The two share only her figure, those outlines and the rounding to
-a millimeter, which has its own claim. It's proved that the frames run on until she's down, and that
-this takes no more than four seconds is checked in every jump. They're 2 ms apart, and nothing
-between them is judged or shown. That the rest of her goes the same side of the bar as her hips is
+**Her fold over the bar is free.** She counts as one rigid body, so the energy leaves out her limbs'
+own motion and her turning in the air. It's proved that each step of the fold leaves her center of
+mass, its speed and her energy as they were. That her whole flight is the same as with no fold is
 only tested.
 
-**The picture agrees with the judge.** It's proved that from takeoff to landing, the figure and the
-unbroken pole that are staged for painting are the ones that are judged. So in a clearance the bar
-stays up and neither touches it, and whatever is blamed for a knock is touching the bar's place at
-that moment. Only tested are the sizes of her parts, painting them and the pole at those sizes, and
-that a pole that's still falling when she lands misses the bar.
+**A heavier pole always has a slower run-up.** That's proved. That she takes off at that speed, and
+moves at the plan's moments, is only tested.
 
-**Only an attempt changes the saved record, and no control gives an attempt back.** A career changes
-by four kinds of step: an attempt, moving the bar, a pass, and starting a new meet. It's proved that
-only a clean attempt changes the record or its plan, and that her misses stay until she clears the
-bar, passes to a higher one, or starts a new meet after the third. The compiler checks that no
-handler, action or task saves except by `scorebook.enter`, which takes one step, or by the function
-that saves the plan, that only the main button's function calls the ones that jump or start a meet,
-and that only the pass button's calls the one that passes. It's proved that
-`playback.begin` is only given a jump that was entered. No claim stops `playback` from showing one
-in some other way. These last claims rest on Stet's experimental model of a page. The one line in
-which `enter` hands its step to storage is only tested. So is the fact that one press takes one
-step, and that a reload or a second tab gives no attempt back. That can't hold if the browser
-refuses or loses a save, as it may when two tabs save within a few milliseconds, or if what's saved
-is edited by hand.
+**A section breaks only when it's bent past its own limit.** It's proved that a section that snaps
+is past the limit for its stiffness, and that while she holds a whole pole none is. Working out how
+far each section bends is only tested.
+
+**The final account keeps the height that she reached.** It's proved that unless the pole snaps, the
+account is that of her highest frame, and that the verdict never blames more speed than she had
+there. Picking the biggest waste, and running on to a snap, are only tested.
+
+### The judging
+
+**Only a clean clearance raises the record.** It's proved that an attempt can only raise the record
+to that jump's bar, and that a jump is a clearance just when all of these hold:
+
+- The pole stayed whole.
+- Neither she nor the pole touched the bar in any frame, measured to a millimeter.
+- Her hips were above the bar each time that they passed the uprights, and ended beyond them.
+
+Only tested are the shapes and sizes of her and the pole, that the rest of her goes over with her
+hips, and that a pole that's still falling when she lands misses the bar. That she's down within
+four seconds is checked in every jump.
+
+**The picture agrees with the judge.** It's proved that in every frame, she and a whole pole are
+placed for painting just where they're judged. So in a clearance the bar stays up and neither
+touches it, and whatever is blamed for a knock is touching the bar's place at that moment.
+
+**A clearance's margin is the nearest that she or the pole came to the bar.** The measure is proved,
+in whole centimeters, rounded down. Putting it in the entry and the verdict is only tested.
+
+### The meet
+
+**Each height allows exactly three attempts.** It's proved that she may jump just when she has fewer
+than three misses at this height, and that each miss counts. Her misses stay until she clears the
+bar, passes, or starts a new meet after the third. The bar never comes back to a height that she has
+cleared or passed in the same meet.
+
+**A pass is not a jump.** It's proved that she can pass just when she has one or two misses and the
+height that a clearance would bring is 6.00 m or less. She gets three attempts there, and the
+record, its plan, her best in the meet and the logbook stay as they were. That she can't pass in
+midair, and that the jump on show stays, are only tested.
+
+**The scorecard shows every attempt of this meet, under its own height.** It's proved that an
+attempt or a pass is marked under the bar's height, and that nothing else on the card changes until
+a new meet empties it. The heights go up, each once and with no more than three attempts.
+
+**Only an attempt changes the record, and no control gives an attempt back.** Her results change by
+four kinds of step: an attempt, a pass, moving the bar and starting a new meet. It's proved that
+each keeps the rules above, that no control saves anything but a step or the plan, and that a new
+jump is counted before it begins to play. That one press takes just one step is only tested.
+
+### The logbook and the plan
 
 **Every attempt gets exactly one entry, which agrees with the scorecard and replays just as it
-happened.** It's proved that an attempt adds an entry with the next number, its bar and which of the
-three it was, that this has an O just when the meet counts a clearance, and that its replay is the
-same jump in every frame. No other step changes the logbook. It's proved that the latest 50 entries
-are all there, once each and unaltered, and that the record's is the jump that last raised it. Only
-tested are an entry's verdict, peak and meet, that it reads back from a save, and the table that
-shows it.
+happened.** It's proved that the entry has the next number, the bar and which attempt it was, that
+it has an O just when the meet counts a clearance, and that its replay is the same in every frame.
+The latest 50 entries are kept unaltered, and so is that of the jump that last raised the record. An
+entry's verdict, its peak and the number of its meet are only tested.
 
 **Nothing in the logbook changes the attempts, the bar or the record, or shows a jump that she never
-made.** The compiler checks that only jumping, passing, starting a meet and moving the bar take a
-step of the career. That the logbook's buttons don't move the bar is only tested. It's proved that
-`playback.replay` is only given an entry that was looked up in the saved logbook, and that the entry
-that's chosen to compare with is a different one from the logbook. That the picture and the
-comparison then show those jumps is only tested.
+made.** It's proved that its buttons can't jump, pass or start a meet, and that only its own entries
+are replayed or chosen for comparing. That its buttons don't move the bar, and that the picture and
+the comparison then show those jumps, are only tested.
 
-**A clearance's margin is the nearest that she or the pole came to the bar.** It's proved that in no
-frame is either nearer than the centimeters that are measured, and that in some frame one of them is
-nearer than a centimeter more, unless the measure is 10 m. That's by the outlines and the rounding
-that a touch is judged by. Putting it in the entry and the verdict is only tested.
-
-**Going back to the record's plan or using an entry's, any number of times, and then returning gives
-exactly the plan that you had.** That's proved of the changes to the plan, and so is the rule that a
-slider ends the offer only by changing the plan. The compiler checks that `game.change_plan`, which
-makes them, takes no step of the career, so it leaves the attempts, the bar and the record alone.
-Only tested are the buttons that call it, its saving of the plan, and that the page keeps the offer
-through jumps and meets.
+**You can return to exactly the plan that you had,** however many times you've gone back to the
+record's plan or used an entry's. That's proved, and so is that changing the plan leaves her results
+alone. That the offer lasts through jumps and meets is only tested, and a reload ends it.
 
 **A save that can't be read is never dropped without a notice.** That's only tested, on both saves,
-with text that's cut short or has lost a name, whether it's found on opening or just before a save.
+with text that's cut short or has a misspelled name.
 
-**The final account keeps the height that she reached.** It's proved that on a whole pole the
-account is taken from the frame in which she's highest, and that in no jump is more speed counted as
-waste than she had in that frame. Picking the biggest waste, and running on to a snap, are only
-tested.
-
-It's also proved that a heavier pole always has a slower run-up. That she takes off at that speed,
-and moves at the plan's moments, is only tested.
-
-The rest of the screen is only tested: the controls, the figures, the words, the coach, the
-comparison and its subtraction, that the logbook waits for her to land, where she and the pole come
-to rest, that she stays in view, the layout in windows from 320 px up, that the labels of the chart
-and of the two peaks keep apart, that the higher peak's is on top, that figures keep their units,
-and some pixels of both canvases.
+The proofs of what a control can do rest on Stet's experimental model of a page.
 
 ## What was decided
 
