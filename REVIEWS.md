@@ -56,3 +56,67 @@ I saw each of these. They may be as you want them, but could hurt a player.
 - **Her peak's label can stand far from her peak, with no line to it.** At 1366 by 768 and 5.00 m,
   jump with 12,8,10,6,3,6; 414; 430/470/1140, and then with 9,4,6,7,11,9; 404; 510/1260/1480. "Peak
   3.97 m" is beyond the uprights, while the peak is 0.86 m before them.
+
+## 2027-01-09, second review, of commit 7c9df4e
+
+The code is the same as in the review above, so its two bugs are still open. The opening plan is all
+6s; 410; 250/600/950.
+
+I looked where that review didn't. In the built site in Chromium I tried swipes by emulated touch,
+double clicks on buttons that move the page, the shortcuts from a slider and with the help open, the
+Tab order, short and very large windows, large text and forced colors. Memory leveled off over some
+100 jumps in 26 meets, and didn't grow in an idle minute.
+
+I followed the coach's advice to its end from 451 plans near the opening and best ones. I also
+searched some 100,000 plans for extremes, such as the highest peak (5.50 m), the longest jump
+(2.87 s) and a step that the ledger refuses (none). Nothing panicked, and I found no fault in the
+energy, a snap, the attempts or the record.
+
+### Bugs
+
+**1. On a phone, scrolling past the chart rewinds the jump and takes the verdict away.**
+
+- Input: at 390 by 844 with a touch screen, jump four times with the opening plan, and ask the
+  coach. To reach the controls, put a finger on the chart, 80 px from its left edge, and swipe
+  straight up by 200 px.
+- Right answer: the page scrolls, and the jump stays at her landing. README.md says that it's a drag
+  "along the chart" that goes back over a moment, and the chart lies between the verdict and the
+  controls, nearly as wide as the screen.
+- What it did: the page scrolled, and the jump went from 3.59 s back to 0.38 s. The verdict, the
+  coach's advice and the comparison went. "Last bent" for section 3 fell from 28.3° to 26.0°, so
+  the pole is then built from figures that are too low. Skipping to the landing brought back all but
+  the advice. The same swipe during a jump stops her in midair. It rewound on every swipe that I
+  tried, up or down, fast or slow, and also at 320 by 700 and 844 by 390.
+
+**2. A double click on Watch can change the plan, and lose the one that was set aside.**
+
+- Input: at 950 by 1000, jump four times with the opening plan. Set the best plan on the sliders,
+  and press "Use this plan" on jump 1, so that "Return to the plan you had" is offered. Scroll to
+  the end of the page, and double-click Watch on jump 1, with 150 ms between the clicks.
+- Right answer: jump 1 replays, and the plan and the offer stay. The help says that Watch "leaves
+  your plan as it is".
+- What it did: the page went up to the picture, and the second click set section 5 from 6 to 10.
+  That was saved, and the offer was gone, and the best plan with it. A double tap at 820 by 1180 set
+  section 5 to 7. What's hit depends on where the button is in the window. At 1366 by 768 it was the
+  chart for jumps 2 and 4, and the replay stopped at 2.15 s instead of playing.
+
+**3. The coach says that no small change helps, when the smallest one clears the bar.**
+
+- Input: raise the bar to 5.10 m, miss with all 6s; 419; 170/600/1270, and ask the coach. Her own
+  advice leads there from the opening plan with a grip of 419.
+- Right answer: advice to swing sooner, or at least no claim that nothing small helps. One press of
+  the left arrow on Swing, to 0.16 s, clears it by 2 cm: "5.10 m beats Isinbayeva!"
+- What it did: it said "No one small change helps. Try a different pole, and time it afresh." Of the
+  451 runs of advice that ended in those words, 14 ended one notch of one slider from a clearance, on
+  eight different plans.
+
+### For the owner to decide
+
+- **On a phone, a scroll that starts on a slider changes the plan.** At 390 by 844, a swipe straight
+  up from three quarters of the way along Swing scrolled the page, and turned 250/600/950 into
+  1240/1240/1240. That was saved, and "Return to the plan you had" was gone. A plain slider in
+  Chromium does the same, but here the ten of them fill much of the screen, and there's no undo.
+- **Large text pushes things off a phone's screen.** At 390 by 844 with the browser's font at 24 px,
+  the record and the pass button run past the right edge.
+- **In a short, wide window the main button hides the slider that has the focus.** At 1280 by 500,
+  Tab goes to "Upside down" and "Let go" while they're under it.
