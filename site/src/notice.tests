@@ -1,5 +1,5 @@
 import test_tabs { BrowserTab, css, open_tab, role }
-import ./helpers { expect_controls, jump_and_land, open_with, score, text_of }
+import ./helpers { champion, expect_controls, jump_and_land, listed, open_with, score, text_of }
 import ./plan { first_plan }
 
 with test_tabs
@@ -124,4 +124,29 @@ test "damage to the saved plan doesn't take away the plan that can be returned t
   cut_in_half(tab, "plan")
   tab.click("Return to the plan you had")
   expect notices(tab) == [plan_kept] and tab.value("Grip") == "420"
+}
+
+const unsaved = css("[role=alert]", showing: "couldn't be saved")
+
+test "a record that isn't saved gets a notice after one was dismissed, and the next save keeps it" {
+  set_time_limit(120s)
+  tab = open_with(champion)
+  tab.resize(390, 844)
+  jump_and_land(tab)
+  tab.set_storage_full(true)
+  jump_and_land(tab)
+  (notice, button) = (tab.bounding_box(unsaved), tab.bounding_box(css(".go")))
+  tab.click("Dismiss")
+  while text_of(tab, "#bar") != "5.25 m" { tab.click("Raise the bar") }
+  jump_and_land(tab)
+  expect text_of(tab, ".verdict h2") == "5.25 m beats Isinbayeva!" and tab.is_visible(unsaved)
+  expect not notice.overlaps(button)
+
+  tab.click("Dismiss")
+  tab.set_storage_full(false)
+  jump_and_land(tab)
+  expect not tab.is_visible(unsaved)
+  tab.reload()
+  expect score(tab) == "5.30 m, 2 of 3 left, 5.25 m"
+  expect listed(tab) == "Jump 4 | Jump 3 Record | Jump 2 | Jump 1"
 }
