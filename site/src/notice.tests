@@ -1,5 +1,9 @@
-import test_tabs { BrowserTab, css, open_tab, role }
-import ./helpers { champion, expect_controls, jump_and_land, listed, open_with, score, text_of }
+import json
+import test_tabs { BrowserTab, becomes_true, css, open_tab, role }
+import ./career { Career }
+import ./helpers {
+  champion, expect_controls, jump_and_land, listed, open_with, score, text_of, too_stiff,
+}
 import ./plan { first_plan }
 
 with test_tabs
@@ -149,4 +153,82 @@ test "a record that isn't saved gets a notice after one was dismissed, and the n
   tab.reload()
   expect score(tab) == "5.30 m, 2 of 3 left, 5.25 m"
   expect listed(tab) == "Jump 4 | Jump 3 Record | Jump 2 | Jump 1"
+}
+
+// The notice is whole in the window just if something is unsaved, and leaves both buttons free.
+fn expect_notice_if(is_unsaved: Bool, tab: BrowserTab, width: Int, height: Int) {
+  expect tab.is_visible(unsaved) == is_unsaved
+  if not is_unsaved { return }
+  area = tab.bounding_box(unsaved)
+  expect 0.0 <= area.x <= F64(width) - area.width and 0.0 <= area.y <= F64(height) - area.height
+  expect tab.bounding_boxes(css(".go, .pass")).all(button => not button.overlaps(area))
+}
+
+fn saved_jumps(tab: BrowserTab) -> Int {
+  text = tab.stored(:local, "career") else return 0
+  (json.try_decode<Career>(text) else panic("the career can't be read")).logbook.count()
+}
+
+type Midair = watch | dismiss | scroll_away
+
+test "in any window, she lands to a notice just if the save lacks her jump, whatever was dismissed" {
+  set_time_limit(5m)
+  (width, height) = each((320, 700), (390, 844), (667, 375), (1024, 500), (1366, 768))
+  tab = open_with(too_stiff)
+  tab.resize(width, height)
+  tab.click("1×")
+  var jumps = 0
+  for midair in Midair.all {
+    for is_full in [true, true, false] {
+      tab.set_storage_full(is_full)
+      tab.press("j")
+      jumps += 1
+      picture = tab.bounding_box(css("#stage"))
+      if is_full { expect not tab.bounding_box(unsaved).overlaps(picture) }
+      if midair == :dismiss and is_full { tab.click("Dismiss") }
+      if midair == :scroll_away { tab.scroll_by(css("html"), 0.0, 300.0) }
+      expect becomes_true(10s, () => tab.is_visible(css(".verdict .missed")))
+      expect_notice_if(saved_jumps(tab) < jumps, tab, width, height)
+      if is_full and jumps % 3 == 1 { tab.click("Dismiss") }
+    }
+
+    // That was her third miss, so this starts a new meet.
+    tab.press("j")
+  }
+}
+
+test "any other change that isn't saved gets the notice too, and the notice moves nothing" {
+  set_time_limit(120s)
+  (width, height) = each((320, 700), (1366, 768))
+  tab = open_with(too_stiff)
+  tab.resize(width, height)
+  jump_and_land(tab)
+  tab.set_storage_full(true)
+  changes = [
+    ("Grip", "right"),
+    ("Pass to 4.20 m", "enter"),
+    ("Raise the bar", "enter"),
+    ("Stiffness of section 1", "up"),
+  ]
+
+  for (control, key) in changes {
+    tab.focus(control)
+    before = tab.bounding_boxes(css("#stage, .energy"))
+    tab.press(key)
+    expect_notice_if(true, tab, width, height)
+    expect tab.bounding_boxes(css("#stage, .energy")) == before
+    tab.click("Dismiss")
+    expect_notice_if(false, tab, width, height)
+  }
+}
+
+test "saving the plan doesn't end the notice of a jump that's still unsaved" {
+  tab = open_with(champion)
+  tab.set_storage_full(true)
+  jump_and_land(tab)
+  tab.set_storage_full(false)
+  tab.type("Grip", "420")
+  expect tab.is_visible(unsaved) == (saved_jumps(tab) == 0)
+  tab.click("Raise the bar")
+  expect saved_jumps(tab) == 1 and not tab.is_visible(unsaved)
 }
