@@ -124,6 +124,9 @@ alone. That the offer lasts through jumps and meets is only tested, and a reload
 **A save that can't be read is never dropped without a notice.** That's only tested, on both saves,
 with text that's cut short or has a misspelled name.
 
+**A jump is never left unsaved without a notice.** That's only tested, with the storage full, in
+five sizes of window.
+
 The proofs of what a control can do rest on Stet's experimental model of a page.
 
 ## What was decided
@@ -159,9 +162,13 @@ The proofs of what a control can do rest on Stet's experimental model of a page.
 - The chart and its figures stop changing at her peak, whether or not she has let go, and the
   biggest waste is that of the same moment. If the pole snaps later they run on to the snap, under
   "When the pole snapped", but the verdict blames no more speed than she had at her peak.
-- She may jump when the browser can't save, and a notice says that it wasn't saved. A reload then
-  gives those attempts back, and loses a record set with them. Saves stay in the browser's local
-  storage, so a browser that's killed can lose its last minute in the same way.
+- She may jump when the browser can't save. Until a later save works, a reload gives those attempts
+  back, and loses a record set with them. Saves stay in the browser's local storage, so a browser
+  that's killed can lose its last minute in the same way.
+- Each save that fails brings a notice, even if the last was dismissed, and so does the landing of a
+  jump that wasn't saved. It goes when it's dismissed, or when all that failed has been saved. It
+  lies over the header, where it hides the title and the ? in a window under 1280 px wide, and
+  moves nothing. It follows the window down the page, except while she's jumping.
 - If the saved results or the saved plan can't be read, a notice says which, that one starts afresh,
   and the other is kept. A page that's open when the damage is done says so too, and keeps what it
   had. The notice stays until it's dismissed, and comes back at each visit until the next save
@@ -234,6 +241,6 @@ It's all in site/src. The files in the first three rows have no vars or views.
 The page uses Stet's look, icons, dialog and shortcuts, and extra/data_table for the logbook. The
 scorecard is a row of chips, and the energy figures and the comparison are lists of names and
 values, so those aren't tables. It leaves widgets/range_slider, which has two thumbs where the
-timing needs three, and toasts, since a verdict has to stay while the plan is changed. The notice of
-an unreadable save is the look's alert, since a toast that stayed would float over the main button,
-or over the jump on a phone.
+timing needs three, and toasts, since a verdict has to stay while the plan is changed. The notices
+about saves are the look's alerts, since a toast that stayed would float over the main button, or
+over the jump on a phone. So would Stet's own notice of a failed save, which is turned off.

@@ -5,7 +5,7 @@ import ./energy { EnergyChart }
 import ./entries { Entries }
 import ./game
 import ./help { Help, Shortcut }
-import ./notice { Notice }
+import ./notice { Notices }
 import ./playback
 import ./scoreboard { Scoreboard, Scorecard }
 import ./scorebook
@@ -45,7 +45,7 @@ view Page() {
       if not event.repeat and @listener.press(event, help.commands) is some(key) { obey(key) }
     }
   >
-    <Notice/>
+    <Notices/>
     <main>
       <div class="ground">
         <header>

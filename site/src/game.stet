@@ -13,7 +13,7 @@ import ./scorebook
 pub var set_aside: Plan? = none
 
 // Returning would overwrite a change that was made in another tab, so that ends the offer too.
-live workbench = storage.slot("plan", first_plan, on.outside_change: @set_aside = none)
+live workbench = storage.slot("plan", first_plan, shows_notice: false, on.outside_change: @set_aside = none)
 
 fn report_damage() { notice.report(:plan, @workbench.found is not none) }
 
@@ -48,6 +48,7 @@ pub fn change_plan(change: Revision) {
 
   earlier = copy @set_aside
   @set_aside = @workbench.change(it => change.apply(edit it, earlier))
+  notice.note_write(:plan, @workbench.has_failed)
 }
 
 pub fn vault() {

@@ -1,4 +1,4 @@
-// The notice that a save couldn't be read.
+// The notices that a save couldn't be read, and that one couldn't be written.
 import ./playback
 
 pub type Save = results | plan
@@ -16,18 +16,45 @@ var reports = Map<Save, Text>()
 
 pub fn report(save: Save, is_remembered: Bool) { @reports[save] = words(save, is_remembered) }
 
-// It follows the window down the page, except while she's jumping, when it would be in the way.
-pub view Notice() {
-  if @reports.is_empty() { return }
+// The saves whose latest write failed, and whether the notice has been dismissed since.
+var unwritten = Set<Save>()
+var is_dismissed = false
+
+pub fn note_write(save: Save, has_failed: Bool) {
+  if has_failed {
+    @unwritten.add(save)
+    @is_dismissed = false
+  } else {
+    @unwritten.swap_remove(save)
+  }
+}
+
+// A jump is written as it begins, so a notice that's dismissed in midair comes back.
+task remind_on_landing {
+  run while not playback.is_live
+
+  if @unwritten.has(:results) { @is_dismissed = false }
+}
+
+// They follow the window down the page, except while she's jumping, when they'd be in the way.
+pub view Notices() {
   <div
-    id="unreadable"
-    class="alert warning"
-    class.pinned={not playback.is_live and not playback.is_playing}
-    role="alert"
+    class="notices"
+    class.pinned={playback.has_landed or not (playback.is_live or playback.is_playing)}
   >
-    <div>
-      for sentence in @reports.values().sorted() { <p>{sentence}</p> }
-    </div>
-    <button class="small" on.click={@reports.clear()}>"Dismiss"</button>
+    if not @reports.is_empty() {
+      <div id="unreadable" class="alert warning" role="alert">
+        <div>
+          for sentence in @reports.values().sorted() { <p>{sentence}</p> }
+        </div>
+        <button class="small" on.click={@reports.clear()}>"Dismiss"</button>
+      </div>
+    }
+    if not @unwritten.is_empty() and not @is_dismissed {
+      <div id="unsaved" class="alert danger" role="alert">
+        <p>"Your changes couldn't be saved on this device."</p>
+        <button class="small" on.click={@is_dismissed = true}>"Dismiss"</button>
+      </div>
+    }
   </div>
 }

@@ -5,7 +5,7 @@ import ./jump { Jump }
 import ./logbook { Entry }
 import ./notice
 
-live saved = storage.slot("career", Career(), from_text: career.from_text)
+live saved = storage.slot("career", Career(), from_text: career.from_text, shows_notice: false)
 
 fn report_damage() { notice.report(:results, @saved.found is not none) }
 
@@ -27,5 +27,7 @@ pub fn enter(step: Step) -> (Career, Jump?) {
   @saved.read_again()
   if @saved.is_unreadable and not was_unreadable { report_damage() }
 
-  @saved.change(it => (copy it, it.apply(step)))
+  entered = @saved.change(it => (copy it, it.apply(step)))
+  notice.note_write(:results, @saved.has_failed)
+  entered
 }
