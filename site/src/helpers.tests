@@ -1,6 +1,6 @@
 // Plans whose jumps end in each of the ways that a jump can, and steps that page tests share.
 import json
-import test_tabs { BrowserTab, css, open_blank_tab }
+import test_tabs { BoundingBox, BrowserTab, css, open_blank_tab }
 import ./career { Career }
 import ./outline
 import ./plan { Plan, Timing, first_plan }
@@ -174,4 +174,21 @@ pub fn career_after_snapping(poles: Int) -> Career {
   }
 
   made
+}
+
+// Presses and lets go at a point of the window, whatever is there.
+pub fn click_spot(tab: BrowserTab, spot: Vector) {
+  point_at_spot(tab, spot)
+  tab.pointer_down()
+  tab.pointer_up()
+}
+
+pub fn point_at_spot(tab: BrowserTab, spot: Vector) {
+  page = tab.bounding_box(css("html"))
+  tab.point_at(css("html"), spot.x - page.x, spot.y - page.y)
+}
+
+// The point of the window that's these shares of the way across and down an area.
+pub fn spot_in(area: BoundingBox, across: F64 = 0.5, down: F64 = 0.5) -> Vector {
+  Vector { x: area.x + area.width * across, y: area.y + area.height * down }
 }

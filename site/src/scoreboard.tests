@@ -2,8 +2,8 @@ import json
 import test_tabs { BrowserTab, becomes_true, css, open_blank_tab, wait }
 import ./career { Career }
 import ./helpers {
-  bends_twice, champion, jump_and_land, listed, open_after_four_jumps, open_with, score,
-  set_controls, text_of, too_stiff,
+  bends_twice, champion, click_spot, jump_and_land, listed, open_after_four_jumps, open_with, score,
+  set_controls, spot_in, text_of, too_stiff,
 }
 import ./plan { first_plan }
 
@@ -183,6 +183,36 @@ test "from 320 pixels up, with a mouse or a finger, both buttons are whole and i
     expect [go, pass].all(it => it.height == 48.0 and 0.0 < it.y < F64(height) - it.height)
     expect not tab.overflows_horizontally(css("html, .go, .pass"))
   }
+}
+
+test "a click where the main button ended jumps again after a miss" {
+  set_time_limit(120s)
+  (width, height) = each((1366, 768), (390, 844), (320, 700))
+  tab = open_with(first_plan)
+  tab.resize(width, height)
+  for _ in 0..3 { jump_and_land(tab) }
+  button = tab.bounding_box("Jump at 4.60 m")
+  for _ in 0..2 {
+    wait(1s)
+    click_spot(tab, spot_in(button, across: 1.0 - 10.0 / button.width))
+    tab.press("s")
+  }
+
+  expect card(tab) == "{first_three} | 4.60 m XX"
+}
+
+test "another click on the pass, a second later, takes no attempt" {
+  set_time_limit(120s)
+  tab = open_after_four_jumps()
+  spot = spot_in(tab.bounding_box("Pass to 4.80 m"))
+  for _ in 0..2 {
+    click_spot(tab, spot)
+    wait(1s)
+  }
+
+  tab.press("s")
+  expect score(tab) == "4.80 m, 3 of 3 left, 4.40 m"
+  expect card(tab) == "{first_three} | 4.60 m X–" and listed(tab) == four_entries
 }
 
 // She has cleared 3.50 m, and missed each height since twice, 5 cm at a time. Those are the widest
