@@ -1,5 +1,5 @@
 import json
-import test_tabs { BrowserTab, becomes_true, css, open_blank_tab, wait }
+import test_tabs { BoundingBox, BrowserTab, becomes_true, css, open_blank_tab, wait }
 import ./career { Career }
 import ./helpers {
   bends_twice, champion, click_spot, jump_and_land, listed, open_after_four_jumps, open_with, score,
@@ -213,6 +213,34 @@ test "another click on the pass, a second later, takes no attempt" {
   tab.press("s")
   expect score(tab) == "4.80 m, 3 of 3 left, 4.40 m"
   expect card(tab) == "{first_three} | 4.60 m X–" and listed(tab) == four_entries
+}
+
+test "in any window, neither button is ever where the other has been, whatever they say" {
+  set_time_limit(120s)
+  (width, height) = each((320, 700), (390, 844), (844, 390), (961, 600), (1366, 768), (1920, 1080))
+  tab = open_blank_tab()
+  if width < 900 { tab.add_touch_screen() }
+  tab.set_frame_rate(10)
+  tab.resize(width, height)
+  tab.visit("/")
+  tab.type("Stiffness of section 3", "1")
+  var mains = List<BoundingBox>(), passes = List<BoundingBox>(), labels = Set<Text>()
+
+  // She pauses a jump, misses, passes, misses three times and starts a new meet.
+  for step in "j p s pass j s j s j s j j s".words() {
+    if step == "pass" { tab.press_in(css(".pass"), "enter") } else { tab.press(step) }
+    mains.push(tab.bounding_box(css(".go")))
+    if offer(tab) != "" { passes.push(tab.bounding_box(css(".pass"))) }
+    labels.add(text_of(tab, ".go"))
+    expect not tab.overflows_horizontally(css(".go, .pass"))
+  }
+
+  expect labels.size == 5 and passes.size == 4
+
+  // They're apart from left to right, so no scrolling can bring one to the other's place.
+  for main in mains {
+    expect main.height == 48.0 and passes.all(pass => main.x + main.width < pass.x)
+  }
 }
 
 // She has cleared 3.50 m, and missed each height since twice, 5 cm at a time. Those are the widest
