@@ -188,8 +188,9 @@ brought, unless that's above 6.00 m. It's a fresh height, with three attempts.
   the jump on show as they were. The scorecard keeps the height, as in "4.60 m X–".
 - After a pass, − stops 5 cm above the height that she passed. Going back to it would give her more
   than three attempts there, and so could a clearance below it.
-- The button is beside the main one, and is there only while she can pass. It doesn't ask first, and
-  hands the focus to the main button.
+- The button is beside the main one, and is there only while she can pass. Its place stays empty
+  the rest of the time, so neither button ever takes the other's. It doesn't ask first, and hands
+  the focus to the main button.
 - A pass goes to the height that its button names, or does nothing if another tab has changed that.
   Another tab counts a miss as the jump begins, so it offers the pass from then.
 - Passes are part of her saved results, and an older save has none.

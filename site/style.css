@@ -65,7 +65,9 @@ h2 { margin: 0; font-size: 0.95rem; }
 
 aside { grid-area: aside; display: flex; flex-direction: column; gap: clamp(0.5rem, 1.6vh, 1.4rem); padding: 0.9rem 1rem 1rem; }
 .sheet { display: contents; }
-aside > footer { display: flex; gap: 0.5rem; margin-top: auto; }
+
+/* The pass keeps its column while it's away, so that neither button takes the other's place. */
+aside > footer { display: grid; grid-template-columns: minmax(0, 1fr) min(8.4em, 45%); gap: 0.5rem; margin-top: auto; }
 
 @media (min-width: 60.01rem) {
   aside > footer { position: sticky; bottom: 0; margin-bottom: -0.6rem; padding-bottom: 0.6rem; background: var(--panel); }
@@ -84,8 +86,13 @@ aside > footer { display: flex; gap: 0.5rem; margin-top: auto; }
   aside:has(li:nth-child(7)) .hint { display: none; }
 }
 
-.go { flex: 1; min-height: 3rem; font-size: 1.1rem; font-weight: 700; }
-.pass { min-height: 3rem; padding-inline: 0.6rem; border: 1px solid var(--edge); }
+.go, .pass { min-height: 3rem; padding: 0 0.4rem; line-height: 1.15; white-space: normal; }
+.go { font-size: 1.1rem; font-weight: 700; }
+.pass { border: 1px solid var(--edge); }
+.vacancy { border: 1px dashed var(--edge); border-radius: var(--radius); }
+
+/* A phone gives a tap to the nearest thing that responds to one, which mustn't be the main button. */
+.vacancy:active { border-color: var(--faint); }
 
 @media (max-width: 60rem) {
   /* That's room for the main button, which floats here, and for a row of the replay's controls. */

@@ -70,6 +70,8 @@ view Page() {
             <MainButton/>
             if game.pass_height is some(height) {
               <button class="pass" on.click={pass(height)}>"Pass to {meters(height)}"</button>
+            } else {
+              <div class="vacancy"></div>
             }
           </footer>
         </aside>
