@@ -192,3 +192,40 @@ pub fn point_at_spot(tab: BrowserTab, spot: Vector) {
 pub fn spot_in(area: BoundingBox, across: F64 = 0.5, down: F64 = 0.5) -> Vector {
   Vector { x: area.x + area.width * across, y: area.y + area.height * down }
 }
+
+pub fn open_on_a_phone() -> BrowserTab {
+  tab = open_blank_tab()
+  tab.add_touch_screen()
+  tab.set_frame_rate(10)
+  tab.resize(390, 844)
+  tab.visit("/")
+  tab
+}
+
+// Scrolls the page so that the target is as near the middle of a phone's window as it can be.
+pub fn bring_to_middle(tab: BrowserTab, target: Str) -> BoundingBox {
+  tab.scroll_by(css("html"), 0.0, tab.bounding_box(target).y - 400.0)
+  tab.bounding_box(target)
+}
+
+// Puts a finger on a point of the window, and moves it by each of these steps. It returns how far
+// down the page that scrolled.
+pub fn swipe(tab: BrowserTab, from: Vector, steps: [Vector]) -> F64 {
+  top = tab.bounding_box(css("html")).y
+  tab.finger_down(css("html"), from.x, from.y - top)
+  var at = from
+  for step in steps {
+    at = at + step
+    tab.finger_move(css("html"), at.x, at.y - tab.bounding_box(css("html")).y)
+  }
+
+  tab.finger_up()
+  top - tab.bounding_box(css("html")).y
+}
+
+// She has jumped four times, and the champion's plan is set aside for that of jump 1.
+pub fn set_champion_aside(tab: BrowserTab) {
+  for _ in 0..4 { jump_and_land(tab) }
+  set_controls(tab, champion)
+  tab.click("Use this plan, from jump 1")
+}
