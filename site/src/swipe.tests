@@ -1,4 +1,5 @@
 import json
+import random
 import test_tabs { BrowserTab, css }
 import ./helpers {
   bring_to_middle, champion, expect_controls, open_on_a_phone, set_champion_aside, spot_in, swipe,
@@ -27,4 +28,46 @@ test "a swipe up from a slider leaves the plan and its offer, and a drag along o
   expect swipe(tab, spot_in(third, down: 0.38), [Vector { y: third.height * -0.38 }]) == 0.0
   expect text_of(tab, "label b").starts_with("4.50 m")
   expect text_of(tab, ".section b") == "5 | 5 | 12 | 7 | 4 | 4"
+}
+
+// Straight, slanting, at 45 degrees, with a wobble at the start, and turning aside at the end.
+const scrolls: List<List<Vector>> = [
+  [up],
+  [Vector { x: -50.0, y: 80.0 }],
+  [Vector { x: -70.0, y: -70.0 }],
+  [Vector { x: -12.0 }, Vector { y: -120.0 }],
+  [Vector { y: -40.0 }, Vector { x: -100.0 }],
+]
+
+// All that a swipe could disturb.
+fn state(tab: BrowserTab) -> List<Text> {
+  [text_of(tab, ".section b, label b, .offers"), tab.stored(:local, "plan") else ""]
+}
+
+// These all have room to scroll both ways, unlike the ends of the page.
+const starts = [
+  "Moment of the jump", "Ask the coach", css("#river"), "Stiffness of section 1",
+  "Stiffness of section 6", "Grip", "Swing", "Upside down", "Let go", css("#offer"), "Watch jump 4",
+]
+
+test "a swipe that scrolls the page does nothing else, wherever it starts and however it goes" {
+  set_time_limit(5m)
+  tab = open_on_a_phone()
+  set_champion_aside(tab)
+  var dice = random.new(1)
+  for start in starts {
+    for steps in scrolls {
+      from =
+        spot_in(bring_to_middle(tab, start), 0.3 + dice.float() * 0.6, 0.2 + dice.float() * 0.6)
+      inward = if from.x < 195.0 { -1.0 } else { 1.0 }
+      before = state(tab)
+      if swipe(tab, from, steps.map(step => Vector { ..step, x: step.x * inward })) != 0.0 {
+        expect (start, steps, state(tab)) == (start, steps, before)
+      } else {
+        // Up and down is along an upright slider, so this may have set it and ended the offer.
+        expect (start, steps, start.starts_with("Stiffness")) == (start, steps, true)
+        tab.click("Use this plan, from jump 1")
+      }
+    }
+  }
 }
