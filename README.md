@@ -155,6 +155,10 @@ The proofs of what a control can do rest on Stet's experimental model of a page.
   short window. The page scrolls to it when a jump or a replay from the logbook begins or is carried
   on with, and when the phone is turned. It doesn't stop you scrolling away, and playing the latest
   jump again doesn't scroll.
+- A finger's first 16 px settle what it's doing, however it turns afterward. If it has gone more
+  along a slider than across it, that's a drag, and the page stays still. Otherwise it changes
+  nothing, and the page may scroll. So up and down on one of the six upright sliders is a drag. A
+  tap sets a slider as the finger lifts, unless it was stopping a scroll.
 - The replay slider is at least 200 px long. On a phone held upright it's above the buttons.
 - In a window of 320 px or more, no label of the chart or its figures is cut or runs into another.
   A stream's name gives way: it moves along its stream, or is left off. A snap is always named.
@@ -234,10 +238,10 @@ It's all in site/src. The files in the first three rows have no vars or views.
 |-|-|
 | The rules | `pole`, `ledger`, `frame`, `rulebook`, `contact`, `judge`, `jump`, `meet`, `career`, `logbook`, `margin`, `plan`, `revision` |
 | The physics | `flex`, `body`, `pose`, `outline`, `technique`, `pit`, `vector` |
-| What's shown, as plain values | `river`, `staging`, `props`, `camera`, `report`, `coach`, `comparison`, `area`, `wording` |
+| What's shown, as plain values | `river`, `staging`, `props`, `camera`, `report`, `coach`, `comparison`, `area`, `wording`, `swipe` |
 | Drawing | `scene`, `framing`, `stadium`, `cast`, `flourish`, `rival`, `chart`, `paint` |
 | State | `game`, `scorebook`, `playback` |
-| Views | `app`, `stage`, `energy`, `workshop`, `scoreboard`, `verdict`, `entries`, `changes`, `prose`, `notice`, `help` |
+| Views | `app`, `stage`, `energy`, `workshop`, `scoreboard`, `verdict`, `entries`, `changes`, `prose`, `slider`, `notice`, `help` |
 
 The page uses Stet's look, icons, dialog and shortcuts, and extra/data_table for the logbook. The
 scorecard is a row of chips, and the energy figures and the comparison are lists of names and

@@ -30,11 +30,14 @@ test "a swipe up from a slider leaves the plan and its offer, and a drag along o
   expect text_of(tab, ".section b") == "5 | 5 | 12 | 7 | 4 | 4"
 }
 
+// The browser may scroll by this, or may not.
+const diagonal = Vector { x: -70.0, y: -70.0 }
+
 // Straight, slanting, at 45 degrees, with a wobble at the start, and turning aside at the end.
 const scrolls: List<List<Vector>> = [
   [up],
   [Vector { x: -50.0, y: 80.0 }],
-  [Vector { x: -70.0, y: -70.0 }],
+  [diagonal],
   [Vector { x: -12.0 }, Vector { y: -120.0 }],
   [Vector { y: -40.0 }, Vector { x: -100.0 }],
 ]
@@ -61,13 +64,31 @@ test "a swipe that scrolls the page does nothing else, wherever it starts and ho
         spot_in(bring_to_middle(tab, start), 0.3 + dice.float() * 0.6, 0.2 + dice.float() * 0.6)
       inward = if from.x < 195.0 { -1.0 } else { 1.0 }
       before = state(tab)
-      if swipe(tab, from, steps.map(step => Vector { ..step, x: step.x * inward })) != 0.0 {
-        expect (start, steps, state(tab)) == (start, steps, before)
-      } else {
+      scrolled = swipe(tab, from, steps.map(step => Vector { ..step, x: step.x * inward }))
+      if scrolled == 0.0 and start.starts_with("Stiffness") {
         // Up and down is along an upright slider, so this may have set it and ended the offer.
-        expect (start, steps, start.starts_with("Stiffness")) == (start, steps, true)
         tab.click("Use this plan, from jump 1")
+      } else {
+        expect scrolled != 0.0 or steps == [diagonal]
+        expect (start, steps, state(tab)) == (start, steps, before)
       }
     }
   }
+}
+
+test "a tap sets a slider, a drag sets it as it goes, and the keys work after a scroll" {
+  tab = open_on_a_phone()
+  _ = swipe(tab, spot_in(bring_to_middle(tab, "Grip"), across: 0.9), [up])
+  tab.press_in("Grip", "right")
+  expect text_of(tab, "label b") == "4.11 m | 0.25 s | 0.60 s | 0.95 s"
+  tab.tap("Grip")
+  expect text_of(tab, "label b") == "4.15 m | 0.25 s | 0.60 s | 0.95 s"
+
+  area = tab.bounding_box("Let go")
+  tab.finger_down("Let go", area.width / 2.0, 5.0)
+  expect tab.value("Let go") == "950"
+  tab.finger_move("Let go", area.width, 35.0)
+  expect text_of(tab, "label b") == "4.15 m | 0.25 s | 0.60 s | 1.60 s"
+  tab.finger_up()
+  expect tab.value("Let go") == "1600"
 }

@@ -15,7 +15,7 @@ b, dd, .limit, .bent { font-variant-numeric: tabular-nums; }
 .section b { font-size: 0.95rem; }
 .captions { justify-items: start; padding-inline-end: 0.3rem; color: var(--faint); font-size: 0.75rem; }
 
-.section input {
+.section :global(input) {
   width: 100%;
   min-width: 0;
   height: 100%;
@@ -49,7 +49,7 @@ b, dd, .limit, .bent { font-variant-numeric: tabular-nums; }
 
 label { display: flex; align-items: center; gap: 0.4rem; min-height: 1.9rem; }
 label span { width: 5.9rem; }
-label input { flex: 1; min-width: 0; }
+label :global(input) { flex: 1; min-width: 0; }
 label b { width: 3.3rem; color: var(--ink); text-align: end; }
 @media (max-height: 45rem) and (min-width: 60.01rem) {
   .hint { display: none; }

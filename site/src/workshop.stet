@@ -5,6 +5,7 @@ import ./plan { Move, highest_grip, latest_cue, lowest_grip }
 import ./playback
 import ./pole { Section, bend_limit, section_count, softest, stiffest }
 import ./revision { Revision }
+import ./slider { Slider }
 import ./wording { degrees, meters, seconds }
 
 // The most that each section has bent in the jump that's on show.
@@ -44,13 +45,13 @@ view SectionColumn(section: Section) {
 
   <div class="section">
     <b>"{@stiffness}"</b>
-    <input
-      type="range"
+    <Slider
       aria-label="Stiffness of section {section + 1}"
+      is_upright
       min={softest}
       max={stiffest}
-      value={@stiffness}
-      on.input={game.change_plan(:stiffness(section, value))}
+      setting={@stiffness}
+      on.set={game.change_plan(:stiffness(section, value))}
     />
     <span class="tube" style.height="{10 + @stiffness}px">{section_name(section)}</span>
     <span class="limit">"{bend_limit(@stiffness) / 10}°"</span>
@@ -91,29 +92,27 @@ pub view JumpPlanner() {
     <p class="hint">"Her moves are timed from takeoff, and marked on the energy chart."</p>
     <label>
       <span>"Grip"</span>
-      <input
-        type="range"
+      <Slider
         aria-label="Grip"
         aria-valuetext={meters(game.draft.grip)}
         min={lowest_grip}
         max={highest_grip}
-        value={game.draft.grip}
-        on.input={game.change_plan(:grip(value))}
+        setting={game.draft.grip}
+        on.set={game.change_plan(:grip(value))}
       />
       <b>{meters(game.draft.grip)}</b>
     </label>
     for move in Move.all {
       <label style.color={move.color}>
         <span>{move.label}</span>
-        <input
-          type="range"
+        <Slider
           aria-label={move.label}
           aria-valuetext={seconds(game.draft.timing.of(move))}
           min="0"
           max={latest_cue}
           step="10"
-          value={game.draft.timing.of(move)}
-          on.input={game.change_plan(:cue(move, value))}
+          setting={game.draft.timing.of(move)}
+          on.set={game.change_plan(:cue(move, value))}
         />
         <b>{seconds(game.draft.timing.of(move))}</b>
       </label>
