@@ -1,9 +1,9 @@
 import json
 import random
-import test_tabs { BrowserTab, css }
+import test_tabs { BrowserTab, becomes_true, css, wait }
 import ./helpers {
-  bring_to_middle, champion, expect_controls, open_on_a_phone, set_champion_aside, spot_in, swipe,
-  text_of,
+  bring_to_middle, champion, expect_controls, jump_and_land, open_on_a_phone, set_champion_aside,
+  spot_in, swipe, text_of,
 }
 import ./plan { first_plan }
 import ./vector { Vector }
@@ -28,6 +28,47 @@ test "a swipe up from a slider leaves the plan and its offer, and a drag along o
   expect swipe(tab, spot_in(third, down: 0.38), [Vector { y: third.height * -0.38 }]) == 0.0
   expect text_of(tab, "label b").starts_with("4.50 m")
   expect text_of(tab, ".section b") == "5 | 5 | 12 | 7 | 4 | 4"
+}
+
+fn on_chart(tab: BrowserTab, from_left: F64) -> Vector {
+  spot_in(bring_to_middle(tab, css("#river")), across: 0.0) + Vector { x: from_left }
+}
+
+fn ask_the_coach(tab: BrowserTab) {
+  tab.click("Ask the coach")
+  expect becomes_true(5s, () => tab.is_visible(css(".advice")))
+}
+
+test "a swipe up from the chart or the replay's slider leaves the jump, and a drag goes back over it" {
+  set_time_limit(120s)
+  tab = open_on_a_phone()
+  for _ in 0..4 { jump_and_land(tab) }
+  ask_the_coach(tab)
+  for is_chart in [true, false] {
+    from = if is_chart {
+      on_chart(tab, 80.0)
+    } else {
+      spot_in(bring_to_middle(tab, "Moment of the jump"))
+    }
+
+    expect swipe(tab, from, [up]) > 150.0
+    expect text_of(tab, "#clock") == "3.59 s" and tab.texts(css(".bent"))[2] == "28.3°"
+    expect text_of(tab, ".verdict h2") == "She hit the bar on the way up"
+    expect tab.is_visible(css(".advice")) and tab.is_visible("Jump 4 against jump 3")
+  }
+
+  expect swipe(tab, on_chart(tab, 250.0), [Vector { x: -170.0 }]) == 0.0
+  expect text_of(tab, "#clock") == "0.38 s"
+}
+
+test "a swipe up from the chart doesn't stop her on the pole" {
+  set_time_limit(120s)
+  tab = open_on_a_phone()
+  tab.click("Jump at 4.00 m")
+  wait(4s)
+  expect text_of(tab, "#clock").starts_with("0.")
+  expect swipe(tab, on_chart(tab, 80.0), [up]) > 150.0
+  expect becomes_true(10s, () => text_of(tab, ".verdict h2") == "4.00 m is a new record!")
 }
 
 // The browser may scroll by this, or may not.
