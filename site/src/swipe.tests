@@ -85,12 +85,11 @@ const scrolls: List<List<Vector>> = [
 
 // All that a swipe could disturb.
 fn state(tab: BrowserTab) -> List<Text> {
-  [text_of(tab, ".section b, label b, .offers"), tab.stored(:local, "plan") else ""]
+  [tab.screen()] + ["plan", "career"].map(key => tab.stored(:local, key) else "")
 }
 
-// These all have room to scroll both ways, unlike the ends of the page.
 const starts = [
-  "Moment of the jump", "Ask the coach", css("#river"), "Stiffness of section 1",
+  "Moment of the jump", css(".advice"), css("#river"), "Stiffness of section 1",
   "Stiffness of section 6", "Grip", "Swing", "Upside down", "Let go", css("#offer"), "Watch jump 4",
 ]
 
@@ -98,6 +97,7 @@ test "a swipe that scrolls the page does nothing else, wherever it starts and ho
   set_time_limit(5m)
   tab = open_on_a_phone()
   set_champion_aside(tab)
+  ask_the_coach(tab)
   var dice = random.new(1)
   for start in starts {
     for steps in scrolls {
@@ -113,6 +113,31 @@ test "a swipe that scrolls the page does nothing else, wherever it starts and ho
         expect scrolled != 0.0 or steps == [diagonal]
         expect (start, steps, state(tab)) == (start, steps, before)
       }
+    }
+  }
+}
+
+test "nor does one stop or move a jump that's playing, or a replay" {
+  set_time_limit(120s)
+  tab = open_on_a_phone()
+  if each(false, true) {
+    jump_and_land(tab)
+    tab.click("Watch jump 1")
+  } else {
+    tab.click("Jump at 4.00 m")
+  }
+
+  for start in [css("#stage"), "Moment of the jump", css("#river")] {
+    for steps in scrolls {
+      from = spot_in(bring_to_middle(tab, start), across: 0.7)
+      before = state(tab)
+      _ = swipe(tab, from, steps)
+      expect (start, steps, state(tab)) == (start, steps, before)
+
+      // The slider goes on following her.
+      moment = tab.value("Moment of the jump")
+      wait(200ms)
+      expect tab.value("Moment of the jump") != moment
     }
   }
 }
