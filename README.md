@@ -127,6 +127,9 @@ with text that's cut short or has a misspelled name.
 **A jump is never left unsaved without a notice.** That's only tested, with the storage full, in
 five sizes of window.
 
+**A swipe that scrolls the page does nothing else.** That's only tested, by emulated touch, with
+five shapes of swipe from the picture, the chart, the sliders and two buttons.
+
 The proofs of what a control can do rest on Stet's experimental model of a page.
 
 ## What was decided
@@ -155,10 +158,10 @@ The proofs of what a control can do rest on Stet's experimental model of a page.
   short window. The page scrolls to it when a jump or a replay from the logbook begins or is carried
   on with, and when the phone is turned. It doesn't stop you scrolling away, and playing the latest
   jump again doesn't scroll.
-- A finger's first 16 px settle what it's doing, however it turns afterward. If it has gone more
-  along a slider than across it, that's a drag, and the page stays still. Otherwise it changes
-  nothing, and the page may scroll. So up and down on one of the six upright sliders is a drag. A
-  tap sets a slider as the finger lifts, unless it was stopping a scroll.
+- A slanting swipe is settled by its first 16 px, however it turns afterward. If it has gone
+  clearly more along the chart or a slider than across it, it's a drag, and the page stays still.
+  Otherwise all that it can do is scroll. So up and down on one of the six upright sliders is a
+  drag. A tap sets a slider as the finger lifts, unless it was stopping a scroll.
 - The replay slider is at least 200 px long. On a phone held upright it's above the buttons.
 - In a window of 320 px or more, no label of the chart or its figures is cut or runs into another.
   A stream's name gives way: it moves along its stream, or is left off. A snap is always named.

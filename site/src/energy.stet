@@ -9,6 +9,7 @@ import ./paint
 import ./playback
 import ./report
 import ./river { Stream }
+import ./swipe { Swipe }
 import ./wording { joules, seconds }
 
 live course = playback.shown.map(jump => river.course(jump.value)) else []
@@ -45,12 +46,15 @@ fn keep_flowing(canvas: HTMLCanvasElement) {
 }
 
 pub view EnergyChart() {
-  var is_scrubbing = false
+  var swipe: Swipe? = none
+
+  fn seek(event: PointerEvent) {
+    playback.seek(chart.time_at((event.x / event.width).clamp(0.0, 1.0)))
+  }
 
   fn scrub(event: PointerEvent) {
-    if @is_scrubbing {
-      playback.seek(chart.time_at((event.x / event.width).clamp(0.0, 1.0)))
-    }
+    if edit @swipe is some(swipe) { swipe.follow(event) }
+    if @swipe?.course == :along { seek(event) }
   }
 
   <section class="energy panel">
@@ -67,13 +71,12 @@ pub view EnergyChart() {
         aria-label="A chart of her energy through the jump. Its figures follow."
         on.mount={await keep_flowing(element)}
         on.pointerdown={
-          // A finger may only be scrolling past, so it has to move first.
-          @is_scrubbing = event.button == 0
-          if not event.touch { scrub(event) }
+          @swipe = if event.button == 0 { Swipe(event) } else { none }
+          scrub(event)
         }
         on.pointermove={scrub(event)}
-        on.pointerup={@is_scrubbing = false}
-        on.pointercancel={@is_scrubbing = false}
+        on.pointerup={if @swipe.take()?.course == :unsettled and event.pen { seek(event) }}
+        on.pointercancel={@swipe = none}
       ></canvas>
       if playback.shown is none {
         <p>"Jump, and watch her speed flow into bend, and then into height."</p>

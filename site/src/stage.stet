@@ -7,6 +7,7 @@ import ./paint
 import ./plan { Plan }
 import ./playback { Speed }
 import ./scene
+import ./slider { Slider }
 import ./staging { end_time, run_up_ms }
 import ./vector { Vector }
 import ./wording
@@ -106,16 +107,15 @@ pub view Transport() {
     >
       <Icon name={icons.skip_forward}/>
     </button>
-    <input
-      type="range"
+    <Slider
       aria-label="Moment of the jump"
       aria-valuetext={wording.seconds(playback.time.to_int_clamped())}
       min={-run_up_ms}
       max={@end}
       step="2"
       disabled={@is_idle}
-      value={playback.time}
-      on.input={playback.seek(value)}
+      setting={playback.time.to_int_clamped()}
+      on.set={playback.seek(F64(value))}
     />
     <span id="clock">{wording.seconds(playback.time.to_int_clamped())}</span>
     <div class="segmented" role="group" aria-label="Slow motion">

@@ -6,11 +6,15 @@ const settling_distance = 16.0
 
 pub type Course = unsettled | along | across
 
-pub type Swipe { pointer: Int, start: Vector, pub readonly course: Course = :unsettled }
+pub type Swipe { pointer: Int, start: Vector, pub readonly course: Course }
 
 fn place(event: PointerEvent) -> Vector { Vector { x: event.client_x, y: event.client_y } }
 
-pub fn Swipe.new(press: PointerEvent) -> Swipe { Swipe { pointer: press.id, start: place(press) } }
+// A pen scrolls as a finger does. A mouse can't, so it drags from the start.
+pub fn Swipe.new(press: PointerEvent) -> Swipe {
+  course: Course = if press.touch or press.pen { :unsettled } else { :along }
+  Swipe { pointer: press.id, start: place(press), course }
+}
 
 // The browser may take one that's very near 45 degrees either way, so that's never a drag.
 pub fn Swipe.follow(edit self, move: PointerEvent, is_upright: Bool = false) {
