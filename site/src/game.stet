@@ -13,7 +13,8 @@ import ./scorebook
 pub var set_aside: Plan? = none
 
 // Returning would overwrite a change that was made in another tab, so that ends the offer too.
-live workbench = storage.slot("plan", first_plan, shows_notice: false, on.outside_change: @set_aside = none)
+live workbench =
+  storage.slot("plan", first_plan, shows_notice: false, on.outside_change: @set_aside = none)
 
 fn report_damage() { notice.report(:plan, @workbench.found is not none) }
 

@@ -229,3 +229,7 @@ pub fn set_champion_aside(tab: BrowserTab) {
   set_controls(tab, champion)
   tab.click("Use this plan, from jump 1")
 }
+
+pub fn shown_and_saved(tab: BrowserTab) -> List<Text> {
+  [tab.screen()] + ["plan", "career"].map(key => tab.stored(:local, key) else "")
+}

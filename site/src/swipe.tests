@@ -3,7 +3,7 @@ import random
 import test_tabs { BrowserTab, becomes_true, css, wait }
 import ./helpers {
   bring_to_middle, champion, expect_controls, jump_and_land, open_on_a_phone, set_champion_aside,
-  spot_in, swipe, text_of,
+  shown_and_saved, spot_in, swipe, text_of,
 }
 import ./plan { first_plan }
 import ./vector { Vector }
@@ -83,11 +83,6 @@ const scrolls: List<List<Vector>> = [
   [Vector { y: -40.0 }, Vector { x: -100.0 }],
 ]
 
-// All that a swipe could disturb.
-fn state(tab: BrowserTab) -> List<Text> {
-  [tab.screen()] + ["plan", "career"].map(key => tab.stored(:local, key) else "")
-}
-
 const starts = [
   "Moment of the jump", css(".advice"), css("#river"), "Stiffness of section 1",
   "Stiffness of section 6", "Grip", "Swing", "Upside down", "Let go", css("#offer"), "Watch jump 4",
@@ -104,14 +99,14 @@ test "a swipe that scrolls the page does nothing else, wherever it starts and ho
       from =
         spot_in(bring_to_middle(tab, start), 0.3 + dice.float() * 0.6, 0.2 + dice.float() * 0.6)
       inward = if from.x < 195.0 { -1.0 } else { 1.0 }
-      before = state(tab)
+      before = shown_and_saved(tab)
       scrolled = swipe(tab, from, steps.map(step => Vector { ..step, x: step.x * inward }))
       if scrolled == 0.0 and start.starts_with("Stiffness") {
         // Up and down is along an upright slider, so this may have set it and ended the offer.
         tab.click("Use this plan, from jump 1")
       } else {
         expect scrolled != 0.0 or steps == [diagonal]
-        expect (start, steps, state(tab)) == (start, steps, before)
+        expect (start, steps, shown_and_saved(tab)) == (start, steps, before)
       }
     }
   }
@@ -130,9 +125,9 @@ test "nor does one stop or move a jump that's playing, or a replay" {
   for start in [css("#stage"), "Moment of the jump", css("#river")] {
     for steps in scrolls {
       from = spot_in(bring_to_middle(tab, start), across: 0.7)
-      before = state(tab)
+      before = shown_and_saved(tab)
       _ = swipe(tab, from, steps)
-      expect (start, steps, state(tab)) == (start, steps, before)
+      expect (start, steps, shown_and_saved(tab)) == (start, steps, before)
 
       // The slider goes on following her.
       moment = tab.value("Moment of the jump")
