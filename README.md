@@ -130,6 +130,9 @@ five sizes of window.
 **A swipe that scrolls the page does nothing else.** That's only tested, by emulated touch, with
 five shapes of swipe from the picture, the chart, the sliders and two buttons.
 
+**A double click on Watch, the pass or the main button never works a different control.** That's
+only tested, by mouse and by emulated touch, in five sizes of window.
+
 The proofs of what a control can do rest on Stet's experimental model of a page.
 
 ## What was decided
@@ -162,6 +165,9 @@ The proofs of what a control can do rest on Stet's experimental model of a page.
   clearly more along the chart or a slider than across it, it's a drag, and the page stays still.
   Otherwise all that it can do is scroll. So up and down on one of the six upright sliders is a
   drag. A tap sets a slider as the finger lifts, unless it was stopping a scroll.
+- The second half of a double click or tap on a button or a link works no other control, even if
+  the first has moved the page. That's a click within 0.9 s and 8 px, unless the wheel has turned,
+  or a tap within 0.5 s and 32 px. Any other press counts at once.
 - The replay slider is at least 200 px long. On a phone held upright it's above the buttons.
 - In a window of 320 px or more, no label of the chart or its figures is cut or runs into another.
   A stream's name gives way: it moves along its stream, or is left off. A snap is always named.
@@ -243,12 +249,13 @@ It's all in site/src. The files in the first three rows have no vars or views.
 | The physics | `flex`, `body`, `pose`, `outline`, `technique`, `pit`, `vector` |
 | What's shown, as plain values | `river`, `staging`, `props`, `camera`, `report`, `coach`, `comparison`, `area`, `wording`, `swipe` |
 | Drawing | `scene`, `framing`, `stadium`, `cast`, `flourish`, `rival`, `chart`, `paint` |
-| State | `game`, `scorebook`, `playback` |
+| State | `game`, `scorebook`, `playback`, `double_press` |
 | Views | `app`, `stage`, `energy`, `workshop`, `scoreboard`, `verdict`, `entries`, `changes`, `prose`, `slider`, `notice`, `help` |
 
 The page uses Stet's look, icons, dialog and shortcuts, and extra/data_table for the logbook. The
 scorecard is a row of chips, and the energy figures and the comparison are lists of names and
 values, so those aren't tables. It leaves widgets/range_slider, which has two thumbs where the
-timing needs three, and toasts, since a verdict has to stay while the plan is changed. The notices
+timing needs three, and toasts, since a verdict has to stay while the plan is changed. It leaves
+extra/gestures too, which is for a surface that a finger can't scroll the page from. The notices
 about saves are the look's alerts, since a toast that stayed would float over the main button, or
 over the jump on a phone. So would Stet's own notice of a failed save, which is turned off.

@@ -1,6 +1,7 @@
 import icons { Icon }
 import widgets/shortcuts
 import ./changes { Changes }
+import ./double_press
 import ./energy { EnergyChart }
 import ./entries { Entries }
 import ./game
@@ -41,6 +42,7 @@ view Page() {
 
   <div
     class="dark"
+    on.mount={double_press.listen()}
     on.keydown={
       if not event.repeat and @listener.press(event, help.commands) is some(key) { obey(key) }
     }

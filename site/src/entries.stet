@@ -126,7 +126,7 @@ view Actions(entry: Entry) {
       class="small"
       aria-label="Watch jump {entry.number}"
       disabled={playback.is_live}
-      on.click={game.watch(entry.number)}
+      on.click={if event.click_count <= 1 { game.watch(entry.number) }}
     >
       "Watch"
     </button>
