@@ -165,9 +165,9 @@ The proofs of what a control can do rest on Stet's experimental model of a page.
   clearly more along the chart or a slider than across it, it's a drag, and the page stays still.
   Otherwise all that it can do is scroll. So up and down on one of the six upright sliders is a
   drag. A tap sets a slider as the finger lifts, unless it was stopping a scroll.
-- The second half of a double click or tap on a button or a link works no other control, even if
-  the first has moved the page. That's a click within 0.9 s and 8 px, unless the wheel has turned,
-  or a tap within 0.5 s and 32 px. Any other press counts at once.
+- The second half of a double click or tap on Watch, the pass, the main button, Play or "Logbook ↓"
+  works no other control, even if the first has moved the page. That's a click within 0.9 s and
+  8 px, unless the wheel has turned, or a tap within 0.5 s and 32 px.
 - The replay slider is at least 200 px long. On a phone held upright it's above the buttons.
 - In a window of 320 px or more, no label of the chart or its figures is cut or runs into another.
   A stream's name gives way: it moves along its stream, or is left off. A snap is always named.

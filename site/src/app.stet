@@ -55,7 +55,7 @@ view Page() {
           <button class="icon ghost" aria-label="How it works" on.click={@shows_help = true}>
             <Icon name={icons.circle_question_mark}/>
           </button>
-          <a class="wide-only" href="#logbook">"Logbook ↓"</a>
+          <a class="wide-only" href="#logbook" data-moves-things="">"Logbook ↓"</a>
           <Scoreboard/>
         </header>
         <section class="arena panel" aria-label="The jump">
@@ -71,7 +71,9 @@ view Page() {
           <footer>
             <MainButton/>
             if game.pass_height is some(height) {
-              <button class="pass" on.click={pass(height)}>"Pass to {meters(height)}"</button>
+              <button class="pass" data-moves-things="" on.click={pass(height)}>
+                "Pass to {meters(height)}"
+              </button>
             } else {
               <div class="vacancy"></div>
             }
@@ -90,6 +92,7 @@ view MainButton() {
   <button
     id="go"
     class="go primary"
+    data-moves-things=""
     aria-disabled={playback.is_live and playback.is_playing}
     on.keydown.enter={if event.repeat { event.prevent_default() }}
     on.click={if event.click_count <= 1 { carry_on() }}

@@ -1,5 +1,6 @@
 // A press may scroll the page or take its own button away, which leaves something else under the
-// second half of a double click or tap. This keeps that half from every control but the first's.
+// second half of a double click or tap. After a press of a control that says `data-moves-things`,
+// this keeps that half from every other.
 import browser
 import ./vector { Vector }
 
@@ -11,7 +12,7 @@ table Pointer | within: Duration | pixels: F64 {
 
 data Press { control: browser.Element, pointer: Pointer, place: Vector }
 
-// The press of a button or a link that could still turn out to be a first half.
+// The press that could still turn out to be a first half.
 var recent: Press? = none
 
 action remember(press: Press) {
@@ -41,7 +42,7 @@ fn hear_click(event: browser.PointerEvent) {
   if event.detail == 0 { return }
   if stop_if_stray(event) {
     event.prevent_default()
-  } else if event.target_element?.closest("button, a") is some(control) {
+  } else if event.target_element?.closest("[data-moves-things]") is some(control) {
     pointer: Pointer = if event.pointer_type == "mouse" { :mouse } else { :finger }
     remember(Press { control, pointer, place: place(event) })
   }

@@ -125,6 +125,7 @@ view Actions(entry: Entry) {
     <button
       class="small"
       aria-label="Watch jump {entry.number}"
+      data-moves-things=""
       disabled={playback.is_live}
       on.click={if event.click_count <= 1 { game.watch(entry.number) }}
     >

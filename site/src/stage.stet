@@ -94,6 +94,7 @@ pub view Transport() {
     <button
       class="icon ghost"
       aria-label={if playback.is_playing { "Pause" } else { "Play" }}
+      data-moves-things=""
       disabled={@is_idle}
       on.click={playback.play_or_pause()}
     >
