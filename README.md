@@ -247,7 +247,7 @@ It's all in site/src. The files in the first three rows have no vars or views.
 |-|-|
 | The rules | `pole`, `ledger`, `frame`, `rulebook`, `contact`, `judge`, `jump`, `meet`, `career`, `logbook`, `margin`, `plan`, `revision` |
 | The physics | `flex`, `body`, `pose`, `outline`, `technique`, `pit`, `vector` |
-| What's shown, as plain values | `river`, `staging`, `props`, `camera`, `report`, `coach`, `comparison`, `area`, `wording`, `swipe` |
+| What's shown and touched, as plain values | `river`, `staging`, `props`, `camera`, `report`, `coach`, `comparison`, `area`, `wording`, `swipe` |
 | Drawing | `scene`, `framing`, `stadium`, `cast`, `flourish`, `rival`, `chart`, `paint` |
 | State | `game`, `scorebook`, `playback`, `double_press` |
 | Views | `app`, `stage`, `energy`, `workshop`, `scoreboard`, `verdict`, `entries`, `changes`, `prose`, `slider`, `notice`, `help` |
