@@ -45,6 +45,8 @@ fn hear_click(event: browser.PointerEvent) {
   } else if event.target_element?.closest("[data-moves-things]") is some(control) {
     pointer: Pointer = if event.pointer_type == "mouse" { :mouse } else { :finger }
     remember(Press { control, pointer, place: place(event) })
+  } else {
+    @recent = none
   }
 }
 
