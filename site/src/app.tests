@@ -1,5 +1,7 @@
 import test_tabs { css, open_blank_tab, open_tab, wait }
-import ./helpers { champion, jump_and_land, open_with, score, set_controls, text_of, too_stiff }
+import ./helpers {
+  champion, jump_and_land, open_window, open_with, score, set_controls, text_of, too_stiff,
+}
 import ./plan { first_plan }
 
 with test_tabs
@@ -113,6 +115,18 @@ test "the bar can be moved until she misses it" {
   expect text_of(tab, "#bar") == "4.05 m"
   jump_and_land(tab)
   expect tab.is_disabled("Raise the bar") and tab.is_disabled("Lower the bar")
+}
+
+test "the bar goes no lower than 3.50 m, and a meet that ends there is followed by one there" {
+  set_time_limit(120s)
+  tab = open_window()
+  for _ in 0..10 { tab.click("Lower the bar") }
+  expect text_of(tab, "#bar") == "3.50 m" and tab.is_disabled("Lower the bar")
+  set_controls(tab, too_stiff)
+  for _ in 0..3 { jump_and_land(tab) }
+  expect text_of(tab, ".scorecard li") == "3.50 m XXX"
+  tab.click("Start a new meet")
+  expect score(tab) == "3.50 m, 3 of 3 left, None yet"
 }
 
 test "reloading in the middle of a bad jump doesn't give the attempt back" {

@@ -1,8 +1,8 @@
 import json
 import test_tabs { BoundingBox, BrowserTab, css, open_blank_tab }
 import ./helpers {
-  bends_twice, career_after_snapping, champion, jump_and_land, open_after_four_jumps, open_with,
-  set_controls, text_of,
+  bends_twice, career_after_snapping, champion, jump_and_land, open_after_four_jumps, open_window,
+  open_with, set_controls, text_of,
 }
 import ./plan { first_plan }
 
@@ -90,6 +90,23 @@ test "a replay is compared too, and the pinned jump itself with the one before i
   expect heading(tab) == "Jump 1 against jump 3 (pinned)"
   watch_and_land(tab, 3)
   expect heading(tab) == "Jump 3 against jump 2"
+}
+
+test "a pin belongs to its tab, and ends at a reload" {
+  set_time_limit(120s)
+  first = open_window()
+  for _ in 0..4 { jump_and_land(first) }
+  first.click("Pin jump 1")
+  expect heading(first) == "Jump 4 against jump 1 (pinned)"
+
+  second = open_window()
+  watch_and_land(second, 4)
+  expect heading(second) == "Jump 4 against jump 3"
+  expect heading(first) == "Jump 4 against jump 1 (pinned)"
+
+  first.reload()
+  watch_and_land(first, 4)
+  expect heading(first) == "Jump 4 against jump 3"
 }
 
 test "a pin ends when its entry goes, which isn't until she lands" {

@@ -1,7 +1,7 @@
 import test_tabs { BrowserTab, css, wait }
 import ./helpers {
-  bends_twice, champion, jump_and_land, open_with, peaks_on_the_pole, snaps_after_peak, text_of,
-  thrown_far_back, weak_fourth,
+  bends_twice, champion, jump_and_land, open_window, open_with, peaks_on_the_pole, snaps_after_peak,
+  text_of, thrown_far_back, weak_fourth,
 }
 import ./jump { Jump }
 import ./paint { point }
@@ -259,6 +259,15 @@ test "dragging along the chart scrubs the jump, and hovering doesn't" {
   tab.pointer_up()
   tab.point_at(css("#river"), width * 0.9, 50.0)
   expect text_of(tab, "#clock") == "1.02 s" and tab.is_visible("At 1.02 s")
+}
+
+test "a click on the chart goes to that moment, with no drag" {
+  tab = open_window()
+  jump_and_land(tab)
+  tab.point_at(css("#river"), 100.0, 50.0)
+  tab.pointer_down()
+  tab.pointer_up()
+  expect text_of(tab, "#clock") == "0.17 s" and text_of(tab, ".figures h3") == "At 0.17 s | Wasted"
 }
 
 test "a move's line on the chart follows its slider" {

@@ -193,14 +193,17 @@ pub fn spot_in(area: BoundingBox, across: F64 = 0.5, down: F64 = 0.5) -> Vector 
   Vector { x: area.x + area.width * across, y: area.y + area.height * down }
 }
 
-pub fn open_on_a_phone() -> BrowserTab {
+// Opens the page without saving anything first. The window is a laptop's unless it's given.
+pub fn open_window(width: Int = 1366, height: Int = 768, has_touch: Bool = false) -> BrowserTab {
   tab = open_blank_tab()
-  tab.add_touch_screen()
+  if has_touch { tab.add_touch_screen() }
   tab.set_frame_rate(10)
-  tab.resize(390, 844)
+  tab.resize(width, height)
   tab.visit("/")
   tab
 }
+
+pub fn open_on_a_phone() -> BrowserTab { open_window(width: 390, height: 844, has_touch: true) }
 
 // Scrolls the page so that the target is as near the middle of a phone's window as it can be.
 pub fn bring_to_middle(tab: BrowserTab, target: Str) -> BoundingBox {

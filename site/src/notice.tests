@@ -2,7 +2,8 @@ import json
 import test_tabs { BrowserTab, becomes_true, css, open_tab, role }
 import ./career { Career }
 import ./helpers {
-  champion, expect_controls, jump_and_land, listed, open_with, score, text_of, too_stiff,
+  champion, expect_controls, jump_and_land, listed, open_window, open_with, score, text_of,
+  too_stiff,
 }
 import ./plan { first_plan }
 
@@ -231,4 +232,35 @@ test "saving the plan doesn't end the notice of a jump that's still unsaved" {
   expect tab.is_visible(unsaved) == (saved_jumps(tab) == 0)
   tab.click("Raise the bar")
   expect saved_jumps(tab) == 1 and not tab.is_visible(unsaved)
+}
+
+test "saving the results doesn't end the notice of a plan that's still unsaved" {
+  set_time_limit(120s)
+  tab = open_window()
+  jump_and_land(tab)
+  tab.set_storage_full(true)
+  tab.type("Grip", "420")
+  jump_and_land(tab)
+  tab.set_storage_full(false)
+  tab.click("Raise the bar")
+  expect tab.is_visible(unsaved)
+  tab.type("Grip", "421")
+  expect not tab.is_visible(unsaved)
+  tab.reload()
+  expect score(tab) == "4.45 m, 3 of 3 left, 4.20 m" and tab.value("Grip") == "421"
+}
+
+test "a damaged save and a failed one have a notice each, and dismissing either leaves the other" {
+  set_time_limit(120s)
+  tab = open_window()
+  jump_and_land(tab)
+  tab.store(:local, "plan", "damaged", is_heard: false)
+  tab.reload()
+  tab.set_storage_full(true)
+  jump_and_land(tab)
+  not_saved = "Your changes couldn't be saved on this device."
+  expect text_of(tab, "[role=alert] p") == "{plan_lost} | {not_saved}"
+  (dismissed, left) = each(("#unreadable", not_saved), ("#unsaved", plan_lost))
+  tab.click(css("{dismissed} button"))
+  expect text_of(tab, "[role=alert] p") == left
 }

@@ -153,3 +153,16 @@ test "a tap sets a slider, a drag sets it as it goes, and the keys work after a 
   tab.finger_up()
   expect tab.value("Let go") == "1600"
 }
+
+test "a tap at the edge of the pass's empty place doesn't jump, and one on the chart doesn't rewind" {
+  set_time_limit(120s)
+  tab = open_on_a_phone()
+  edge = spot_in(tab.bounding_box(css(".vacancy")), across: 0.0) + Vector { x: 3.0 }
+  _ = swipe(tab, edge, [])
+  expect tab.is_visible("Jump at 4.00 m") and tab.stored(:local, "career") is none
+
+  jump_and_land(tab)
+  tab.tap(css("#river"))
+  expect text_of(tab, "#clock") == "3.59 s"
+  expect text_of(tab, ".verdict h2") == "4.00 m is a new record!"
+}

@@ -1,5 +1,5 @@
 import test_tabs { css, wait }
-import ./helpers { jump_and_land, open_with, set_controls, text_of, too_stiff }
+import ./helpers { jump_and_land, open_window, open_with, set_controls, text_of, too_stiff }
 import ./plan { first_plan }
 
 with test_tabs
@@ -94,4 +94,27 @@ test "a replay announces no record and no end of a meet, and the coach advises o
   tab.click("Ask the coach")
   wait(200ms)
   expect text_of(tab, ".advice") == "Coach: Swing sooner, at 0.13 s. That would have cleared it."
+}
+
+test "a first visit commends the opening plan, for as long as it and the bar are as they were" {
+  tab = open_window()
+  commendation = "This plan is good for the first few heights. Try it."
+  expect tab.is_visible(commendation)
+  tab.type("Grip", "411")
+  expect not tab.is_visible(commendation)
+  tab.type("Grip", "410")
+  expect tab.is_visible(commendation)
+  tab.click("Raise the bar")
+  expect not tab.is_visible(commendation)
+}
+
+test "the coach says so when her advice is only a step" {
+  set_time_limit(120s)
+  tab = open_window()
+  set_controls(tab, too_stiff)
+  jump_and_land(tab)
+  tab.click("Ask the coach")
+  wait(200ms)
+  expect text_of(tab, ".advice")
+    == "Coach: Soften every section by one. It's a step, but not enough."
 }
