@@ -16,13 +16,7 @@ pub var set_aside: Plan? = none
 live workbench =
   storage.slot("plan", first_plan, shows_notice: false, on.outside_change: @set_aside = none)
 
-fn report_damage() { notice.report(:plan, @workbench.found is not none) }
-
-task watch_for_damage {
-  run while @workbench.is_unreadable
-
-  report_damage()
-}
+live damage_watch = notice.damage_watch(:plan, @workbench)
 
 // An attempt is saved as it begins, so a reload can't take it back. Until she lands, the page goes
 // on showing things as they were.
@@ -42,14 +36,16 @@ pub fn change_plan(change: Revision) {
   // It leaves the attempts, the bar and the record alone.
   claim never uses scorebook.enter
 
-  // The save may have been damaged unheard, and this is about to replace it.
-  was_unreadable = @workbench.is_unreadable
-  @workbench.read_again()
-  if @workbench.is_unreadable and not was_unreadable { report_damage() }
-
-  earlier = copy @set_aside
-  @set_aside = @workbench.change(it => change.apply(edit it, earlier))
-  notice.note_write(:plan, @workbench.has_failed)
+  notice.with_notices(
+    :plan,
+    @workbench,
+    () => @workbench.read_again(),
+    () => {
+      // Reading again may have found another tab's plan, and ended the offer.
+      earlier = copy @set_aside
+      @set_aside = @workbench.change(it => change.apply(edit it, earlier))
+    },
+  )
 }
 
 pub fn vault() {

@@ -1,4 +1,7 @@
-// The notices that a save couldn't be read, and that one couldn't be written.
+// The notices that a save couldn't be read, and that one couldn't be written. To get both, a slot
+// needs a `damage_watch`, and each write of it has to go through `with_notices`.
+import json { Json }
+import storage
 import ./playback
 
 pub type Save = results | plan
@@ -14,19 +17,43 @@ table words(save: Save, is_remembered: Bool) -> Str {
 // A report stays until it's dismissed, though the next save will have mended what it's about.
 var reports = Map<Save, Text>()
 
-pub fn report(save: Save, is_remembered: Bool) { @reports[save] = words(save, is_remembered) }
+fn report_damage<T: Json + Copy + Owned>(save: Save, slot: storage.slot<T>) {
+  @reports[save] = words(save, slot.found is not none)
+}
+
+pub helper damage_watch<T: Json + Copy + Owned>(save: Save, slot: storage.slot<T>) {
+  task report {
+    run while slot.is_unreadable
+
+    report_damage(save, slot)
+  }
+}
 
 // The saves whose latest write failed, and whether the notice has been dismissed since.
 var unwritten = Set<Save>()
 var is_dismissed = false
 
-pub fn note_write(save: Save, has_failed: Bool) {
-  if has_failed {
+// Only a slot's own file may use Storage, so that supplies the code that reads it and writes it.
+pub fn with_notices<T: Json + Copy + Owned, R>(
+  save: Save,
+  slot: storage.slot<T>,
+  read_again: fn(),
+  write: fn() -> R,
+) -> R {
+  // The save may have been damaged unheard, and this is about to replace it.
+  was_unreadable = slot.is_unreadable
+  read_again()
+  if slot.is_unreadable and not was_unreadable { report_damage(save, slot) }
+
+  written = write()
+  if slot.has_failed {
     @unwritten.add(save)
     @is_dismissed = false
   } else {
     @unwritten.swap_remove(save)
   }
+
+  written
 }
 
 // A jump is written as it begins, so a notice that's dismissed in midair comes back.

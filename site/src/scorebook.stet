@@ -6,14 +6,7 @@ import ./logbook { Entry }
 import ./notice
 
 live saved = storage.slot("career", Career(), from_text: career.from_text, shows_notice: false)
-
-fn report_damage() { notice.report(:results, @saved.found is not none) }
-
-task watch_for_damage {
-  run while @saved.is_unreadable
-
-  report_damage()
-}
+live damage_watch = notice.damage_watch(:results, @saved)
 
 pub live latest = @saved.value
 
@@ -22,12 +15,10 @@ pub fn look_up(number: Int) -> Entry? { @latest.logbook.find(number) }
 // Returns the career as it was, and the jump if there was one. The step is applied again if another
 // tab saves meanwhile.
 pub fn enter(step: Step) -> (Career, Jump?) {
-  // The save may have been damaged unheard, and this is about to replace it.
-  was_unreadable = @saved.is_unreadable
-  @saved.read_again()
-  if @saved.is_unreadable and not was_unreadable { report_damage() }
-
-  entered = @saved.change(it => (copy it, it.apply(step)))
-  notice.note_write(:results, @saved.has_failed)
-  entered
+  notice.with_notices(
+    :results,
+    @saved,
+    () => @saved.read_again(),
+    () => @saved.change(it => (copy it, it.apply(step))),
+  )
 }
