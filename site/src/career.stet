@@ -17,37 +17,48 @@ pub Career is Json
 
 pub fn Career.new() -> Career { Career {} }
 
-// A part whose name is damaged takes its default, so this refuses a save that has lost one.
+// An older save lacks the parts that came later, and those take their defaults. But so does a part
+// whose name is damaged, so this refuses a save that shows signs of having lost one.
 pub fn from_text(text: Str) -> Career? {
   found = try json.try_decode<Career>(text)
-  parts = json.parse(text) catch _ { return none }
-  if not parts.at("meet").has_value() { return none }
-  if found.meet.record > 0 and found.record_plan is none {
-    parts.root().deny_unknown_names(["meet", "record_plan", "logbook"]) catch _ { return none }
-  }
-
-  // An older meet has no passes, and no other name in their place.
-  if not parts.at("meet").at("passes").has_value() {
-    parts.at("meet").deny_unknown_names(["bar", "misses", "clearances", "record"]) catch _ {
-      return none
-    }
-  }
-
-  is_whole = has_whole_logbook(parts.root()) catch _ { false }
-  if not is_whole { return none }
-
-  found
+  parsed = json.parse(text) catch _ { return none }
+  save = parsed.root()
+  is_damaged = has_lost_meet(save)
+    or has_lost_record_plan(save, found)
+    or has_lost_passes(save.at("meet"))
+    or has_lost_logbook(save)
+  if is_damaged { none } else { found }
 }
 
-// An older save has no logbook. One whose name is damaged is still there, under another.
-fn has_whole_logbook(parts: json.Node) -> Bool {
-  for part in parts.entries() {
-    if not part.value.at("recent").has_value() { continue }
-    if part.name != "logbook" { return false }
-    part.value.deny_unknown_names(["recent", "record"])
-  }
+// Every save has had a meet.
+fn has_lost_meet(save: json.Node) -> Bool { not save.at("meet").has_value() }
 
-  true
+// An older record has no plan, but then there's no strange name in its place.
+fn has_lost_record_plan(save: json.Node, found: Career) -> Bool {
+  found.meet.record > 0
+    and found.record_plan is none
+    and has_strange_name(save, ["meet", "record_plan", "logbook"])
+}
+
+// An older meet has no passes, but then there's no strange name in their place.
+fn has_lost_passes(meet: json.Node) -> Bool {
+  not meet.at("passes").has_value()
+    and has_strange_name(meet, ["bar", "misses", "clearances", "record"])
+}
+
+// An older save has no logbook. If one is there, it's known by its recent entries, and has to have
+// its own name and no strange one inside.
+fn has_lost_logbook(save: json.Node) -> Bool {
+  parts = save.as_object() else return true
+  parts.list().any(part => {
+    part.value.at("recent").has_value()
+      and (part.name != "logbook" or has_strange_name(part.value, ["recent", "record"]))
+  })
+}
+
+fn has_strange_name(object: json.Node, known: [Str]) -> Bool {
+  object.deny_unknown_names(known) catch _ { return true }
+  false
 }
 
 pub type Step = attempt(Plan) | move_bar(Int) | pass_to(Int) | start_again
