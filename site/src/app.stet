@@ -1,7 +1,7 @@
 import icons { Icon }
 import widgets/shortcuts
 import ./changes { Changes }
-import ./double_press
+import ./double_press { GuardedButton }
 import ./energy { EnergyChart }
 import ./entries { Entries }
 import ./game
@@ -71,9 +71,9 @@ view Page() {
           <footer>
             <MainButton/>
             if game.pass_height is some(height) {
-              <button class="pass" data-moves-things="" on.click={pass(height)}>
+              <GuardedButton class="pass" moves_things on.press={pass(height)}>
                 "Pass to {meters(height)}"
-              </button>
+              </GuardedButton>
             } else {
               <div class="vacancy"></div>
             }
@@ -86,16 +86,15 @@ view Page() {
   </div>
 }
 
-// It's one button throughout, and never disabled outright, so that it keeps the focus. Its meaning
-// changes when it's pressed, so neither a double click nor a held key may count twice.
+// It's one button throughout, and never disabled outright, so that it keeps the focus.
 view MainButton() {
-  <button
+  <GuardedButton
     id="go"
     class="go primary"
-    data-moves-things=""
+    again={:does_something_else}
+    moves_things
     aria-disabled={playback.is_live and playback.is_playing}
-    on.keydown.enter={if event.repeat { event.prevent_default() }}
-    on.click={if event.click_count <= 1 { carry_on() }}
+    on.press={carry_on()}
   >
     if playback.is_live {
       if playback.is_playing { "Jumping…" } else { "Carry on with the jump" }
@@ -104,7 +103,7 @@ view MainButton() {
     } else {
       "Jump at {meters(game.standing.bar)}"
     }
-  </button>
+  </GuardedButton>
 }
 
 fn obey(key: Shortcut) {

@@ -1,8 +1,34 @@
-// A press may scroll the page or take its own button away, which leaves something else under the
-// second half of a double click or tap. After a press of a control that says `data-moves-things`,
-// this keeps that half from every other.
+// Keeps a press from counting twice. A plain <button> will do if a second press is harmless and the
+// first moves nothing. Any other should be a GuardedButton.
 import browser
 import ./vector { Vector }
+
+// What it would do to press a button again at once, and so which repeats are dropped.
+pub table Again       | drops_second_click: Bool | drops_held_enter: Bool {
+  is_harmless         | false                    | false
+  starts_over         | true                     | false
+  does_something_else | true                     | true
+}
+
+// Say `moves_things` if a press may scroll the page or take the button away. That leaves something
+// else under the second half of a double click or tap, and the rest of this file keeps that half
+// from every other control. A link that moves things says `data-moves-things` itself.
+pub view GuardedButton(
+  again: Again = :is_harmless,
+  moves_things: Bool = false,
+  children: view(),
+  on.press,
+  ...button,
+) {
+  <button
+    data-moves-things={if moves_things { "" } else { none }}
+    on.keydown.enter={if event.repeat and again.drops_held_enter { event.prevent_default() }}
+    on.click={if event.click_count <= 1 or not again.drops_second_click { on.press() }}
+    ...
+  >
+    children()
+  </button>
+}
 
 // How soon and how near the second half comes. A mouse can be set to be slow, and a finger strays.
 table Pointer | within: Duration | pixels: F64 {

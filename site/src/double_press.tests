@@ -98,3 +98,10 @@ test "a press elsewhere counts at once, and so does one in the same place a seco
     }
   }
 }
+
+test "a double click on Pause plays again, since a second press of that button is harmless" {
+  tab = open_with(first_plan)
+  tab.click("Jump at 4.00 m")
+  tab.double_click("Pause")
+  expect tab.is_visible("Jumping…")
+}

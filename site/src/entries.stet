@@ -2,6 +2,7 @@
 import fields
 import icons { Icon }
 import extra/data_table { Query, column }
+import ./double_press { GuardedButton }
 import ./game
 import ./logbook { Attempt, Entry, recent_limit }
 import ./playback
@@ -122,15 +123,16 @@ view Actions(entry: Entry) {
   live pin_label = if entry == game.pinned { "Unpin" } else { "Pin" }
 
   <div class="actions">
-    <button
+    <GuardedButton
       class="small"
       aria-label="Watch jump {entry.number}"
-      data-moves-things=""
+      again={:starts_over}
+      moves_things
       disabled={playback.is_live}
-      on.click={if event.click_count <= 1 { game.watch(entry.number) }}
+      on.press={game.watch(entry.number)}
     >
       "Watch"
-    </button>
+    </GuardedButton>
 
     // The controls are out of sight from here, so a tick says that they have this plan.
     <button

@@ -1,6 +1,7 @@
 // The stadium's canvas, and the controls that play the jump.
 import browser
 import icons { Icon }
+import ./double_press { GuardedButton }
 import ./game
 import ./logbook { Entry }
 import ./paint
@@ -91,15 +92,15 @@ pub view Transport() {
   live is_idle = playback.shown is none
 
   <div class="transport">
-    <button
+    <GuardedButton
       class="icon ghost"
       aria-label={if playback.is_playing { "Pause" } else { "Play" }}
-      data-moves-things=""
+      moves_things
       disabled={@is_idle}
-      on.click={playback.play_or_pause()}
+      on.press={playback.play_or_pause()}
     >
       <Icon name={if playback.is_playing { icons.pause } else { icons.play }}/>
-    </button>
+    </GuardedButton>
     <button
       class="icon ghost"
       aria-label="Skip to the landing"

@@ -1,5 +1,6 @@
 // The controls for building the pole and planning the jump.
 import ./cast { strain_hue }
+import ./double_press { GuardedButton }
 import ./game
 import ./plan { Move, highest_grip, latest_cue, lowest_grip }
 import ./playback
@@ -138,13 +139,11 @@ view PlanOffers() {
   </div>
 }
 
-// Neither a double click nor a held key counts twice.
 view PlanOffer(change: Revision, ...button) {
-  <button
+  <GuardedButton
     class="link"
-    on.keydown.enter={if event.repeat { event.prevent_default() }}
-    on.click={
-      if event.click_count > 1 { return }
+    again={:does_something_else}
+    on.press={
       game.change_plan(change)
       Window.focus("offer")
     }
@@ -155,5 +154,5 @@ view PlanOffer(change: Revision, ...button) {
     } else {
       "Go back to the plan that set your record"
     }
-  </button>
+  </GuardedButton>
 }
