@@ -9,7 +9,7 @@ import ./paint
 import ./playback
 import ./report
 import ./river { Stream }
-import ./swipe { Swipe }
+import ./swipe
 import ./wording { joules, seconds }
 
 live course = playback.shown.map(jump => river.course(jump.value)) else []
@@ -45,16 +45,14 @@ fn keep_flowing(canvas: HTMLCanvasElement) {
   }
 }
 
+// A drag along the chart goes back over the jump, and so does a click. A pen is aimed as a mouse
+// is, so its tap counts as a click, though only as it lifts, since it might have scrolled. A
+// finger's tap does nothing.
 pub view EnergyChart() {
-  var swipe: Swipe? = none
+  live gesture = swipe.tracker()
 
   fn seek(event: PointerEvent) {
     playback.seek(chart.time_at((event.x / event.width).clamp(0.0, 1.0)))
-  }
-
-  fn scrub(event: PointerEvent) {
-    if edit @swipe is some(swipe) { swipe.follow(event) }
-    if @swipe?.course == :along { seek(event) }
   }
 
   <section class="energy panel">
@@ -71,12 +69,15 @@ pub view EnergyChart() {
         aria-label="A chart of her energy through the jump. Its figures follow."
         on.mount={await keep_flowing(element)}
         on.pointerdown={
-          @swipe = if event.button == 0 { Swipe(event) } else { none }
-          scrub(event)
+          if event.button == 0 { @gesture.begin(event) } else { @gesture.cancel() }
+          if @gesture.is_drag { seek(event) }
         }
-        on.pointermove={scrub(event)}
-        on.pointerup={if @swipe.take()?.course == :unsettled and event.pen { seek(event) }}
-        on.pointercancel={@swipe = none}
+        on.pointermove={
+          @gesture.follow(event)
+          if @gesture.is_drag { seek(event) }
+        }
+        on.pointerup={if @gesture.lift() and event.pen { seek(event) }}
+        on.pointercancel={@gesture.cancel()}
       ></canvas>
       if playback.shown is none {
         <p>"Jump, and watch her speed flow into bend, and then into height."</p>
