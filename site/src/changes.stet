@@ -8,17 +8,17 @@ import ./wording { change_in_joules, change_in_meters }
 
 pub view Changes() {
   <section id="changes" class="panel" aria-label="Comparison">
-    if playback.has_landed and playback.shown is some(jump) and playback.entry is some(entry) {
-      if game.rival_entry is some(other) and game.rival is some(rival) {
+    if playback.has_landed and playback.shown is some(shown) {
+      if game.rival is some(rival) {
         <h2>
-          "Jump {entry.number} against "
-          <em>"jump {other.number}"</em>
-          if other == game.pinned { " (pinned)" }
+          "Jump {shown.entry.number} against "
+          <em>"jump {rival.entry.number}"</em>
+          if rival.entry == game.pinned { " (pinned)" }
         </h2>
-        <Settings other={rival.jump.value} jump={jump.value}/>
-        <Results other={rival.jump.value} jump={jump.value}/>
+        <Settings other={rival.jump.value} jump={shown.jump.value}/>
+        <Results other={rival.jump.value} jump={shown.jump.value}/>
       } else {
-        <h2>"Jump {entry.number} is compared with nothing"</h2>
+        <h2>"Jump {shown.entry.number} is compared with nothing"</h2>
         <p>"The logbook has no jump just before it. Pin another to compare it with."</p>
       }
     } else {

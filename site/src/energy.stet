@@ -12,16 +12,16 @@ import ./river { Stream }
 import ./swipe
 import ./wording { joules, seconds }
 
-live course = playback.shown.map(jump => river.course(jump.value)) else []
+live course = playback.shown.map(shown => river.course(shown.jump.value)) else []
 
 // The figures follow the jump as far as its final account, and stay there.
-live moment = if playback.shown is some(jump) {
+live moment = if playback.shown?.jump is some(jump) {
   jump.value.at(min(playback.time, F64(jump.value.reckoning().time)))
 } else {
   Frame(Flex(game.draft.pole, game.draft.grip_meters()))
 }
 
-live caption = if playback.shown is some(jump) and @moment.time > 0 {
+live caption = if playback.shown?.jump is some(jump) and @moment.time > 0 {
   if @moment.time == jump.value.reckoning().time {
     report.final_heading(jump.value)
   } else {
@@ -37,7 +37,7 @@ fn keep_flowing(canvas: HTMLCanvasElement) {
     drift = if Window.matches_media("(prefers-reduced-motion: reduce)") { 0.0 } else { now }
     pen = paint.fresh_pen(canvas) else return
     size = paint.size_of(canvas)
-    if playback.shown is some(jump) {
+    if playback.shown?.jump is some(jump) {
       chart.draw_jump(pen, size, jump.value, @course, playback.time, game.marked_moves, drift)
     } else {
       chart.draw_source(pen, size, river.source(@moment.ledger), game.draft.timing, drift)

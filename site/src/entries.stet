@@ -92,7 +92,7 @@ pub view Entries() {
           row={row}
           cell={Cell}
           class="entry"
-          class.on-show={playback.entry?.number == row.record.number}
+          class.on-show={playback.shown?.entry.number == row.record.number}
         />
       }
     </data_table.Table>

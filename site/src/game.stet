@@ -61,10 +61,10 @@ pub fn vault() {
 var draft_when_watched = first_plan
 
 // The moves to mark on the chart. A replay has its own there, until the plan is changed.
-pub live marked_moves = if playback.is_replay
-    and playback.entry is some(entry)
+pub live marked_moves = if playback.shown is some(shown)
+    and shown.is_replay
     and @draft == @draft_when_watched {
-  entry.plan.timing
+  shown.entry.plan.timing
 } else {
   @draft.timing
 }
@@ -89,15 +89,15 @@ task end_pin {
   @pinned = none
 }
 
-// The jump that the one on show is compared with.
-pub live rival_entry = if playback.entry is some(shown) {
-  @book.rival(shown.number, @pinned)
+// This is a step of its own, so that the jump is worked out again only when the entry changes.
+live chosen_entry = if playback.shown is some(shown) {
+  @book.rival(shown.entry.number, @pinned)
 } else {
   none
 }
 
-pub live rival =
-  @rival_entry.map(entry => Rival { number: entry.number, jump: Frozen.of(entry.replay()) })
+// The jump that the one on show is compared with.
+pub live rival = @chosen_entry.map(entry => Rival(entry))
 
 pub fn move_bar(height: Int) { _ = scorebook.enter(:move_bar(height)) }
 

@@ -9,6 +9,11 @@ fn after_jumps(plans: [Plan]) -> Career {
   made
 }
 
+// An entry for a test that needs only its number and its replay.
+pub fn stand_in_entry(number: Int, plan: Plan, bar: Int) -> Entry {
+  Entry { number, meet: 1, opens_meet: false, bar, attempt: 1, plan, verdict: "", score: :snapped }
+}
+
 fn numbers(book: Logbook) -> List<Int> { book.entries().map(entry => entry.number) }
 
 fn down_from(first: Int, last: Int) -> List<Int> {

@@ -10,11 +10,11 @@ pub table Speed | label: Str | rate: F64 {
   full          | "1×"       | 1.0
 }
 
-pub var shown: Frozen<Jump>? = none
+// A jump, its entry, and whether it was called up from the logbook.
+pub data Showing { jump: Frozen<Jump>, entry: Entry, is_replay: Bool }
 
-// The entry of the jump that's on show, and whether it was called up from the logbook.
-pub var entry: Entry? = none
-pub var is_replay = false
+pub var shown: Showing? = none
+pub live is_replay = @shown?.is_replay else false
 
 // Milliseconds after takeoff, so it's negative in the run-up.
 pub var time = 0.0
@@ -25,19 +25,17 @@ pub var speed = Speed.slow
 // away.
 pub var is_live = false
 
-pub live has_landed = @shown is some(jump) and @time >= F64(jump.value.landing().time)
+pub live has_landed = @shown is some(shown) and @time >= F64(shown.jump.value.landing().time)
 
 // This counts the jumps that have been shown, so that a picture can tell when it's out of date.
 pub var showings = 0
 
-pub fn begin(jump: Jump, logged: Entry) { show(jump, logged, false) }
+pub fn begin(jump: Jump, entry: Entry) { show(jump, entry, false) }
 
-pub fn replay(logged: Entry) { show(logged.replay(), logged, true) }
+pub fn replay(entry: Entry) { show(entry.replay(), entry, true) }
 
-fn show(jump: Jump, logged: Entry, is_replay: Bool) {
-  @shown = Frozen.of(jump)
-  @entry = logged
-  @is_replay = is_replay
+fn show(jump: Jump, entry: Entry, is_replay: Bool) {
+  @shown = Showing { jump: Frozen.of(jump), entry, is_replay }
   @showings += 1
   @time = -run_up_ms
   @is_playing = true
@@ -45,17 +43,17 @@ fn show(jump: Jump, logged: Entry, is_replay: Bool) {
 }
 
 pub fn seek(to: F64) {
-  jump = @shown else return
+  jump = @shown?.jump else return
   @is_playing = false
   move_to(jump.value, to)
 }
 
 pub fn skip() {
-  if @shown is some(jump) { seek(end_time(jump.value)) }
+  if @shown?.jump is some(jump) { seek(end_time(jump.value)) }
 }
 
 pub fn play_or_pause() {
-  jump = @shown else return
+  jump = @shown?.jump else return
   if @time >= end_time(jump.value) { @time = -500.0 }
   @is_playing = not @is_playing
 }
@@ -84,7 +82,7 @@ task play {
     // A hidden tab gets no frames, and shouldn't miss the jump.
     elapsed = min(now - last_frame, 100.0)
     last_frame = now
-    jump = @shown else return
+    jump = @shown?.jump else return
     move_to(jump.value, @time + elapsed * rate(jump.value, @time, @speed.rate))
   }
 }

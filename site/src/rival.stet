@@ -7,6 +7,7 @@ import ./comparison
 import ./flourish { above_peak }
 import ./framing { verdict_depth }
 import ./jump { Jump }
+import ./logbook { Entry }
 import ./paint { Pen, disc, line, point, rival_ink, tag, tag_radius, tag_reach }
 import ./pit { bar_x }
 import ./report
@@ -14,11 +15,13 @@ import ./scene { caption_height }
 import ./vector { Vector }
 import ./wording { meters }
 
-pub data Rival { number: Int, jump: Frozen<Jump> }
+pub type Rival { pub readonly entry: Entry, pub readonly jump: Frozen<Jump> }
+
+pub fn Rival.new(entry: Entry) -> Rival { Rival { entry, jump: Frozen.of(entry.replay()) } }
 
 pub fn Rival.label(self) -> Text {
-  peak = report.peak(@jump.value) else return "Jump {@number}: snapped"
-  "Jump {@number}: {meters(peak)}"
+  peak = report.peak(@jump.value) else return "Jump {@entry.number}: snapped"
+  "Jump {@entry.number}: {meters(peak)}"
 }
 
 fn Rival.top(self, lens: Camera) -> Vector { lens.project(@jump.value.highest().body.center) }

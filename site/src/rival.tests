@@ -1,9 +1,10 @@
 import ./framing
 import ./helpers { bends_twice, champion, even_plans, even_pole, thrown_far_back }
+import ./logbook { stand_in_entry }
 import ./plan { Plan, first_plan }
 import ./staging { end_time }
 
-fn jump_12(chosen: Plan) -> Rival { Rival { number: 12, jump: Frozen.of(Jump(chosen, 400)) } }
+fn jump_12(chosen: Plan) -> Rival { Rival(stand_in_entry(12, chosen, 400)) }
 
 test "the other jump is labeled with its number, and its peak unless the pole snapped" {
   expect [first_plan, bends_twice].map(it => jump_12(it).label())

@@ -13,9 +13,9 @@ import ./staging { end_time, run_up_ms }
 import ./vector { Vector }
 import ./wording
 
-live caption = playback.entry.map(
-  entry => "Jump {entry.number}{if playback.is_replay { ", a replay from the logbook" } else { "" }}"
-)
+live caption = playback.shown.map(shown => {
+  "Jump {shown.entry.number}{if shown.is_replay { ", a replay from the logbook" } else { "" }}"
+})
 
 // All that the picture depends on. It's painted again only when this has changed.
 data Subject {
@@ -42,7 +42,7 @@ fn keep_painted(canvas: HTMLCanvasElement) {
     size = paint.size_of(canvas)
     wanted = Subject {
       showing: playback.showings,
-      rival: game.rival_entry,
+      rival: game.rival?.entry,
       time: playback.time,
       draft: game.draft,
       bar: game.standing.bar,
@@ -53,7 +53,7 @@ fn keep_painted(canvas: HTMLCanvasElement) {
 
     if painted != some(wanted) and paint.fresh_pen(canvas) is some(pen) {
       painted = some(wanted)
-      if playback.shown is some(jump) {
+      if playback.shown?.jump is some(jump) {
         scene.draw_jump(pen, size, jump.value, playback.time, wanted.covered, game.rival)
         if @caption is some(words) { scene.draw_caption(pen, size, words) }
       } else {
@@ -88,7 +88,7 @@ pub view Stage() {
 }
 
 pub view Transport() {
-  live end = playback.shown.map(jump => end_time(jump.value)) else run_up_ms
+  live end = playback.shown.map(shown => end_time(shown.jump.value)) else run_up_ms
   live is_idle = playback.shown is none
 
   <div class="transport">

@@ -7,6 +7,7 @@ import ./camera { Camera }
 import ./flourish
 import ./framing
 import ./jump { Jump }
+import ./logbook { stand_in_entry }
 import ./outline
 import ./plan { Plan, first_plan }
 import ./props
@@ -372,7 +373,7 @@ test "at 320 by 700, the label of her 5.33 m is above that of the 4.98 m before 
   wait(200ms)
 
   jump = Jump(champion, 460)
-  other = Rival { number: 3, jump: Frozen.of(Jump(first_plan, 440)) }
+  other = Rival(stand_in_entry(3, first_plan, 440))
   lens = framing.of_jump(picture_size(tab), jump, staging.end_time(jump))
   offsets = other.label_offsets(lens, jump, 0.0)
   hers = lens.project(jump.highest().body.center) + offsets.hers

@@ -4,7 +4,7 @@ import ./game
 import ./jump { Jump }
 import ./meet { Meet }
 import ./plan { first_plan }
-import ./playback
+import ./playback { Showing }
 import ./prose { Prose }
 import ./report
 import ./wording { gap, meters }
@@ -12,8 +12,8 @@ import ./wording { gap, meters }
 // It's out of the way while a jump is played or scrubbed.
 pub view Verdict() {
   <div class="verdict" role="status">
-    if playback.shown is some(jump) {
-      if playback.has_landed { <Account jump={jump.value}/> }
+    if playback.shown is some(shown) {
+      if playback.has_landed { <Account shown={shown}/> }
     } else {
       <article>
         <h2><Prose words="Can you beat {meters(report.mark_to_beat)}?"/></h2>
@@ -29,17 +29,19 @@ pub view Verdict() {
   </div>
 }
 
-view Account(jump: Jump) {
+view Account(shown: Showing) {
+  jump = shown.jump.value
+
   <article class={if jump.outcome == :cleared { "made" } else { "missed" }}>
-    <h2><Prose words={report.headline(jump, game.is_new_record and not playback.is_replay)}/></h2>
-    if playback.entry is some(entry) and entry.score is :cleared(_, margin) {
+    <h2><Prose words={report.headline(jump, game.is_new_record and not shown.is_replay)}/></h2>
+    if shown.entry.score is :cleared(_, margin) {
       <p class="margin">
         "The nearest that she or the pole came to the bar was "
         <b><Prose words={gap(margin)}/></b> "."
       </p>
     }
     <p><Prose words="{report.detail(jump)} {report.biggest_waste(jump)}"/></p>
-    if not playback.is_replay { <MeetEnding/> }
+    if not shown.is_replay { <MeetEnding/> }
     if jump.outcome != :cleared { <Coach miss={jump} key={playback.showings}/> }
   </article>
 }

@@ -10,7 +10,7 @@ import ./slider { Slider }
 import ./wording { degrees, meters, seconds }
 
 // The most that each section has bent in the jump that's on show.
-live deepest = playback.shown.map(jump => jump.value.deepest_bends(playback.time))
+live deepest = playback.shown.map(shown => shown.jump.value.deepest_bends(playback.time))
 
 pub view PoleBuilder() {
   <fieldset disabled={playback.is_live}>
@@ -72,7 +72,7 @@ fn section_name(section: Section) -> Text {
 
 // It's colored by the limit of the section that jumped, and fades once that has been changed.
 view LastBend(section: Section) {
-  if playback.shown is some(jump) and @deepest is some(bends) {
+  if playback.shown?.jump is some(jump) and @deepest is some(bends) {
     used = jump.value.plan.pole
     <span
       class="bent"
