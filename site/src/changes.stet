@@ -1,7 +1,7 @@
 // The panel that compares the jump on show with another.
 import ./comparison
-import ./game
 import ./jump { Jump }
+import ./pairing
 import ./playback
 import ./river { Stream }
 import ./wording { change_in_joules, change_in_meters }
@@ -9,11 +9,11 @@ import ./wording { change_in_joules, change_in_meters }
 pub view Changes() {
   <section id="changes" class="panel" aria-label="Comparison">
     if playback.has_landed and playback.shown is some(shown) {
-      if game.rival is some(rival) {
+      if pairing.rival is some(rival) {
         <h2>
           "Jump {shown.entry.number} against "
           <em>"jump {rival.entry.number}"</em>
-          if rival.entry == game.pinned { " (pinned)" }
+          if rival.entry == pairing.pinned { " (pinned)" }
         </h2>
         <Settings other={rival.jump.value} jump={shown.jump.value}/>
         <Results other={rival.jump.value} jump={shown.jump.value}/>

@@ -7,6 +7,7 @@ import ./game
 import ./ledger { muscle_limit }
 import ./paint
 import ./playback
+import ./replay
 import ./report
 import ./river { Stream }
 import ./swipe
@@ -38,7 +39,7 @@ fn keep_flowing(canvas: HTMLCanvasElement) {
     pen = paint.fresh_pen(canvas) else return
     size = paint.size_of(canvas)
     if playback.shown?.jump is some(jump) {
-      chart.draw_jump(pen, size, jump.value, @course, playback.time, game.marked_moves, drift)
+      chart.draw_jump(pen, size, jump.value, @course, playback.time, replay.marked_moves, drift)
     } else {
       chart.draw_source(pen, size, river.source(@moment.ledger), game.draft.timing, drift)
     }

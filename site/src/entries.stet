@@ -5,8 +5,10 @@ import extra/data_table { Query, column }
 import ./double_press { GuardedButton }
 import ./game
 import ./logbook { Attempt, Entry, recent_limit }
+import ./pairing
 import ./playback
 import ./prose { Prose }
+import ./replay
 import ./wording { gap, meters }
 
 // An entry as it's written. `heading` is there on the newest of each meet.
@@ -120,7 +122,7 @@ view Cell(line: Line, field: Text) {
 }
 
 view Actions(entry: Entry) {
-  live pin_label = if entry == game.pinned { "Unpin" } else { "Pin" }
+  live pin_label = if entry == pairing.pinned { "Unpin" } else { "Pin" }
 
   <div class="actions">
     <GuardedButton
@@ -129,7 +131,7 @@ view Actions(entry: Entry) {
       again={:starts_over}
       moves_things
       disabled={playback.is_live}
-      on.press={game.watch(entry.number)}
+      on.press={replay.watch(entry.number)}
     >
       "Watch"
     </GuardedButton>
@@ -147,10 +149,10 @@ view Actions(entry: Entry) {
     </button>
     <button
       class="small pin"
-      class.pinned={entry == game.pinned}
+      class.pinned={entry == pairing.pinned}
       aria-label="{@pin_label} jump {entry.number}"
       disabled={playback.is_live}
-      on.click={game.pin_or_unpin(entry)}
+      on.click={pairing.pin_or_unpin(entry)}
     >
       {@pin_label}
     </button>

@@ -1,12 +1,10 @@
 // What the page remembers: the plan that's being worked on, and the meet.
 import storage
 import ./career { Career }
-import ./logbook { Entry }
 import ./notice
 import ./plan { Plan, first_plan }
 import ./playback
 import ./revision { Revision }
-import ./rival { Rival }
 import ./scorebook
 
 // The plan that going back to an earlier one replaced, for as long as it can be returned to.
@@ -56,48 +54,6 @@ pub fn vault() {
   @is_new_record = scorebook.latest.meet.record > before.meet.record
   playback.begin(made, scorebook.latest.logbook.recent[0])
 }
-
-// The plan that was on the controls when a replay was last called up.
-var draft_when_watched = first_plan
-
-// The moves to mark on the chart. A replay has its own there, until the plan is changed.
-pub live marked_moves = if playback.shown is some(shown)
-    and shown.is_replay
-    and @draft == @draft_when_watched {
-  shown.entry.plan.timing
-} else {
-  @draft.timing
-}
-
-pub fn watch(number: Int) {
-  if playback.is_live { return }
-  entry = scorebook.look_up(number) else return
-  @draft_when_watched = @draft
-  playback.replay(entry)
-}
-
-// The entry to compare with, in place of the jump before.
-pub var pinned: Entry? = none
-
-pub fn pin_or_unpin(entry: Entry) {
-  @pinned = if @pinned == entry { none } else { entry }
-}
-
-task end_pin {
-  run while @pinned is some(entry) and not @book.entries().has(entry)
-
-  @pinned = none
-}
-
-// This is a step of its own, so that the jump is worked out again only when the entry changes.
-live chosen_entry = if playback.shown is some(shown) {
-  @book.rival(shown.entry.number, @pinned)
-} else {
-  none
-}
-
-// The jump that the one on show is compared with.
-pub live rival = @chosen_entry.map(entry => Rival(entry))
 
 pub fn move_bar(height: Int) { _ = scorebook.enter(:move_bar(height)) }
 

@@ -5,6 +5,7 @@ import ./double_press { GuardedButton }
 import ./game
 import ./logbook { Entry }
 import ./paint
+import ./pairing
 import ./plan { Plan }
 import ./playback { Speed }
 import ./scene
@@ -42,7 +43,7 @@ fn keep_painted(canvas: HTMLCanvasElement) {
     size = paint.size_of(canvas)
     wanted = Subject {
       showing: playback.showings,
-      rival: game.rival?.entry,
+      rival: pairing.rival?.entry,
       time: playback.time,
       draft: game.draft,
       bar: game.standing.bar,
@@ -54,7 +55,7 @@ fn keep_painted(canvas: HTMLCanvasElement) {
     if painted != some(wanted) and paint.fresh_pen(canvas) is some(pen) {
       painted = some(wanted)
       if playback.shown?.jump is some(jump) {
-        scene.draw_jump(pen, size, jump.value, playback.time, wanted.covered, game.rival)
+        scene.draw_jump(pen, size, jump.value, playback.time, wanted.covered, pairing.rival)
         if @caption is some(words) { scene.draw_caption(pen, size, words) }
       } else {
         scene.draw_preview(pen, size, game.draft, game.standing.bar)
