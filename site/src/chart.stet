@@ -4,7 +4,7 @@ import ./area { Area }
 import ./jump { Jump }
 import ./paint {
   Pen, alarm, dashes, disc, faint_ink, ink, label, label_width, line, point, scatter, shape, tag,
-  tag_radius, tag_reach,
+  tag_area, tag_radius, tag_reach,
 }
 import ./plan { Move, Timing }
 import ./pole { section_count }
@@ -245,11 +245,7 @@ fn snap_of(size: Vector, jump: Jump, reached: [Crossing]) -> Snap? {
   share = before.sections[..section].sum() + before.sections[section] / 2.0
   mark = place(size, snapped_at, before.of(:bend).at(share))
   text = "Section {section + 1} snapped"
-  area = Area {
-    center: beside_mark(size, mark, text),
-    reach: point(tag_reach(text), tag_radius + 2.0),
-  }
-
+  area = tag_area(text, beside_mark(size, mark, text), point(0.0, 2.0))
   Snap {
     mark: Area { center: mark, reach: point(mark_radius, mark_radius) },
     label: Label { text, area: area.within(size), color: ink },

@@ -3,24 +3,18 @@ import browser
 import math { tau }
 import ./camera { Camera }
 import ./jump { Jump }
-import ./paint { Pen, alarm, disc, glow, gold, ink, line, point, scatter, tag }
+import ./paint { Pen, alarm, disc, glow, gold, ink, line, point, scatter }
 import ./props
-import ./report
 import ./vector { Vector, heading }
-import ./wording { meters }
 
 const confetti_colors = [gold, "#2fd6b5", "#ff9ec7", "#5c9cff", ink]
 
-// Where a peak's label usually stands, in pixels from the peak.
-pub const above_peak = Vector { y: -20.0 }
-
-pub fn draw(pen: Pen, lens: Camera, jump: Jump, time: F64, label_offset: Vector) {
+pub fn draw(pen: Pen, lens: Camera, jump: Jump, time: F64) {
   if jump.outcome is :snapped(section) {
     crack = props.crack_position(jump.flex, jump.parting().body.chord(), section)
     burst(pen, lens, crack, time - F64(jump.parting().time))
   }
 
-  mark_peak(pen, lens, jump, time, label_offset)
   if jump.touch is some(touch) {
     burst(pen, lens, props.bar_at(jump, 0.0), time - F64(touch.time))
   }
@@ -45,18 +39,6 @@ fn burst(pen: Pen, lens: Camera, at: Vector, age: F64) {
       2.0,
     )
   }
-}
-
-pub fn peak_label(jump: Jump) -> Text? { "Peak {meters(try report.peak(jump))}" }
-
-pub fn peak_label_time(jump: Jump) -> F64 { F64(jump.highest().time) + 250.0 }
-
-fn mark_peak(pen: Pen, lens: Camera, jump: Jump, time: F64, label_offset: Vector) {
-  text = peak_label(jump) else return
-  if time < peak_label_time(jump) { return }
-  at = lens.project(jump.highest().body.center)
-  disc(pen, at, 3.5, ink)
-  tag(pen, text, at + label_offset)
 }
 
 // It has all faded by the last frame, which stays on the screen.

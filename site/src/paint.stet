@@ -1,6 +1,7 @@
 // A few strokes that both canvases use. Points are in CSS pixels.
 import browser
 import math { tau }
+import ./area { Area }
 import ./vector { Vector }
 
 pub type Pen = CanvasRenderingContext2D
@@ -100,6 +101,11 @@ pub const tag_radius = 10.0
 
 // How far a tag's pill reaches to each side of its center.
 pub fn tag_reach(text: Str) -> F64 { F64(text.size) * 3.3 + tag_radius }
+
+// A tag's pill, with this much to spare at each end, and above and below.
+pub fn tag_area(text: Str, center: Vector, spare: Vector) -> Area {
+  Area { center, reach: point(tag_reach(text), tag_radius) + spare }
+}
 
 // A label on a dark pill, which can be read over anything.
 pub fn tag(pen: Pen, text: Str, center: Vector, color: Str = ink) {

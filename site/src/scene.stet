@@ -5,15 +5,15 @@ import ./cast
 import ./flourish
 import ./framing
 import ./jump { Jump }
-import ./paint { Pen, dashes, faint_ink, gold, label, line, point, tag, tag_radius, tag_reach }
-import ./pit { bar_x, box }
+import ./labels
+import ./paint { Pen, dashes, line }
+import ./pit { box }
 import ./plan { Plan }
 import ./pole { Pole }
 import ./rival { Rival }
 import ./stadium
 import ./staging { Tableau }
 import ./vector { Vector, ease }
-import ./wording { meters }
 
 const exposure_ms = 240
 
@@ -21,7 +21,7 @@ pub fn draw_preview(pen: Pen, size: Vector, chosen: Plan, bar: Int) {
   shown = staging.preview(chosen, bar)
   lens = framing.of_preview(size, shown)
   stadium.draw(pen, lens, 0.0, 0.0)
-  height_line(pen, lens, bar)
+  labels.draw_bar_label(pen, lens, bar)
   players(pen, lens, shown, chosen.pole, bar)
 }
 
@@ -29,27 +29,21 @@ pub fn draw_jump(pen: Pen, size: Vector, jump: Jump, time: F64, covered: F64, ri
   shown = staging.tableau(jump, time)
   lens = framing.of_jump(size, jump, time, covered: covered)
   stadium.draw(pen, lens, time, cheer(jump, time))
-  height_line(pen, lens, jump.bar)
+  labels.draw_bar_label(pen, lens, jump.bar)
   if rival is some(other) { other.draw_path(pen, lens) }
   trail(pen, lens, jump, time)
-  var her_label = flourish.above_peak
+  var her_label = labels.above_peak
   if rival is some(other) {
     // The labels are placed in the view that the jump ends with, so that they don't hop about.
     ending = framing.of_jump(size, jump, staging.end_time(jump), covered: covered)
-    offsets = other.label_offsets(ending, jump, covered)
+    offsets = labels.peak_offsets(ending, jump, other, covered)
     her_label = offsets.hers
-    other.draw_label(pen, lens, offsets.other)
+    labels.draw_rival_label(pen, lens, other, offsets.other)
   }
 
   players(pen, lens, shown, jump.plan.pole, jump.bar)
-  flourish.draw(pen, lens, jump, time, her_label)
-}
-
-pub const caption_height = 2.0 * tag_radius + 3.0
-
-// It's on the grass, where neither the verdict nor a jump comes.
-pub fn draw_caption(pen: Pen, size: Vector, words: Str) {
-  tag(pen, words, point(tag_reach(words) + 6.0, size.y - caption_height + tag_radius))
+  labels.draw_peak_label(pen, lens, jump, time, her_label)
+  flourish.draw(pen, lens, jump, time)
 }
 
 // The crowd rises as she falls clear.
@@ -81,15 +75,4 @@ fn players(pen: Pen, lens: Camera, shown: Tableau, built: Pole, bar: Int) {
   cast.vaulting_pole(pen, lens, shown.pole, built)
   cast.vaulter(pen, lens, shown.figure)
   cast.upright(pen, lens, -1.0, height, shown.bar)
-}
-
-pub fn bar_label_end(lens: Camera, bar: Int) -> Vector {
-  start = lens.at(bar_x, F64(bar) / 100.0)
-  point(max(lens.size.x - 12.0, start.x + 100.0), start.y)
-}
-
-fn height_line(pen: Pen, lens: Camera, bar: Int) {
-  end = bar_label_end(lens, bar)
-  dashes(pen, [lens.at(bar_x, F64(bar) / 100.0), end - point(64.0, 0.0)], faint_ink)
-  label(pen, meters(bar), end, gold, align: :right, size: 15.0)
 }

@@ -3,6 +3,7 @@ import browser
 import icons { Icon }
 import ./double_press { GuardedButton }
 import ./game
+import ./labels
 import ./logbook { Entry }
 import ./paint
 import ./pairing
@@ -56,7 +57,7 @@ fn keep_painted(canvas: HTMLCanvasElement) {
       painted = some(wanted)
       if playback.shown?.jump is some(jump) {
         scene.draw_jump(pen, size, jump.value, playback.time, wanted.covered, pairing.rival)
-        if @caption is some(words) { scene.draw_caption(pen, size, words) }
+        if @caption is some(words) { labels.draw_caption(pen, size, words) }
       } else {
         scene.draw_preview(pen, size, game.draft, game.standing.bar)
       }

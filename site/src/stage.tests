@@ -4,7 +4,6 @@ import ./helpers {
   set_controls, text_of, thrown_far_back, weak_fourth,
 }
 import ./camera { Camera }
-import ./flourish
 import ./framing
 import ./jump { Jump }
 import ./logbook { stand_in_entry }
@@ -255,7 +254,7 @@ test "on a phone held sideways, the whole picture is in sight from the run-up to
   jump = Jump(first_plan, 400)
   lens = framing.of_jump(picture_size(tab), jump, staging.end_time(jump))
   spot = lens.project(jump.highest().body.center)
-  expect flourish.peak_label(jump) == "Peak 4.98 m"
+  expect labels.peak_label(jump) == "Peak 4.98 m"
   expect color_through(tab, lens, jump.highest().body.center) == paint.ink
   expect spot.y >= 30.0 and 46.0 <= spot.x <= lens.size.x - 46.0
 }
@@ -375,7 +374,7 @@ test "at 320 by 700, the label of her 5.33 m is above that of the 4.98 m before 
   jump = Jump(champion, 460)
   other = Rival(stand_in_entry(3, first_plan, 440))
   lens = framing.of_jump(picture_size(tab), jump, staging.end_time(jump))
-  offsets = other.label_offsets(lens, jump, 0.0)
+  offsets = labels.peak_offsets(lens, jump, other, 0.0)
   hers = lens.project(jump.highest().body.center) + offsets.hers
   below = lens.project(other.jump.value.highest().body.center) + offsets.other
   expect hers.y < below.y

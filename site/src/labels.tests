@@ -7,7 +7,7 @@ import ./staging { end_time }
 fn jump_12(chosen: Plan) -> Rival { Rival(stand_in_entry(12, chosen, 400)) }
 
 test "the other jump is labeled with its number, and its peak unless the pole snapped" {
-  expect [first_plan, bends_twice].map(it => jump_12(it).label())
+  expect [first_plan, bends_twice].map(it => rival_label(jump_12(it)))
     == ["Jump 12: 4.98 m", "Jump 12: snapped"]
 }
 
@@ -19,10 +19,10 @@ fn are_apart(one: Vector, other: Vector, across: F64, down: F64) -> Bool {
 fn expect_legible(size: Vector, jump: Jump, other: Rival) {
   covered = if size.x >= 758.0 and size.y >= 320.0 { 13.0 + min(328.0, 0.36 * size.x) } else { 0.0 }
   lens = framing.of_jump(size, jump, end_time(jump), covered: covered)
-  offsets = other.label_offsets(lens, jump, covered)
+  offsets = peak_offsets(lens, jump, other, covered)
   (her_top, other_top) = (lens.project(jump.highest().body.center), other.top(lens))
   at = other_top + offsets.other
-  half = tag_reach(other.label())
+  half = tag_reach(rival_label(other))
   expect half <= at.x <= size.x - half and 10.0 <= at.y <= size.y - 33.0
   expect at.x - half >= covered or at.y - 10.0 >= 280.0
 
