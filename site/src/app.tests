@@ -1,8 +1,7 @@
 import test_tabs { css, open_blank_tab, open_tab, wait }
-import ./helpers {
-  champion, jump_and_land, open_window, open_with, score, set_controls, text_of, too_stiff,
-}
+import ./page_steps { jump_and_land, open_window, open_with, score, set_controls, text_of }
 import ./plan { first_plan }
+import ./sample_plans { champion, too_stiff }
 
 with test_tabs
 

@@ -1,5 +1,5 @@
-import ./helpers { bends_twice, too_stiff }
 import ./plan { first_plan }
+import ./sample_plans { bends_twice, too_stiff }
 
 test "any career that's saved reads back as it was" (saved: Career) {
   expect from_text(json.encode(saved)) == saved

@@ -1,10 +1,10 @@
 import json
 import test_tabs { BoundingBox, BrowserTab, css, open_blank_tab }
-import ./helpers {
-  bends_twice, career_after_snapping, champion, jump_and_land, open_after_four_jumps, open_window,
-  open_with, set_controls, text_of,
+import ./page_steps {
+  jump_and_land, open_after_four_jumps, open_window, open_with, set_controls, text_of,
 }
 import ./plan { first_plan }
+import ./sample_plans { bends_twice, career_after_snapping, champion }
 
 with test_tabs
 

@@ -1,5 +1,5 @@
-import ./helpers { bends_twice, even_plans, snaps_after_peak, weak_fourth }
 import ./plan { Cue, Plan, first_plan }
+import ./sample_plans { bends_twice, even_plans, snaps_after_peak, weak_fourth }
 
 // The chart is 278 pixels wide in a window of 320.
 type Width = Int where 278 <= it <= 1600

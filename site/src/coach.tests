@@ -1,5 +1,5 @@
-import ./helpers { champion, clings_on, falls_short, too_stiff, weak_fourth }
 import ./plan { first_plan }
+import ./sample_plans { champion, clings_on, falls_short, too_stiff, weak_fourth }
 
 fn searched(miss: Jump) -> Search {
   var search = Search(miss)

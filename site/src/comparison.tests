@@ -1,5 +1,5 @@
-import ./helpers { champion }
 import ./plan { first_plan }
+import ./sample_plans { champion }
 
 test "only the settings that differ are listed, with the old one first" {
   expect settings(first_plan, first_plan) == []

@@ -1,9 +1,10 @@
 import test_tabs { BrowserTab, becomes_true, css, wait }
-import ./helpers {
-  champion, click_spot, expect_controls, open_with, set_champion_aside, shown_and_saved, spot_in,
-  swipe, text_of,
+import ./page_steps {
+  click_spot, expect_controls, open_with, set_champion_aside, shown_and_saved, spot_in, swipe,
+  text_of,
 }
 import ./plan { first_plan }
+import ./sample_plans { champion }
 import ./vector { Vector }
 
 with test_tabs

@@ -1,11 +1,11 @@
 import test_tabs { BrowserTab, css, wait }
-import ./helpers {
-  bends_twice, champion, jump_and_land, open_window, open_with, peaks_on_the_pole, snaps_after_peak,
-  text_of, thrown_far_back, weak_fourth,
-}
 import ./jump { Jump }
+import ./page_steps { jump_and_land, open_window, open_with, text_of }
 import ./paint { point }
 import ./plan { Plan, first_plan }
+import ./sample_plans {
+  bends_twice, champion, peaks_on_the_pole, snaps_after_peak, thrown_far_back, weak_fourth,
+}
 
 with test_tabs
 

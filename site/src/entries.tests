@@ -1,11 +1,12 @@
 import json
 import random
 import test_tabs { BrowserTab, css, wait }
-import ./helpers {
-  bends_twice, career_after_snapping, champion, expect_controls, jump_and_land, listed,
-  open_after_four_jumps, open_with, score, set_controls, text_of,
+import ./page_steps {
+  expect_controls, jump_and_land, listed, open_after_four_jumps, open_with, score, set_controls,
+  text_of,
 }
 import ./plan { first_plan }
+import ./sample_plans { bends_twice, career_after_snapping, champion }
 
 with test_tabs
 

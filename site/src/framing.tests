@@ -1,7 +1,8 @@
-import ./helpers { even_plans, even_pole, parts_of, thrown_far_back }
+import ./measuring { parts_of }
 import ./plan { Plan, Timing, first_plan }
 import ./pole { Pole }
 import ./pose { Figure }
+import ./sample_plans { even_plans, even_pole, thrown_far_back }
 import ./staging { end_time, tableau }
 
 // The picture's size in windows of 390 by 800 and 1366 by 660.

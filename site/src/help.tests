@@ -1,5 +1,6 @@
 import test_tabs { css, role }
-import ./helpers { open_with, text_of, too_stiff }
+import ./page_steps { open_with, text_of }
+import ./sample_plans { too_stiff }
 
 with test_tabs
 

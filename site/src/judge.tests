@@ -1,10 +1,11 @@
 import random
-import ./helpers { champion, even_pole, gaps_as_drawn, low_arm_on_the_pole, parts_of }
 import ./jump { Jump }
+import ./measuring { gaps_as_drawn, parts_of }
 import ./plan { Plan, Timing }
 import ./pole { Pole }
 import ./pose { pose }
 import ./props
+import ./sample_plans { champion, even_pole, low_arm_on_the_pole }
 import ./staging { tableau }
 
 test "the pole touches a bar that's on it as drawn, and not one that's a hand's width away" {

@@ -1,6 +1,6 @@
-import ./helpers { champion, clings_on, falls_short, too_stiff, weak_fourth }
 import ./pit { bar_x }
 import ./plan { Timing, first_plan }
+import ./sample_plans { champion, clings_on, falls_short, too_stiff, weak_fourth }
 
 test "the plan that the page opens with clears three heights, and no more" {
   expect [400, 420, 440].all(bar => Jump(first_plan, bar).outcome == :cleared)

@@ -1,7 +1,7 @@
 import ./framing
-import ./helpers { bends_twice, champion, even_plans, even_pole, thrown_far_back }
 import ./logbook { stand_in_entry }
 import ./plan { Plan, first_plan }
+import ./sample_plans { bends_twice, champion, even_plans, even_pole, thrown_far_back }
 import ./staging { end_time }
 
 fn jump_12(chosen: Plan) -> Rival { Rival(stand_in_entry(12, chosen, 400)) }

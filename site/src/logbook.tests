@@ -1,7 +1,7 @@
 import random
 import ./career { Career, Step }
-import ./helpers { bends_twice, career_after_snapping, champion, too_stiff }
 import ./plan { first_plan }
+import ./sample_plans { bends_twice, career_after_snapping, champion, too_stiff }
 
 fn after_jumps(plans: [Plan]) -> Career {
   var made = Career()

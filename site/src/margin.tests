@@ -1,6 +1,7 @@
 import random
-import ./helpers { champion, gaps_as_drawn }
+import ./measuring { gaps_as_drawn }
 import ./plan { Plan, Timing, first_plan }
+import ./sample_plans { champion }
 import ./staging { tableau }
 
 test "the opening plan passes nearer as the bar goes up, though its peak is the same" {

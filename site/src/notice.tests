@@ -1,11 +1,11 @@
 import json
 import test_tabs { BrowserTab, becomes_true, css, open_tab, role }
 import ./career { Career }
-import ./helpers {
-  champion, expect_controls, jump_and_land, listed, open_window, open_with, score, text_of,
-  too_stiff,
+import ./page_steps {
+  expect_controls, jump_and_land, listed, open_window, open_with, score, text_of,
 }
 import ./plan { first_plan }
+import ./sample_plans { champion, too_stiff }
 
 with test_tabs
 

@@ -1,6 +1,7 @@
 import test_tabs { BrowserTab, css, wait }
-import ./helpers { champion, jump_and_land, open_with, set_controls, text_of }
+import ./page_steps { jump_and_land, open_with, set_controls, text_of }
 import ./plan { first_plan }
+import ./sample_plans { champion }
 
 with test_tabs
 

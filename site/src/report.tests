@@ -1,6 +1,6 @@
-import ./helpers { champion, clings_on, falls_short, too_stiff, weak_fourth }
 import ./plan { Plan, Timing, first_plan }
 import ./pole { Pole }
+import ./sample_plans { champion, clings_on, falls_short, too_stiff, weak_fourth }
 
 test "each way that a jump ends has its own headline" {
   expect headline(Jump(first_plan, 400), false) == "She's over 4.00 m"

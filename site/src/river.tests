@@ -1,5 +1,5 @@
-import ./helpers { champion, weak_fourth }
 import ./plan { Plan }
+import ./sample_plans { champion, weak_fourth }
 
 fn crossing_at(jump: Jump, time: F64) -> Crossing {
   course(jump).first_where(crossing => crossing.time == time) else panic("no such crossing")

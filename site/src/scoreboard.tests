@@ -1,11 +1,12 @@
 import json
 import test_tabs { BoundingBox, BrowserTab, becomes_true, css, open_blank_tab, wait }
 import ./career { Career }
-import ./helpers {
-  bends_twice, champion, click_spot, jump_and_land, listed, open_after_four_jumps, open_with, score,
-  set_controls, spot_in, text_of, too_stiff,
+import ./page_steps {
+  click_spot, jump_and_land, listed, open_after_four_jumps, open_with, score, set_controls, spot_in,
+  text_of,
 }
 import ./plan { first_plan }
+import ./sample_plans { bends_twice, champion, too_stiff }
 
 with test_tabs
 

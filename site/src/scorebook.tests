@@ -1,8 +1,9 @@
 import json
 import random
 import test_tabs { BrowserTab, css }
-import ./helpers { jump_and_land, open_with, text_of, too_stiff }
+import ./page_steps { jump_and_land, open_with, text_of }
 import ./plan { first_plan }
+import ./sample_plans { too_stiff }
 import ./wording { meters }
 
 with test_tabs

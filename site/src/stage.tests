@@ -1,16 +1,15 @@
 import test_tabs { BrowserTab, css, open_blank_tab, role, wait }
-import ./helpers {
-  champion, distance_to_line, even_pole, jump_and_land, open_after_four_jumps, open_with, parts_of,
-  set_controls, text_of, thrown_far_back, weak_fourth,
-}
 import ./camera { Camera }
 import ./framing
 import ./jump { Jump }
 import ./logbook { stand_in_entry }
+import ./measuring { distance_to_line, parts_of }
 import ./outline
+import ./page_steps { jump_and_land, open_after_four_jumps, open_with, set_controls, text_of }
 import ./plan { Plan, first_plan }
 import ./props
 import ./rival { Rival }
+import ./sample_plans { champion, even_pole, thrown_far_back, weak_fourth }
 import ./staging
 
 with test_tabs

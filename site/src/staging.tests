@@ -1,8 +1,9 @@
-import ./helpers {
-  carries_it_past, champion, even_plans, even_pole, falls_short, parts_of, too_stiff, weak_fourth,
-}
+import ./measuring { parts_of }
 import ./plan { Plan, Timing, first_plan }
 import ./pole { Pole }
+import ./sample_plans {
+  carries_it_past, champion, even_plans, even_pole, falls_short, too_stiff, weak_fourth,
+}
 
 fn pole_length(shown: Tableau) -> F64 {
   var meters = 0.0

@@ -1,11 +1,12 @@
 import json
 import random
 import test_tabs { BrowserTab, becomes_true, css, wait }
-import ./helpers {
-  bring_to_middle, champion, expect_controls, jump_and_land, open_on_a_phone, set_champion_aside,
+import ./page_steps {
+  bring_to_middle, expect_controls, jump_and_land, open_on_a_phone, set_champion_aside,
   shown_and_saved, spot_in, swipe, text_of,
 }
 import ./plan { first_plan }
+import ./sample_plans { champion }
 import ./vector { Vector }
 
 with test_tabs

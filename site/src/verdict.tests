@@ -1,6 +1,7 @@
 import test_tabs { css, wait }
-import ./helpers { jump_and_land, open_window, open_with, set_controls, text_of, too_stiff }
+import ./page_steps { jump_and_land, open_window, open_with, set_controls, text_of }
 import ./plan { first_plan }
+import ./sample_plans { too_stiff }
 
 with test_tabs
 

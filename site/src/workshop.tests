@@ -1,11 +1,11 @@
 import json
 import random
 import test_tabs { BrowserTab, css }
-import ./helpers {
-  bends_twice, champion, expect_controls, jump_and_land, listed, open_with, score, set_controls,
-  text_of, weak_fourth,
+import ./page_steps {
+  expect_controls, jump_and_land, listed, open_with, score, set_controls, text_of,
 }
 import ./plan { Plan, first_plan }
+import ./sample_plans { bends_twice, champion, weak_fourth }
 
 with test_tabs
 
