@@ -1,4 +1,4 @@
-import test_tabs { css, open_blank_tab, open_tab, wait }
+import test_tabs { css, open_tab, wait }
 import ./page_steps { jump_and_land, open_window, open_with, score, set_controls, text_of }
 import ./plan { first_plan }
 import ./sample_plans { champion, too_stiff }
@@ -95,10 +95,7 @@ test "the page fits a phone, and a jump brings the stadium into view" {
 
 test "on a touch screen, the page doesn't scroll sideways, with or without a record" {
   set_time_limit(120s)
-  tab = open_blank_tab()
-  tab.add_touch_screen()
-  tab.set_frame_rate(10)
-  tab.visit("/")
+  tab = open_window(has_touch: true)
   if each(false, true) { jump_and_land(tab) }
   for width in 320..=500 by 6 {
     tab.resize(width, 700)

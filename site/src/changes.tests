@@ -1,5 +1,5 @@
 import json
-import test_tabs { BoundingBox, BrowserTab, css, open_blank_tab }
+import test_tabs { BoundingBox, BrowserTab, css }
 import ./page_steps {
   jump_and_land, open_after_four_jumps, open_window, open_with, set_controls, text_of,
 }
@@ -148,11 +148,7 @@ fn expect_legible(tab: BrowserTab, width: Int) {
 
 test "from 320 pixels up, with a mouse or a finger, the comparison and the logbook can be read" {
   set_time_limit(5m)
-  tab = open_blank_tab()
-  if each(false, true) { tab.add_touch_screen() }
-  tab.set_frame_rate(10)
-  tab.visit("/")
-  tab.resize(320, 700)
+  tab = open_window(width: 320, height: 700, has_touch: each(false, true))
   for _ in 0..4 { jump_and_land(tab) }
   tab.click("Pin jump 1")
   for chosen in [bends_twice, champion] {

@@ -1,4 +1,4 @@
-import test_tabs { BrowserTab, css, wait }
+import test_tabs { BoundingBox, BrowserTab, css, wait }
 import ./jump { Jump }
 import ./page_steps { jump_and_land, open_window, open_with, text_of }
 import ./paint { point }
@@ -21,12 +21,15 @@ fn figures(tab: BrowserTab) -> Map<Text, Int> {
 
 fn figure(tab: BrowserTab, name: Str) -> Int { figures(tab).get(name) else panic("no such figure") }
 
+// Where a moment is along the chart, which runs from −0.16 s to 2.2 s. This doesn't ask its code.
+fn x_of(area: BoundingBox, time: F64) -> F64 { area.width * (time + 160.0) / 2360.0 }
+
 // The stream that's painted at a moment, this share of the way down the river. Specks of light
 // drift over it, so this looks at a few pixels.
 fn painted_stream(tab: BrowserTab, time: F64, share: F64) -> Stream? {
   area = tab.bounding_box(css("#river"))
   for nudge in [0.0, 3.0, -3.0] {
-    x = area.width * (time + 160.0) / 2360.0
+    x = x_of(area, time)
     pixel = tab.color_at(css("#river"), x, 24.0 + (area.height - 44.0) * share + nudge)
     color = "#{pixel.r.hex(2)}{pixel.g.hex(2)}{pixel.b.hex(2)}"
     if Stream.all.first_where(stream => stream.color == color) is some(stream) { return stream }
@@ -92,7 +95,7 @@ test "the figures and the chart run on to a snap that comes after her peak" {
   jump = Jump(snaps_after_peak, 400)
   expect [jump.highest().time, jump.reckoning().time].map(seconds) == ["0.77 s", "1.24 s"]
   area = tab.bounding_box(css("#river"))
-  ring_x = area.width * (F64(jump.reckoning().time) + 160.0) / 2360.0 - 6.0
+  ring_x = x_of(area, F64(jump.reckoning().time)) - 6.0
   pixels = List.filled_by(20, row => tab.color_at(css("#river"), ring_x, 40.0 + 2.0 * F64(row)))
   expect pixels.any(pixel => pixel.r > 220 and pixel.g > 220 and pixel.b > 220)
 
@@ -276,7 +279,7 @@ test "a move's line on the chart follows its slider" {
   wait(200ms)
   area = tab.bounding_box(css("#river"))
   for (time, is_marked) in [(1300.0, true), (950.0, false)] {
-    pixel = tab.color_at(css("#river"), area.width * (time + 160.0) / 2360.0, area.height - 30.0)
+    pixel = tab.color_at(css("#river"), x_of(area, time), area.height - 30.0)
     expect (pixel.r > 180 and pixel.a > 180) == is_marked
   }
 }
@@ -297,5 +300,5 @@ test "a replay's chart marks its own moves, until a slider is moved" {
 fn has_move_at(tab: BrowserTab, time: F64) -> Bool {
   wait(200ms)
   area = tab.bounding_box(css("#river"))
-  tab.color_at(css("#river"), area.width * (time + 160.0) / 2360.0, 21.0).a > 100
+  tab.color_at(css("#river"), x_of(area, time), 21.0).a > 100
 }

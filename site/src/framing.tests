@@ -1,4 +1,4 @@
-import ./measuring { parts_of }
+import ./measuring { parts_of, verdict_width }
 import ./plan { Plan, Timing, first_plan }
 import ./pole { Pole }
 import ./pose { Figure }
@@ -74,7 +74,7 @@ fn ends_clear_of_verdict(lens: Camera, jump: Jump, covered: F64) -> Bool {
 }
 
 fn expect_clear_of_verdict(size: Vector, jump: Jump) {
-  (usual, covered) = (Camera(size, 0.0), 13.0 + min(328.0, 0.36 * size.x))
+  (usual, covered) = (Camera(size, 0.0), verdict_width(size))
   fits_anyway = fits(usual, jump) and ends_clear_of_verdict(usual, jump, covered)
   for time in moments(jump) {
     lens = of_jump(size, jump, time, covered: covered)

@@ -1,11 +1,11 @@
 import random
 import ./jump { Jump }
-import ./measuring { gaps_as_drawn, parts_of }
+import ./measuring { gaps_as_drawn, parts_of, rounding }
 import ./plan { Plan, Timing }
 import ./pole { Pole }
 import ./pose { pose }
 import ./props
-import ./sample_plans { champion, even_pole, low_arm_on_the_pole }
+import ./sample_plans { champion, even_pole, low_arm_on_the_pole, sensible_plan }
 import ./staging { tableau }
 
 test "the pole touches a bar that's on it as drawn, and not one that's a hand's width away" {
@@ -94,9 +94,6 @@ test "going over doesn't count if she comes back and goes under" {
   expect outcome(over.frames + under.frames, none, bar_position(500)) == :under
 }
 
-// The judge rounds both coordinates and the reach to a millimeter.
-const rounding = 0.0013
-
 // Watches the picture as far as the first touch, which has to be the one that the judge called.
 fn expect_touch_as_drawn(jump: Jump) {
   for frame in jump.frames {
@@ -158,19 +155,11 @@ test "whatever the plan, the judge calls what's drawn" (chosen: Plan, step: BarS
   expect_side_as_drawn(jump)
 }
 
-// Most generated plans come nowhere near the bar, so these are all sensible ones.
 test "near the bar, the verdict agrees with the picture" {
   set_time_limit(120s)
   var dice = random.new(1), outcomes = List<Outcome>()
   for _ in 0..300 {
-    var chosen = Plan { ..champion, grip: 385 + dice.below(45) }
-    for edit stiffness in chosen.pole.sections { stiffness = 5 + dice.below(3) }
-    chosen.timing = Timing {
-      swing: dice.below(400),
-      turn: 450 + dice.below(550),
-      release: 1000 + dice.below(400),
-    }
-
+    chosen = sensible_plan(edit dice, 400)
     jump = Jump(chosen, 350 + 5 * dice.below(24))
     expect_touch_as_drawn(jump)
     expect_side_as_drawn(jump)

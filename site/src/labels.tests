@@ -1,5 +1,6 @@
 import ./framing
 import ./logbook { stand_in_entry }
+import ./measuring { verdict_width }
 import ./plan { Plan, first_plan }
 import ./sample_plans { bends_twice, champion, even_plans, even_pole, thrown_far_back }
 import ./staging { end_time }
@@ -17,7 +18,7 @@ fn are_apart(one: Vector, other: Vector, across: F64, down: F64) -> Bool {
 
 // This label is up to 126 pixels by 20, her peak's is 92 by 20, and the bar's is 60 by 16.
 fn expect_legible(size: Vector, jump: Jump, other: Rival) {
-  covered = if size.x >= 758.0 and size.y >= 320.0 { 13.0 + min(328.0, 0.36 * size.x) } else { 0.0 }
+  covered = verdict_width(size)
   lens = framing.of_jump(size, jump, end_time(jump), covered: covered)
   offsets = peak_offsets(lens, jump, other, covered)
   (her_top, other_top) = (lens.project(jump.highest().body.center), other.top(lens))

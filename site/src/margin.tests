@@ -1,7 +1,7 @@
 import random
-import ./measuring { gaps_as_drawn }
-import ./plan { Plan, Timing, first_plan }
-import ./sample_plans { champion }
+import ./measuring { gaps_as_drawn, rounding }
+import ./plan { first_plan }
+import ./sample_plans { champion, sensible_plan }
 import ./staging { tableau }
 
 test "the opening plan passes nearer as the bar goes up, though its peak is the same" {
@@ -9,21 +9,11 @@ test "the opening plan passes nearer as the bar goes up, though its peak is the 
   expect of(Jump(champion, 460)) == 8
 }
 
-// The judge rounds both coordinates and the reach to a millimeter.
-const rounding = 0.0013
-
 test "a clearance's margin is the least gap in the picture, whether that's hers or the pole's" {
   set_time_limit(120s)
   var dice = random.new(1), by_her = 0, by_pole = 0
   for _ in 0..400 {
-    var chosen = Plan { ..champion, grip: 385 + dice.below(45) }
-    for edit stiffness in chosen.pole.sections { stiffness = 5 + dice.below(3) }
-    chosen.timing = Timing {
-      swing: dice.below(300),
-      turn: 450 + dice.below(550),
-      release: 1000 + dice.below(400),
-    }
-
+    chosen = sensible_plan(edit dice, 300)
     jump = Jump(chosen, 350 + 5 * dice.below(16))
     if jump.outcome != :cleared { continue }
     var to_her = 99.0, to_pole = 99.0

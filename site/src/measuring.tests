@@ -20,6 +20,9 @@ pub fn distance_to_line(point: Vector, from: Vector, to: Vector) -> F64 {
 expect distance_to_line(Vector { x: 1.0, y: 2.0 }, Vector {}, Vector { x: 4.0 }) == 2.0
 expect distance_to_line(Vector { x: 7.0, y: 4.0 }, Vector {}, Vector { x: 4.0 }) == 5.0
 
+// The judge rounds both coordinates and the reach to a millimeter.
+pub const rounding = 0.0013
+
 // The room between the bar's edge and the nearest edge of her, and of the pole, in a picture. This
 // is measured in floats, with none of the judge's code.
 pub fn gaps_as_drawn(shown: Tableau, built: Pole, bar: Vector) -> (F64, F64) {
@@ -36,4 +39,9 @@ pub fn gaps_as_drawn(shown: Tableau, built: Pole, bar: Vector) -> (F64, F64) {
   }
 
   (to_her - 0.025, to_pole - 0.025)
+}
+
+// How far the verdict reaches into a picture of this size, from its left. It's below a small one.
+pub fn verdict_width(size: Vector) -> F64 {
+  if size.x >= 758.0 and size.y >= 320.0 { 12.8 + min(328.0, 0.36 * size.x) } else { 0.0 }
 }

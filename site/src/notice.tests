@@ -1,8 +1,6 @@
-import json
 import test_tabs { BrowserTab, becomes_true, css, open_tab, role }
-import ./career { Career }
 import ./page_steps {
-  expect_controls, jump_and_land, listed, open_window, open_with, score, text_of,
+  expect_controls, jump_and_land, listed, open_window, open_with, saved_in, score, text_of,
 }
 import ./plan { first_plan }
 import ./sample_plans { champion, too_stiff }
@@ -165,11 +163,6 @@ fn expect_notice_if(is_unsaved: Bool, tab: BrowserTab, width: Int, height: Int) 
   expect tab.bounding_boxes(css(".go, .pass")).all(button => not button.overlaps(area))
 }
 
-fn saved_jumps(tab: BrowserTab) -> Int {
-  text = tab.stored(:local, "career") else return 0
-  (json.try_decode<Career>(text) else panic("the career can't be read")).logbook.count()
-}
-
 type Midair = watch | dismiss | scroll_away
 
 test "in any window, she lands to a notice just if the save lacks her jump, whatever was dismissed" {
@@ -189,7 +182,7 @@ test "in any window, she lands to a notice just if the save lacks her jump, what
       if midair == :dismiss and is_full { tab.click("Dismiss") }
       if midair == :scroll_away { tab.scroll_by(css("html"), 0.0, 300.0) }
       expect becomes_true(10s, () => tab.is_visible(css(".verdict .missed")))
-      expect_notice_if(saved_jumps(tab) < jumps, tab, width, height)
+      expect_notice_if(saved_in(tab).logbook.count() < jumps, tab, width, height)
       if is_full and jumps % 3 == 1 { tab.click("Dismiss") }
     }
 
@@ -229,9 +222,9 @@ test "saving the plan doesn't end the notice of a jump that's still unsaved" {
   jump_and_land(tab)
   tab.set_storage_full(false)
   tab.type("Grip", "420")
-  expect tab.is_visible(unsaved) == (saved_jumps(tab) == 0)
+  expect tab.is_visible(unsaved) == (saved_in(tab).logbook.count() == 0)
   tab.click("Raise the bar")
-  expect saved_jumps(tab) == 1 and not tab.is_visible(unsaved)
+  expect saved_in(tab).logbook.count() == 1 and not tab.is_visible(unsaved)
 }
 
 test "saving the results doesn't end the notice of a plan that's still unsaved" {

@@ -1,6 +1,7 @@
 // Steps and questions that page tests share.
 import json
 import test_tabs { BoundingBox, BrowserTab, css, open_blank_tab }
+import ./career { Career }
 import ./plan { Plan, first_plan }
 import ./sample_plans { champion }
 import ./vector { Vector }
@@ -112,4 +113,9 @@ pub fn set_champion_aside(tab: BrowserTab) {
 
 pub fn shown_and_saved(tab: BrowserTab) -> List<Text> {
   [tab.screen()] + ["plan", "career"].map(key => tab.stored(:local, key) else "")
+}
+
+pub fn saved_in(tab: BrowserTab) -> Career {
+  text = tab.stored(:local, "career") else return Career()
+  json.try_decode<Career>(text) else panic("the career can't be read")
 }

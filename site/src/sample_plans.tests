@@ -1,4 +1,5 @@
 // Plans whose jumps end in each of the ways that a jump can.
+import random
 import ./career { Career }
 import ./plan { Plan, Timing, first_plan }
 import ./pole { Pole, Stiffness }
@@ -75,6 +76,19 @@ pub fn even_plans() -> List<Plan> {
   }
 
   plans
+}
+
+// Most generated plans come nowhere near the bar, and one of these is likely to.
+pub fn sensible_plan(edit dice: random.Rng, swing_before: Int) -> Plan {
+  var chosen = Plan { ..champion, grip: 385 + dice.below(45) }
+  for edit stiffness in chosen.pole.sections { stiffness = 5 + dice.below(3) }
+  chosen.timing = Timing {
+    swing: dice.below(swing_before),
+    turn: 450 + dice.below(550),
+    release: 1000 + dice.below(400),
+  }
+
+  chosen
 }
 
 // She has cleared 4.00 m with the opening plan, and then snapped this many poles.

@@ -1,9 +1,9 @@
 import json
-import test_tabs { BoundingBox, BrowserTab, becomes_true, css, open_blank_tab, wait }
+import test_tabs { BoundingBox, BrowserTab, becomes_true, css, wait }
 import ./career { Career }
 import ./page_steps {
-  click_spot, jump_and_land, listed, open_after_four_jumps, open_with, score, set_controls, spot_in,
-  text_of,
+  click_spot, jump_and_land, listed, open_after_four_jumps, open_window, open_with, score,
+  set_controls, spot_in, text_of,
 }
 import ./plan { first_plan }
 import ./sample_plans { bends_twice, champion, too_stiff }
@@ -172,10 +172,7 @@ test "a tab that's behind doesn't pass to a height that its button didn't name" 
 
 test "from 320 pixels up, with a mouse or a finger, both buttons are whole and in the window" {
   set_time_limit(120s)
-  tab = open_blank_tab()
-  if each(false, true) { tab.add_touch_screen() }
-  tab.set_frame_rate(10)
-  tab.visit("/")
+  tab = open_window(has_touch: each(false, true))
   for _ in 0..4 { jump_and_land(tab) }
   for (width, height) in [(320, 700), (390, 844), (844, 390), (960, 600), (961, 600), (1366, 768)] {
     tab.resize(width, height)
@@ -219,11 +216,7 @@ test "another click on the pass, a second later, takes no attempt" {
 test "in any window, neither button is ever where the other has been, whatever they say" {
   set_time_limit(120s)
   (width, height) = each((320, 700), (390, 844), (844, 390), (961, 600), (1366, 768), (1920, 1080))
-  tab = open_blank_tab()
-  if width < 900 { tab.add_touch_screen() }
-  tab.set_frame_rate(10)
-  tab.resize(width, height)
-  tab.visit("/")
+  tab = open_window(width: width, height: height, has_touch: width < 900)
   tab.type("Stiffness of section 3", "1")
   var mains = List<BoundingBox>(), passes = List<BoundingBox>(), labels = Set<Text>()
 

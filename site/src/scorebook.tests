@@ -1,17 +1,12 @@
 import json
 import random
-import test_tabs { BrowserTab, css }
-import ./page_steps { jump_and_land, open_with, text_of }
+import test_tabs { css }
+import ./page_steps { jump_and_land, open_with, saved_in, text_of }
 import ./plan { first_plan }
 import ./sample_plans { too_stiff }
 import ./wording { meters }
 
 with test_tabs
-
-fn saved_in(tab: BrowserTab) -> Career {
-  text = tab.stored(:local, "career") else return Career()
-  json.try_decode<Career>(text) else panic("the career can't be read")
-}
 
 test "a career that an earlier version saved carries on where it was" {
   tab = open_with(too_stiff)

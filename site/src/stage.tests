@@ -1,11 +1,13 @@
-import test_tabs { BrowserTab, css, open_blank_tab, role, wait }
+import test_tabs { BrowserTab, css, role, wait }
 import ./camera { Camera }
 import ./framing
 import ./jump { Jump }
 import ./logbook { stand_in_entry }
-import ./measuring { distance_to_line, parts_of }
+import ./measuring { distance_to_line, parts_of, verdict_width }
 import ./outline
-import ./page_steps { jump_and_land, open_after_four_jumps, open_with, set_controls, text_of }
+import ./page_steps {
+  jump_and_land, open_after_four_jumps, open_window, open_with, set_controls, text_of,
+}
 import ./plan { Plan, first_plan }
 import ./props
 import ./rival { Rival }
@@ -134,8 +136,7 @@ test "the mat is drawn where the tests of her landing take it to be" {
 // through.
 fn expect_her_drawn(tab: BrowserTab, jump: Jump, time: F64) -> Camera {
   size = picture_size(tab)
-  covered = if size.x < 758.0 { 0.0 } else { 12.8 + min(328.0, 0.36 * size.x) }
-  lens = framing.of_jump(size, jump, time, covered: covered)
+  lens = framing.of_jump(size, jump, time, covered: verdict_width(size))
   figure = staging.tableau(jump, time).figure
 
   // Her arm may be in front of either.
@@ -214,10 +215,7 @@ test "on a phone held upright, the replay slider is at least 200 pixels long" {
 // The clock is at its widest in the run-up, where it has a minus sign.
 test "the replay can be used in a window of any width, with a mouse or a finger" {
   set_time_limit(120s)
-  tab = open_blank_tab()
-  if each(false, true) { tab.add_touch_screen() }
-  tab.set_frame_rate(10)
-  tab.visit("/")
+  tab = open_window(has_touch: each(false, true))
   jump_and_land(tab)
   tab.type("Moment of the jump", "-1000")
   for width in List.filled_by(41, step => 320 + 7 * step) + [640, 960, 961, 1152, 1153, 1920] {
