@@ -41,8 +41,8 @@ data Lettering {
 }
 
 // `width_of` measures some text in a font of some size.
-fn letter_source(size: Vector, draft: Timing, width_of: fn(Str, F64) -> F64) -> Lettering {
-  Lettering { times: time_labels(size, width_of), moves: move_labels(size, draft, width_of) }
+fn letter_source(size: Vector, marked: Timing, width_of: fn(Str, F64) -> F64) -> Lettering {
+  Lettering { times: time_labels(size, width_of), moves: move_labels(size, marked, width_of) }
 }
 
 // The times and the moves have the margins. In the river a snap comes first, and the streams' names
@@ -51,10 +51,10 @@ fn letter_jump(
   size: Vector,
   jump: Jump,
   reached: [Crossing],
-  draft: Timing,
+  marked: Timing,
   width_of: fn(Str, F64) -> F64,
 ) -> Lettering {
-  var words = letter_source(size, draft, width_of)
+  var words = letter_source(size, marked, width_of)
   words.snap = snap_of(size, jump, reached)
   var taken = List<Area>()
   if words.snap is some(snap) { taken.extend([snap.mark, snap.label.area]) }
@@ -71,12 +71,13 @@ fn write(pen: Pen, words: Label) {
   label(pen, words.text, words.area.center, words.color, size: words.size)
 }
 
-// `drift` is a clock in milliseconds, which keeps the specks in the river moving.
-pub fn draw_source(pen: Pen, size: Vector, source: [Crossing], draft: Timing, drift: F64) {
-  words = letter_source(size, draft, (text, font) => label_width(pen, text, font))
+// `marked` has the moves to mark, which are the next jump's or a replay's own. `drift` is a clock
+// in milliseconds, which keeps the specks in the river moving.
+pub fn draw_source(pen: Pen, size: Vector, source: [Crossing], marked: Timing, drift: F64) {
+  words = letter_source(size, marked, (text, font) => label_width(pen, text, font))
   axis(pen, size, words.times)
   flow(pen, size, source, drift)
-  cues(pen, size, draft, words.moves)
+  cues(pen, size, marked, words.moves)
 }
 
 pub fn draw_jump(
@@ -85,20 +86,20 @@ pub fn draw_jump(
   jump: Jump,
   course: [Crossing],
   time: F64,
-  draft: Timing,
+  marked: Timing,
   drift: F64,
 ) {
   reached = reached_by(course, time)
-  words = letter_jump(size, jump, reached, draft, (text, font) => label_width(pen, text, font))
+  words = letter_jump(size, jump, reached, marked, (text, font) => label_width(pen, text, font))
   axis(pen, size, words.times)
   flow(pen, size, reached, drift)
   end = F64(jump.reckoning().time)
   if time > end { dashes(pen, full_height(size, end), "rgb(11 12 36 / 0.6)") }
 
-  cues(pen, size, draft, words.moves)
+  cues(pen, size, marked, words.moves)
   for move in Move.all {
     used = jump.plan.timing.of(move)
-    if used != draft.of(move) { dashes(pen, full_height(size, F64(used)), move.color) }
+    if used != marked.of(move) { dashes(pen, full_height(size, F64(used)), move.color) }
   }
 
   for name in words.streams { write(pen, name) }
@@ -270,10 +271,9 @@ fn beside_mark(size: Vector, mark: Vector, text: Str) -> Vector {
   mark + point(0.0, (mark_radius + tag_radius) * if mark.y < size.y / 2.0 { 1.0 } else { -1.0 })
 }
 
-// The moves that are planned for the next jump, or a replay's own.
-fn cues(pen: Pen, size: Vector, draft: Timing, names: [Label]) {
+fn cues(pen: Pen, size: Vector, marked: Timing, names: [Label]) {
   for move in Move.all {
-    (name, time) = (names[Int(move)], F64(draft.of(move)))
+    (name, time) = (names[Int(move)], F64(marked.of(move)))
     top = place(size, time, 0.0)
     path = [name.area.center + point(0.0, 8.0), top - point(0.0, 3.0), place(size, time, 1.0)]
     line(pen, path, "rgb(11 12 36 / 0.45)", 3.5)
@@ -283,12 +283,12 @@ fn cues(pen: Pen, size: Vector, draft: Timing, names: [Label]) {
 }
 
 // A name slides right to clear the one before it, and left to leave room for those after it.
-fn move_labels(size: Vector, draft: Timing, width_of: fn(Str, F64) -> F64) -> List<Label> {
+fn move_labels(size: Vector, marked: Timing, width_of: fn(Str, F64) -> F64) -> List<Label> {
   var widths = List<F64>()
   for move in Move.all { widths.push(width_of(move.label, 12.0) + 8.0) }
   var names = List<Label>(), free_from = 0.0
   for move in Move.all {
-    (top, width) = (place(size, F64(draft.of(move)), 0.0), widths[Int(move)])
+    (top, width) = (place(size, F64(marked.of(move)), 0.0), widths[Int(move)])
     start = max(min(top.x - width / 2.0, size.x - widths[Int(move)..].sum()), free_from)
     free_from = start + width
     area = Area { center: point(start + width / 2.0, 8.0), reach: point(width / 2.0, 7.0) }

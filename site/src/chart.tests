@@ -70,7 +70,7 @@ fn expect_legible(size: Vector, font: Font, words: Lettering) {
   }
 }
 
-fn expect_legible_throughout(size: Vector, font: Font, chosen: Plan, draft: Timing) {
+fn expect_legible_throughout(size: Vector, font: Font, chosen: Plan, marked: Timing) {
   jump = Jump(chosen, 450)
   course = river.course(jump)
   for step in 0..=11 {
@@ -79,7 +79,7 @@ fn expect_legible_throughout(size: Vector, font: Font, chosen: Plan, draft: Timi
       size,
       jump,
       reached_by(course, time),
-      draft,
+      marked,
       (text, at) => width_in(font, text, at),
     )
     expect_legible(size, font, words)
@@ -90,23 +90,23 @@ fn expect_legible_throughout(size: Vector, font: Font, chosen: Plan, draft: Timi
 }
 
 test "before a jump, no label is cut or runs into another" (
-  draft: Timing,
+  marked: Timing,
   width: AnyWidth,
   font: Font,
 ) {
   size = point(F64(width), 192.0)
-  expect_legible(size, font, letter_source(size, draft, (text, at) => width_in(font, text, at)))
+  expect_legible(size, font, letter_source(size, marked, (text, at) => width_in(font, text, at)))
 }
 
 test "in any jump, no label is cut or runs into another, and a snap is always named" (
   chosen: Plan,
-  draft: Timing,
+  marked: Timing,
   width: AnyWidth,
   height: Height,
   font: Font,
 ) {
   set_time_limit(120s)
-  expect_legible_throughout(point(F64(width), F64(height)), font, chosen, draft)
+  expect_legible_throughout(point(F64(width), F64(height)), font, chosen, marked)
 }
 
 test "on a phone's chart, no label is cut or runs into another, wherever the pole snaps" {

@@ -12,7 +12,7 @@ import ./replay
 import ./wording { gap, meters }
 
 // An entry as it's written. `heading` is there on the newest of each meet.
-data Line {
+data Row {
   number: Int,
   heading: Text?,
   is_record: Bool,
@@ -25,7 +25,7 @@ data Line {
   margin: Text,
 }
 
-Line is fields.Fields
+Row is fields.Fields
 
 table ordinal(attempt: Attempt) -> Str {
   1 => "First"
@@ -39,11 +39,11 @@ fn meet_heading(entries: [Entry], meet: Int) -> Text? {
   "Meet {meet} began {if earliest.opens_meet { "with" } else { "before" }} jump {earliest.number}"
 }
 
-fn lines(entries: [Entry], record: Entry?) -> List<Line> {
+fn rows_of(entries: [Entry], record: Entry?) -> List<Row> {
   List.filled_by(entries.size, i => {
     entry = entries[i]
     is_newest = i == 0 or entries[i - 1].meet != entry.meet
-    Line {
+    Row {
       number: entry.number,
       heading: if is_newest { meet_heading(entries, entry.meet) } else { none },
       is_record: entry == record,
@@ -70,8 +70,8 @@ pub view Entries() {
   ]
 
   live rows = data_table.table(
-    lines(game.book.entries(), game.book.record),
-    line => line.name,
+    rows_of(game.book.entries(), game.book.record),
+    it => it.name,
     @columns,
     Query { page_size: recent_limit + 1 },
   )
@@ -101,23 +101,23 @@ pub view Entries() {
   </section>
 }
 
-view Cell(line: Line, field: Text) {
+view Cell(row: Row, field: Text) {
   match field {
     "name" => {
-      <b>{line.name}</b>
-      if line.is_record { " " <span class="badge primary">"Record"</span> }
+      <b>{row.name}</b>
+      if row.is_record { " " <span class="badge primary">"Record"</span> }
     }
-    "bar" => <Prose words={line.bar}/>
-    "attempt" => "{line.attempt}"
+    "bar" => <Prose words={row.bar}/>
+    "attempt" => "{row.attempt}"
     "verdict" => {
-      <b class={if line.is_clean { "made" } else { "missed" }}>
-        if line.is_clean { "O" } else { "X" }
+      <b class={if row.is_clean { "made" } else { "missed" }}>
+        if row.is_clean { "O" } else { "X" }
       </b>
-      <Prose words=" {line.verdict}"/>
+      <Prose words=" {row.verdict}"/>
     }
-    "peak" => <Prose words={line.peak}/>
-    "margin" => <Prose words={line.margin}/>
-    else => if game.book.find(line.number) is some(entry) { <Actions entry={entry}/> }
+    "peak" => <Prose words={row.peak}/>
+    "margin" => <Prose words={row.margin}/>
+    else => if game.book.find(row.number) is some(entry) { <Actions entry={entry}/> }
   }
 }
 

@@ -16,7 +16,7 @@ pub fn draw(pen: Pen, lens: Camera, jump: Jump, time: F64) {
   }
 
   if jump.touch is some(touch) {
-    burst(pen, lens, props.bar_at(jump, 0.0), time - F64(touch.time))
+    burst(pen, lens, props.falling_bar(jump, 0.0), time - F64(touch.time))
   }
 
   if jump.outcome == :cleared { confetti(pen, lens, time - F64(jump.landing().time) + 300.0) }

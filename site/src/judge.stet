@@ -3,7 +3,7 @@ import ./contact { Offset, comes_within, millimeters }
 import ./flex { Flex }
 import ./frame { Frame }
 import ./outline { bar_width }
-import ./pit { bar_x, mat_front }
+import ./pit { bar_x, runway_end }
 import ./pole { Section }
 import ./pose { Figure }
 import ./rulebook { is_touched, she_touches }
@@ -131,5 +131,5 @@ fn outcome(frames: [Frame], touch: Touch?, bar: Vector) -> Outcome {
     return if passes_under(frames, bar) { :under } else { :cleared }
   }
 
-  if last.body.velocity.x < 0.0 and last.body.center.x < mat_front { :thrown_back } else { :short }
+  if last.body.velocity.x < 0.0 and last.body.center.x < runway_end { :thrown_back } else { :short }
 }

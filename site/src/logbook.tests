@@ -69,12 +69,12 @@ test "a pass has no entry, and the jump after it is in the same meet, even with 
 }
 
 // What a judge would write of an attempt, on a sheet that's never thrown away.
-data Line { meet: Int, bar: Int, attempt: Int, is_clean: Bool, plan: Plan }
+data Note { meet: Int, bar: Int, attempt: Int, is_clean: Bool, plan: Plan }
 
 test "whatever the steps, the logbook is the end of a judge's sheet, and each entry replays" {
   set_time_limit(120s)
   var dice = random.new(each(1, 2, 3)), made = Career()
-  var sheet = List<Line>(), meet = 1, record = 0, record_number = 0
+  var sheet = List<Note>(), meet = 1, record = 0, record_number = 0
   while sheet.size < 130 {
     step = match dice.below(9) {
       0 => Step.move_bar(made.meet.bar + 5 * (dice.below(9) - 4))
@@ -88,7 +88,7 @@ test "whatever the steps, the logbook is the end of a judge's sheet, and each en
     if step == :start_again and before.is_over() { meet += 1 }
     if made.apply(step) is some(jump) {
       is_clean = made.meet.best() == before.bar
-      sheet.push(Line {
+      sheet.push(Note {
         meet,
         bar: before.bar,
         attempt: before.misses + 1,
@@ -106,7 +106,7 @@ test "whatever the steps, the logbook is the end of a judge's sheet, and each en
     for it in made.logbook.entries() {
       is_clean = it.score is :cleared(_, _)
       expect sheet[it.number - 1]
-        == Line { meet: it.meet, bar: it.bar, attempt: it.attempt, is_clean, plan: it.plan }
+        == Note { meet: it.meet, bar: it.bar, attempt: it.attempt, is_clean, plan: it.plan }
       expect it.opens_meet == (it.number == 1 or sheet[it.number - 2].meet != it.meet)
     }
 

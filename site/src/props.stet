@@ -6,7 +6,7 @@ import ./flex { Flex, links_per_section }
 import ./judge { bar_position }
 import ./jump { Jump }
 import ./outline { Strand, dropped_pole, toppled_back }
-import ./pit { box, mat_front, mat_top }
+import ./pit { box, mat_top }
 import ./pole { Section, pole_meters, section_count, section_meters }
 import ./vector { Vector, blend, heading }
 
@@ -75,7 +75,7 @@ pub fn pole_at(jump: Jump, time: F64) -> List<Strand> {
 fn seconds_since(start: Int, time: F64) -> F64 { (time - F64(start)) / 1000.0 }
 
 // The middle of the bar, which drops to the mat once it's been touched.
-pub fn bar_at(jump: Jump, time: F64) -> Vector {
+pub fn falling_bar(jump: Jump, time: F64) -> Vector {
   resting = bar_position(jump.bar)
   touch = jump.touch else return resting
   flight = fall_seconds(0.6, resting.y - mat_top)

@@ -13,7 +13,7 @@ pub type Revision =
 // setting changes. This is given what was set aside, and returns what's set aside now.
 pub fn Revision.apply(self, edit draft: Plan, set_aside: Plan?) -> Plan? {
   claim match self {
-    :go_back(best) => draft == best and result == some(set_aside else old draft)
+    :go_back(earlier) => draft == earlier and result == some(set_aside else old draft)
     :come_back => draft == (set_aside else old draft) and result is none
     else => result == if draft == old draft { set_aside } else { none }
   }
@@ -23,8 +23,8 @@ pub fn Revision.apply(self, edit draft: Plan, set_aside: Plan?) -> Plan? {
     :stiffness(section, stiffness) => draft.pole.sections[section] = stiffness
     :grip(grip) => draft.grip = grip
     :cue(move, cue) => draft.timing = draft.timing.moved(move, cue)
-    :go_back(best) => {
-      draft = best
+    :go_back(earlier) => {
+      draft = earlier
       return set_aside else before
     }
     :come_back => {

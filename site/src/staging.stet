@@ -1,14 +1,13 @@
 // Where she's shown at each moment, including the run-up and the landing, which aren't simulated.
 import math { tau }
-import ./body { Body }
 import ./flex { Flex }
 import ./frame { takeoff }
 import ./judge { bar_position }
 import ./jump { Jump }
 import ./outline { Strand }
-import ./pit { box, mat_across, mat_end, mat_front, mat_start, mat_top }
+import ./pit { mat_across, mat_end, mat_start, mat_top, runway_end }
 import ./plan { Plan }
-import ./pose { Figure, Leg, Pose, pose, reach }
+import ./pose { Figure, Leg, Pose, pose }
 import ./props
 import ./rulebook { bar_at, pole_touches, she_touches }
 import ./vector { Vector, blend, ease, heading }
@@ -54,7 +53,7 @@ pub fn tableau(jump: Jump, time: F64) -> Tableau {
     }
   }
 
-  bar = props.bar_at(jump, time)
+  bar = props.falling_bar(jump, time)
   if time < 0.0 { return Tableau { ..running(jump.flex, time), bar } }
   pole = props.pole_at(jump, time)
   landed = F64(jump.landing().time)
@@ -106,7 +105,7 @@ type Berth = runway | mat | past_mat
 
 // She skids off the mat if she comes down at the very end of it.
 fn berth_at(x: F64) -> Berth {
-  if x <= mat_front { :runway } else if x < mat_end - 0.4 { :mat } else { :past_mat }
+  if x <= runway_end { :runway } else if x < mat_end - 0.4 { :mat } else { :past_mat }
 }
 
 // The mat is drawn askew, so its corners stick out this far past the ends of its middle line.

@@ -1,4 +1,5 @@
 import ./measuring { parts_of }
+import ./pit { box }
 import ./plan { Plan, Timing, first_plan }
 import ./pole { Pole }
 import ./sample_plans {

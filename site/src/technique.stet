@@ -1,6 +1,6 @@
 // What she tries to do with her body, on the pole and then in the air.
 import ./body { Body, fall_seconds, standing_height }
-import ./pit { bar_x, mat_front }
+import ./pit { bar_x, runway_end }
 import ./plan { Timing }
 import ./pose { Pose, pose }
 import ./vector { blend }
@@ -79,7 +79,7 @@ const sprawled = pose((0.45, 0.9), (0.55, 0.5), (55.0, 15.0), (30.0, -10.0))
 
 fn is_over_mat_at_landing(body: Body) -> Bool {
   seconds = fall_seconds(body.velocity.y, body.center.y - standing_height)
-  body.center.x + body.velocity.x * seconds > mat_front
+  body.center.x + body.velocity.x * seconds > runway_end
 }
 
 // If she got upside down, she folds over the top of her flight and peels away from the bar.
