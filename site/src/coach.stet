@@ -3,10 +3,11 @@
 import ./jump { Jump }
 import ./pit { bar_x }
 import ./plan { Cue, Grip, Move, Plan }
-import ./pole { Section, Stiffness, section_count }
+import ./pole { Stiffness, section_count }
+import ./revision { Adjustment }
 import ./wording { meters, seconds }
 
-pub type Change = cue(Move, Cue) | grip(Grip) | section(Section, Stiffness) | whole_pole(by: Int)
+pub type Change = adjust(Adjustment) | whole_pole(by: Int)
 
 pub fn changes(tried: Plan) -> List<Change> {
   var found = List<Change>()
@@ -14,16 +15,16 @@ pub fn changes(tried: Plan) -> List<Change> {
     for size in 1..=3 {
       for move in Move.all {
         if Cue.of(tried.timing.of(move) + sign * size * 40) is some(cue) {
-          found.push(:cue(move, cue))
+          found.push(:adjust(:cue(move, cue)))
         }
       }
 
-      if Grip.of(tried.grip + sign * size * 3) is some(grip) { found.push(:grip(grip)) }
+      if Grip.of(tried.grip + sign * size * 3) is some(grip) { found.push(:adjust(:grip(grip))) }
     }
 
     for section in 0..section_count {
       stiffness = Stiffness.of(tried.pole.sections[section] + sign) else continue
-      found.push(:section(section, stiffness))
+      found.push(:adjust(:stiffness(section, stiffness)))
     }
 
     if tried.pole.sections.all(it => Stiffness.of(it + sign) is not none) {
@@ -37,9 +38,7 @@ pub fn changes(tried: Plan) -> List<Change> {
 pub fn changed(tried: Plan, change: Change) -> Plan {
   var next = tried
   match change {
-    :cue(move, cue) => next.timing = next.timing.moved(move, cue)
-    :grip(grip) => next.grip = grip
-    :section(section, stiffness) => next.pole.sections[section] = stiffness
+    :adjust(adjustment) => adjustment.apply(edit next)
     :whole_pole(by) => {
       for edit stiffness in next.pole.sections { stiffness += by }
     }
@@ -97,9 +96,10 @@ pub fn Search.advice(self) -> Text {
 
 fn instruction(tried: Plan, change: Change) -> Text {
   match change {
-    :cue(move, cue) => "{verb(move)} {if cue < tried.timing.of(move) { "sooner" } else { "later" }}, at {seconds(cue)}"
-    :grip(grip) => "Grip {if grip < tried.grip { "lower" } else { "higher" }}, at {meters(grip)}"
-    :section(section, stiffness) =>
+    :adjust(:cue(move, cue)) => "{verb(move)} {if cue < tried.timing.of(move) { "sooner" } else { "later" }}, at {seconds(cue)}"
+    :adjust(:grip(grip)) =>
+      "Grip {if grip < tried.grip { "lower" } else { "higher" }}, at {meters(grip)}"
+    :adjust(:stiffness(section, stiffness)) =>
       "{firming(stiffness - tried.pole.sections[section])} section {section + 1} to {stiffness}"
     :whole_pole(by) => "{firming(by)} every section by one"
   }

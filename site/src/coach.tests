@@ -36,10 +36,10 @@ test "she says so when nothing small helps" {
 }
 
 test "her words match the change" {
-  expect instruction(first_plan, :cue(:swing, 100)) == "Swing sooner, at 0.10 s"
-  expect instruction(first_plan, :cue(:release, 1000)) == "Let go later, at 1.00 s"
-  expect instruction(first_plan, :grip(406)) == "Grip lower, at 4.06 m"
-  expect instruction(first_plan, :section(2, 7)) == "Stiffen section 3 to 7"
+  expect instruction(first_plan, :adjust(:cue(:swing, 100))) == "Swing sooner, at 0.10 s"
+  expect instruction(first_plan, :adjust(:cue(:release, 1000))) == "Let go later, at 1.00 s"
+  expect instruction(first_plan, :adjust(:grip(406))) == "Grip lower, at 4.06 m"
+  expect instruction(first_plan, :adjust(:stiffness(2, 7))) == "Stiffen section 3 to 7"
   expect instruction(first_plan, :whole_pole(-1)) == "Soften every section by one"
 }
 

@@ -2,12 +2,18 @@
 import ./plan { Cue, Grip, Move, Plan }
 import ./pole { Section, Stiffness }
 
-pub type Revision =
-  | stiffness(Section, Stiffness)
-  | grip(Grip)
-  | cue(Move, Cue)
-  | go_back(Plan)
-  | come_back
+// A new value for one of the ten sliders.
+pub type Adjustment = stiffness(Section, Stiffness) | grip(Grip) | cue(Move, Cue)
+
+pub fn Adjustment.apply(self, edit chosen: Plan) {
+  match self {
+    :stiffness(section, stiffness) => chosen.pole.sections[section] = stiffness
+    :grip(grip) => chosen.grip = grip
+    :cue(move, cue) => chosen.timing = chosen.timing.moved(move, cue)
+  }
+}
+
+pub type Revision = adjust(Adjustment) | go_back(Plan) | come_back
 
 // Going back to the record's plan or an entry's sets the draft aside, until it's returned to or a
 // setting changes. This is given what was set aside, and returns what's set aside now.
@@ -20,9 +26,7 @@ pub fn Revision.apply(self, edit draft: Plan, set_aside: Plan?) -> Plan? {
 
   before = copy draft
   match self {
-    :stiffness(section, stiffness) => draft.pole.sections[section] = stiffness
-    :grip(grip) => draft.grip = grip
-    :cue(move, cue) => draft.timing = draft.timing.moved(move, cue)
+    :adjust(adjustment) => adjustment.apply(edit draft)
     :go_back(earlier) => {
       draft = earlier
       return set_aside else before

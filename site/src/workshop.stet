@@ -52,7 +52,7 @@ view SectionColumn(section: Section) {
       min={softest}
       max={stiffest}
       setting={@stiffness}
-      on.set={game.change_plan(:stiffness(section, value))}
+      on.set={game.change_plan(:adjust(:stiffness(section, value)))}
     />
     <span class="tube" style.height="{10 + @stiffness}px">{section_name(section)}</span>
     <span class="limit">"{bend_limit(@stiffness) / 10}°"</span>
@@ -99,7 +99,7 @@ pub view JumpPlanner() {
         min={lowest_grip}
         max={highest_grip}
         setting={game.draft.grip}
-        on.set={game.change_plan(:grip(value))}
+        on.set={game.change_plan(:adjust(:grip(value)))}
       />
       <b>{meters(game.draft.grip)}</b>
     </label>
@@ -113,7 +113,7 @@ pub view JumpPlanner() {
           max={latest_cue}
           step="10"
           setting={game.draft.timing.of(move)}
-          on.set={game.change_plan(:cue(move, value))}
+          on.set={game.change_plan(:adjust(:cue(move, value)))}
         />
         <b>{seconds(game.draft.timing.of(move))}</b>
       </label>
