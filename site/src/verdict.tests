@@ -119,3 +119,25 @@ test "the coach says so when her advice is only a step" {
   expect text_of(tab, ".advice")
     == "Coach: Soften every section by one. It's a step, but not enough."
 }
+
+test "the README's first meet goes as it says" {
+  set_time_limit(120s)
+  tab = open_window()
+  for (button, verdict) in [
+    ("Jump at 4.00 m", "4.00 m is a new record!"),
+    ("Jump at 4.20 m", "4.20 m is a new record!"),
+    ("Jump at 4.40 m", "4.40 m is a new record!"),
+    ("Jump at 4.60 m", "She hit the bar on the way up"),
+  ] {
+    tab.click(button)
+    tab.click("Skip to the landing")
+    expect text_of(tab, ".verdict h2") == verdict
+  }
+
+  tab.click("Ask the coach")
+  wait(200ms)
+  expect text_of(tab, ".advice") == "Coach: Swing sooner, at 0.13 s. That would have cleared it."
+  tab.type("Swing", "130")
+  jump_and_land(tab)
+  expect text_of(tab, ".verdict h2") == "4.60 m is a new record!"
+}
