@@ -91,7 +91,7 @@ view MainButton() {
   <GuardedButton
     id="go"
     class="go primary"
-    again={:does_something_else}
+    counts_once
     moves_things
     aria-disabled={playback.is_live and playback.is_playing}
     on.press={carry_on()}

@@ -1,20 +1,16 @@
 // Keeps a press from counting twice. A plain <button> will do if a second press is harmless and the
-// first moves nothing. Any other should be a GuardedButton.
+// first moves nothing. Any other should be a GuardedButton. None needs a guard for a held key,
+// which Stet counts as one press.
 import browser
 import ./vector { Vector }
 
-// What it would do to press a button again at once, and so which repeats are dropped.
-pub table Again       | drops_second_click: Bool | drops_held_enter: Bool {
-  is_harmless         | false                    | false
-  starts_over         | true                     | false
-  does_something_else | true                     | true
-}
-
+// Say `counts_once` if pressing it again at once would do something else, or start over.
+//
 // Say `moves_things` if a press may scroll the page or take the button away. That leaves something
 // else under the second half of a double click or tap, and the rest of this file keeps that half
 // from every other control. A link that moves things says `data-moves-things` itself.
 pub view GuardedButton(
-  again: Again = :is_harmless,
+  counts_once: Bool = false,
   moves_things: Bool = false,
   children: view(),
   on.press,
@@ -22,8 +18,7 @@ pub view GuardedButton(
 ) {
   <button
     data-moves-things={if moves_things { "" } else { none }}
-    on.keydown.enter={if event.repeat and again.drops_held_enter { event.prevent_default() }}
-    on.click={if event.click_count <= 1 or not again.drops_second_click { on.press() }}
+    on.click={if event.click_count <= 1 or not counts_once { on.press() }}
     ...
   >
     children()

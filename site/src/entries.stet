@@ -128,7 +128,7 @@ view Actions(entry: Entry) {
     <GuardedButton
       class="small"
       aria-label="Watch jump {entry.number}"
-      again={:starts_over}
+      counts_once
       moves_things
       disabled={playback.is_live}
       on.press={replay.watch(entry.number)}

@@ -142,7 +142,7 @@ view PlanOffers() {
 view PlanOffer(change: Revision, ...button) {
   <GuardedButton
     class="link"
-    again={:does_something_else}
+    counts_once
     on.press={
       game.change_plan(change)
       Window.focus("offer")
